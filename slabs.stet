@@ -1,0 +1,161 @@
+// One task's small blocks. A slab is a chunk that's cut into slots of one size class.
+//
+// Nothing is stored in the arena itself, so a program that overruns a block can't change where
+// later blocks go.
+
+import ./sizes { Class, chunk_bits, chunk_size, class_count, smallest_block }
+
+// A slab's position in the map of slabs.
+type Position = u32
+
+const nowhere: Position = 0xffff_ffff
+const words_per_slab = chunk_size / smallest_block / 64
+
+type Slab {
+  class: u8 where it < class_count,
+  live_count: u16 = 0,
+
+  // Its neighbors in its class's list, while it has both a live block and a free slot.
+  previous: Position = nowhere,
+  next: Position = nowhere,
+
+  // `live` has a bit for each slot, and `full_words` has one for each word of `live` that's all
+  // ones, so the lowest free slot is found without a search.
+  full_words: u64 = 0,
+  live: [u64; words_per_slab] = [0; words_per_slab],
+}
+
+pub type Slabs {
+  by_chunk: Map<Int, Slab> = Map(),
+
+  // The head of each class's list. The slab that gained room last comes first.
+  with_room: [Position; class_count] = [nowhere; class_count],
+
+  // Chunks whose slabs have no live block. They're kept ready for any class, so that allocating
+  // and freeing one block over and over doesn't split and join runs.
+  emptied: List<Int> = [],
+}
+
+pub fn Slabs.new() -> Slabs { Slabs {} }
+
+// The number of chunks that hold a live block.
+pub fn Slabs.used_chunks(self) -> Int { @by_chunk.size - @emptied.size }
+
+// Returns the offset of the lowest free slot in the class's first slab, or none if the class has no
+// slab with room.
+pub inline fn Slabs.allocate(edit self, class: Class) -> Int? {
+  position = @with_room[class]
+  if position == nowhere { return none }
+
+  edit slab = @by_chunk.value_at(position)
+  slot = slab.take_lowest_slot()
+  if slab.live_count == sizes.slot_count(class) { @unlink(position) }
+  (@by_chunk.key_at(position) << chunk_bits) + slot * sizes.block_size(class)
+}
+
+// Gives a class the slab that was emptied last, and returns false if there's none.
+pub fn Slabs.reopen(edit self, class: Class) -> Bool {
+  chunk = @emptied.pop() else return false
+  position = @by_chunk.position(chunk) else panic("an emptied chunk has a slab")
+  @by_chunk.value_at(position).class = u8(class)
+  @link(Position(position))
+  true
+}
+
+// Gives a class a new slab, in a chunk that has none.
+pub fn Slabs.open(edit self, class: Class, chunk: Int) {
+  if @by_chunk.put(chunk, Slab { class: u8(class) }) is not none { panic("a chunk has two slabs") }
+  @link(Position(@by_chunk.size - 1))
+}
+
+// Frees the block at an offset and returns its size, or returns none if no live block starts there.
+pub inline fn Slabs.free(edit self, offset: Size) -> Int? {
+  position = Position(try @by_chunk.position(offset >> chunk_bits))
+  edit slab = @by_chunk.value_at(position)
+  class = slab.class
+  slot = try sizes.slot_at(class, offset % chunk_size)
+  if not slab.is_live(slot) { return none }
+
+  was_full = slab.live_count == sizes.slot_count(class)
+  slab.release(slot)
+  if slab.live_count == 0 {
+    if not was_full { @unlink(position) }
+    @emptied.push(offset >> chunk_bits)
+  } else if was_full {
+    @link(position)
+  }
+
+  sizes.block_size(class)
+}
+
+// Returns the size of the live block that starts at an offset, if there is one.
+pub fn Slabs.size_at(self, offset: Size) -> Int? {
+  slab = try @by_chunk.get(offset >> chunk_bits)
+  slot = try sizes.slot_at(slab.class, offset % chunk_size)
+  if slab.is_live(slot) { sizes.block_size(slab.class) } else { none }
+}
+
+// Drops a slab that has no live block, and returns its chunk.
+pub fn Slabs.close_emptied(edit self) -> Int? {
+  chunk = try @emptied.pop()
+  position = @by_chunk.position(chunk) else panic("an emptied chunk has a slab")
+  if @by_chunk.value_at(position).live_count > 0 { panic("an emptied slab has a live block") }
+  @by_chunk.swap_remove(chunk)
+
+  // The map has moved its last slab into the gap, so that slab's list has to follow it.
+  if position < @by_chunk.size and @by_chunk.value_at(position).is_listed() {
+    @point_neighbors_at(Position(position))
+  }
+
+  chunk
+}
+
+fn Slabs.link(edit self, position: Position) {
+  edit slab = @by_chunk.value_at(position)
+  slab.previous = nowhere
+  slab.next = @with_room[slab.class]
+  @point_neighbors_at(position)
+}
+
+fn Slabs.point_neighbors_at(edit self, position: Position) {
+  (class, previous, next) = @by_chunk.value_at(position).links()
+  if previous == nowhere {
+    @with_room[class] = position
+  } else {
+    @by_chunk.value_at(previous).next = position
+  }
+
+  if next != nowhere { @by_chunk.value_at(next).previous = position }
+}
+
+fn Slabs.unlink(edit self, position: Position) {
+  (class, previous, next) = @by_chunk.value_at(position).links()
+  if previous == nowhere {
+    @with_room[class] = next
+  } else {
+    @by_chunk.value_at(previous).next = next
+  }
+
+  if next != nowhere { @by_chunk.value_at(next).previous = previous }
+}
+
+fn Slab.links(self) -> (Class, Position, Position) { (@class, @previous, @next) }
+
+fn Slab.is_listed(self) -> Bool { 0 < @live_count < sizes.slot_count(@class) }
+
+fn Slab.is_live(self, slot: Int) -> Bool { ((@live[slot >> 6] >> (slot & 63)) & 1) == 1 }
+
+inline fn Slab.take_lowest_slot(edit self) -> Int {
+  word = (~@full_words).trailing_zeros()
+  bit = (~@live[word]).trailing_zeros()
+  @live[word] |= u64(1) << bit
+  @full_words |= u64(@live[word] == u64.max_value()) << word
+  @live_count += 1
+  word * 64 + bit
+}
+
+inline fn Slab.release(edit self, slot: Int) {
+  @live[slot >> 6] &= ~(u64(1) << (slot & 63))
+  @full_words &= ~(u64(1) << (slot >> 6))
+  @live_count -= 1
+}

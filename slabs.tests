@@ -1,0 +1,53 @@
+const halves = 39  // The class with two slots to a chunk.
+
+test "a slab hands out each of its slots in order, and then has no room" {
+  class = each(0..class_count)
+  size = sizes.block_size(class)
+  var slabs = Slabs.new()
+  slabs.open(class, 3)
+  for slot in 0..chunk_size / size { expect slabs.allocate(class) == 3 * chunk_size + slot * size }
+  expect slabs.allocate(class) is none
+}
+
+test "the lowest free slot is used first" {
+  var slabs = Slabs.new()
+  slabs.open(0, 0)
+  for _ in 0..4096 { _ = slabs.allocate(0) }
+  for offset in [65_520, 1024, 40_000] { expect slabs.free(offset) == 16 }
+  for offset in [1024, 40_000, 65_520] { expect slabs.allocate(0) == offset }
+}
+
+test "only the start of a live block can be freed" {
+  var slabs = Slabs.new()
+  slabs.open(2, 0)
+  expect slabs.allocate(2) == 0 and slabs.allocate(2) == 48
+
+  // 65,520 is a multiple of 48, but it's in the scrap after the last slot.
+  for offset in [1, 16, 96, 65_520, chunk_size] { expect slabs.free(offset) is none }
+  expect slabs.size_at(48) == 48 and slabs.free(48) == 48
+  expect slabs.size_at(48) is none and slabs.free(48) is none
+}
+
+test "an emptied slab can serve another class" {
+  var slabs = Slabs.new()
+  slabs.open(0, 7)
+  _ = slabs.free(try slabs.allocate(0))
+  expect slabs.used_chunks() == 0 and slabs.allocate(0) is none
+  expect slabs.reopen(halves) and not slabs.reopen(halves)
+  expect slabs.allocate(halves) == 7 * chunk_size
+}
+
+test "a list keeps its order when one of its slabs is moved to fill a gap" {
+  order = each([1, 2, 3], [1, 3, 2], [3, 1, 2])
+  var slabs = Slabs.new()
+  for chunk in 0..4 {
+    slabs.open(halves, chunk)
+    for _ in 0..2 { _ = slabs.allocate(halves) }
+  }
+
+  for chunk in order { _ = slabs.free(chunk * chunk_size) }
+  for offset in [0, chunk_size / 2] { _ = slabs.free(offset) }
+  expect slabs.close_emptied() == 0 and slabs.close_emptied() is none
+  for chunk in reverse order { expect slabs.allocate(halves) == chunk * chunk_size }
+  expect slabs.allocate(halves) is none
+}
