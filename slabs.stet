@@ -41,6 +41,8 @@ pub fn Slabs.new() -> Slabs { Slabs {} }
 // The number of chunks that hold a live block.
 pub fn Slabs.used_chunks(self) -> Int { @by_chunk.size - @emptied.size }
 
+pub fn Slabs.emptied_chunks(self) -> Int { @emptied.size }
+
 // Returns the offset of the lowest free slot in the class's first slab, or none if the class has no
 // slab with room.
 pub inline fn Slabs.allocate(edit self, class: Class) -> Int? {

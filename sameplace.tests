@@ -1,0 +1,55 @@
+test "each task starts with an even part of the arena" {
+  var allocator = Allocator.new(8, 3)
+  for id, (start, count) in [(0, 3), (3, 3), (6, 2)] {
+    expect allocator.task(id).spare_chunks() == count
+    expect allocator.task(id).allocate(1) == start * chunk_size
+  }
+}
+
+test "a task is refused when its own chunks run out, whatever the others have" {
+  var allocator = Allocator.new(4, 2)
+  edit task = allocator.task(0)
+  expect task.allocate(0) == 0 and task.allocate(17) == chunk_size
+  expect task.allocate(33) fails :out_of_chunks
+  expect task.allocate(3 * chunk_size) fails :out_of_chunks
+  expect task.allocate(4 * chunk_size + 1) fails :too_large
+  expect task.allocate(1 << 56) fails :too_large
+  expect task.allocate(16) == 16
+}
+
+test "a task can reuse at once what it frees itself" {
+  var allocator = Allocator.new(3, 1)
+  edit task = allocator.task(0)
+  blocks = [task.allocate(10), task.allocate(chunk_size + 1)]
+  expect task.size_at(blocks[0]) == 16 and task.size_at(blocks[1]) == 2 * chunk_size
+  expect task.used_chunks() == 3 and task.spare_chunks() == 0
+
+  for block in blocks { task.free(block) }
+  expect task.used_chunks() == 0 and task.spare_chunks() == 3
+  expect task.allocate(3 * chunk_size) == 0
+}
+
+test "a bad free is refused, and frees nothing" {
+  var allocator = Allocator.new(8, 1)
+  edit task = allocator.task(0)
+  small = task.allocate(32)
+  large = task.allocate(2 * chunk_size)
+  freed = task.allocate(100)
+  task.free(freed)
+
+  offset =
+    each(freed, small + 16, large + 16, large + chunk_size, 7 * chunk_size, 8 * chunk_size, -1)
+  expect task.free(offset) fails BadFree { task: 0, offset }
+  expect task.size_at(offset) is none
+  expect task.size_at(small) == 32 and task.size_at(large) == 2 * chunk_size
+}
+
+test "a block is aligned to 16, and to any power of two up to a chunk that divides its size" {
+  align = 1 << each(0..=16)
+  var allocator = Allocator.new(2000, 1)
+  for count in 1..=24 {
+    for _ in 0..3 {
+      expect allocator.task(0).allocate(count * align) % max(align, 16) == 0
+    }
+  }
+}

@@ -1,0 +1,117 @@
+// One task's part of the arena. Its calls touch nothing but its own fields, which is why they need
+// no lock, and why nothing that another task does can change their answers.
+
+import hint
+import ./runs { Run, Runs }
+import ./sizes { Class, chunk_bits, chunk_size }
+import ./slabs { Slabs }
+
+// It's unique because a copy would hand out the same blocks again.
+pub unique type Task {
+  pub readonly id: Int,
+  arena_size: Int,
+  slabs: Slabs = Slabs.new(),
+
+  // The number of chunks in each block that's larger than one, by the block's offset.
+  large_blocks: Map<Int, Int> = Map(),
+  large_chunks: Int = 0,
+
+  spare: Runs = Runs.new(),
+}
+
+// Why a request was refused.
+pub type Refusal =
+  | out_of_chunks  // This task's supply has no room for it. After a meeting, it may.
+  | too_large      // It's larger than the whole arena.
+
+Refusal is Shown {
+  fn text(self) -> Text {
+    match self {
+      :out_of_chunks => "the task has no room for the block until it gets more chunks at a meeting"
+      :too_large => "the block is larger than the whole arena"
+    }
+  }
+}
+
+// A task freed an offset at which no live block starts, as in a double free.
+pub data BadFree { task: Int, offset: Int }
+
+BadFree is Shown {
+  fn text(self) -> Text {
+    "task {@task} freed offset {@offset}, where no live block starts"
+  }
+}
+
+internal fn Task.new(id: Int, arena_size: Int) -> Task { Task { id, arena_size } }
+
+// Returns the offset of a new block of at least `size` bytes.
+pub fn Task.allocate(edit self, size: Size) -> Int fails Refusal uses nothing {
+  if size > chunk_size { return @allocate_large(size) }
+
+  class = sizes.class_of(size)
+  @slabs.allocate(class) else @allocate_in_new_slab(class)
+}
+
+// Frees the block that starts at `offset`.
+pub fn Task.free(edit self, offset: Int) fails BadFree uses nothing {
+  if not (0 <= offset < @arena_size and @release(offset)) { fail BadFree { task: @id, offset } }
+}
+
+// Returns the usable size of this task's live block that starts at `offset`, if there is one.
+pub fn Task.size_at(self, offset: Int) -> Int? {
+  if offset < 0 { return none }
+  @slabs.size_at(offset) else ((try @large_blocks.get(offset)) * chunk_size)
+}
+
+// The number of this task's chunks that hold a live block.
+pub fn Task.used_chunks(self) -> Int { @slabs.used_chunks() + @large_chunks }
+
+// The number of this task's chunks that hold none.
+pub fn Task.spare_chunks(self) -> Int { @spare.chunk_count + @slabs.emptied_chunks() }
+
+internal fn Task.receive(edit self, run: Run) { @spare.add(run) }
+
+fn Task.allocate_in_new_slab(edit self, class: Class) -> Int fails Refusal {
+  hint.no_inline()
+
+  if not @slabs.reopen(class) {
+    run = @spare.take_best_fit(1) else fail :out_of_chunks
+    @slabs.open(class, run.start)
+  }
+
+  @slabs.allocate(class) else panic("a new slab has room")
+}
+
+fn Task.allocate_large(edit self, size: Size) -> Int fails Refusal {
+  hint.no_inline()
+
+  if size > @arena_size { fail :too_large }
+  length = size.ceil_div(chunk_size)
+
+  // An emptied slab's chunk may be what joins two runs.
+  @close_emptied_slabs()
+  run = @spare.take_best_fit(length) else fail :out_of_chunks
+  offset = run.start << chunk_bits
+  @large_blocks[offset] = length
+  @large_chunks += length
+  offset
+}
+
+// Frees one of this task's own blocks, and returns false if none starts at `offset`.
+inline fn Task.release(edit self, offset: Size) -> Bool {
+  (@slabs.free(offset) else @release_large(offset)) is not none
+}
+
+fn Task.release_large(edit self, offset: Size) -> Int? {
+  hint.no_inline()
+
+  length = try @large_blocks.swap_remove(offset)
+  start = offset >> chunk_bits
+  @spare.add(Run { start, end: start + length })
+  @large_chunks -= length
+  length * chunk_size
+}
+
+fn Task.close_emptied_slabs(edit self) {
+  while @slabs.close_emptied() is some(chunk) { @spare.add(Run { start: chunk, end: chunk + 1 }) }
+}
