@@ -53,3 +53,48 @@ test "a block is aligned to 16, and to any power of two up to a chunk that divid
     }
   }
 }
+
+test "a block that another task frees isn't reused until the meeting" {
+  size = each(16, 40_000, 3 * chunk_size)
+  var allocator = Allocator.new(24, 2)
+  block = allocator.task(0).allocate(size)
+  expect allocator.owner_of(block) == 0
+
+  allocator.task(1).free(block)
+  expect allocator.task(0).size_at(block) is not none
+  expect allocator.task(0).allocate(size) != block and allocator.task(1).allocate(size) != block
+
+  allocator.meet()
+  expect allocator.task(0).size_at(block) is none
+}
+
+test "held frees are returned by task, and not in the order that they happened" {
+  var allocator = Allocator.new(9, 3)
+  blocks = List.filled_by(4, _ => allocator.task(0).allocate(chunk_size / 2))
+  for id in each([1, 2], [2, 1]) { allocator.task(id).free(blocks[2 * id - 2]) }
+  allocator.meet()
+
+  // Task 2's free was applied last, so its slab is the first to be used.
+  expect allocator.task(0).allocate(chunk_size / 2) == blocks[2]
+  expect allocator.task(0).allocate(chunk_size / 2) == blocks[0]
+}
+
+test "a meeting reports bad frees of other tasks' blocks, and applies the good ones" {
+  var allocator = Allocator.new(9, 3)
+  blocks = List.filled_by(3, _ => allocator.task(0).allocate(32))
+  allocator.task(2).free(blocks[0])
+  allocator.task(2).free(blocks[1] + 16)
+  allocator.task(2).free(blocks[2])
+  allocator.task(1).free(blocks[0])
+
+  frees: List<BadFree> = [BadFree { task: 2, offset: 0 }, BadFree { task: 2, offset: 48 }]
+  expect allocator.meet() fails BadFrees { frees, .. }
+  expect blocks.map(block => allocator.task(0).size_at(block)) == [none, some(32), none]
+  expect allocator.meet() succeeds
+}
+
+test "no task owns an offset outside the arena" {
+  allocator = Allocator.new(2, 2)
+  expect allocator.owner_of(2 * chunk_size - 1) == 1
+  expect allocator.owner_of(2 * chunk_size) is none and allocator.owner_of(-1) is none
+}

@@ -6,10 +6,13 @@ import ./runs { Run, Runs }
 import ./sizes { Class, chunk_bits, chunk_size }
 import ./slabs { Slabs }
 
+// The task that each chunk belongs to. It changes only at a meeting, so all tasks read one copy.
+pub type Owners = Frozen<List<u32>>
+
 // It's unique because a copy would hand out the same blocks again.
 pub unique type Task {
   pub readonly id: Int,
-  arena_size: Int,
+  owners: Owners,
   slabs: Slabs = Slabs.new(),
 
   // The number of chunks in each block that's larger than one, by the block's offset.
@@ -17,6 +20,9 @@ pub unique type Task {
   large_chunks: Int = 0,
 
   spare: Runs = Runs.new(),
+
+  // The offsets in other tasks' chunks that this one has freed since the last meeting, in order.
+  held: List<Size> = [],
 }
 
 // Why a request was refused.
@@ -42,7 +48,10 @@ BadFree is Shown {
   }
 }
 
-internal fn Task.new(id: Int, arena_size: Int) -> Task { Task { id, arena_size } }
+// A free that waits for a meeting, and the task that made it.
+pub data HeldFree { task: Int, offset: Size }
+
+internal fn Task.new(id: Int, take owners: Owners) -> Task { Task { id, owners } }
 
 // Returns the offset of a new block of at least `size` bytes.
 pub fn Task.allocate(edit self, size: Size) -> Int fails Refusal uses nothing {
@@ -52,9 +61,16 @@ pub fn Task.allocate(edit self, size: Size) -> Int fails Refusal uses nothing {
   @slabs.allocate(class) else @allocate_in_new_slab(class)
 }
 
-// Frees the block that starts at `offset`.
+// Frees the block that starts at `offset`. This task's own block can be reused at once. Another
+// task's stays live until the next meeting, which is also when a mistake in that offset is found.
 pub fn Task.free(edit self, offset: Int) fails BadFree uses nothing {
-  if not (0 <= offset < @arena_size and @release(offset)) { fail BadFree { task: @id, offset } }
+  if not 0 <= offset < @arena_size() { fail BadFree { task: @id, offset } }
+
+  if @owners.value[offset >> chunk_bits] != @id {
+    @held.push(offset)
+  } else if not @release(offset) {
+    fail BadFree { task: @id, offset }
+  }
 }
 
 // Returns the usable size of this task's live block that starts at `offset`, if there is one.
@@ -71,6 +87,27 @@ pub fn Task.spare_chunks(self) -> Int { @spare.chunk_count + @slabs.emptied_chun
 
 internal fn Task.receive(edit self, run: Run) { @spare.add(run) }
 
+// Moves each held free to the inbox of the task that owns its chunk.
+internal fn Task.post_held_frees(edit self, edit inboxes: [List<HeldFree>]) {
+  for offset in @held {
+    inboxes[@owners.value[offset >> chunk_bits]].push(HeldFree { task: @id, offset })
+  }
+
+  @held.clear()
+}
+
+// Frees the blocks that other tasks have freed, and returns the frees that matched no live block.
+internal fn Task.apply_held_frees(edit self, inbox: [HeldFree]) -> List<BadFree> {
+  var bad = List<BadFree>()
+  for free in inbox {
+    if not @release(free.offset) { bad.push(BadFree { task: free.task, offset: free.offset }) }
+  }
+
+  bad
+}
+
+fn Task.arena_size(self) -> Int { @owners.value.size << chunk_bits }
+
 fn Task.allocate_in_new_slab(edit self, class: Class) -> Int fails Refusal {
   hint.no_inline()
 
@@ -85,7 +122,7 @@ fn Task.allocate_in_new_slab(edit self, class: Class) -> Int fails Refusal {
 fn Task.allocate_large(edit self, size: Size) -> Int fails Refusal {
   hint.no_inline()
 
-  if size > @arena_size { fail :too_large }
+  if size > @arena_size() { fail :too_large }
   length = size.ceil_div(chunk_size)
 
   // An emptied slab's chunk may be what joins two runs.
