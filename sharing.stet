@@ -1,0 +1,76 @@
+// Decides which spare chunks each task gets at a meeting.
+
+import ./runs { Run, Runs }
+
+// What a task's past calls say about its next round. Both are numbers of chunks.
+pub data Need { demand: Size = 0, longest_refused: Size = 0 }
+
+// Deals out all of the pool, and returns each task's runs.
+pub fn deal(take pool: Runs, needs: [Need], first_in_turn: Int) -> List<List<Run>> {
+  require 0 <= first_in_turn < needs.size
+
+  var supplies = List.filled(needs.size, List<Run>())
+  var demands = needs.map(need => need.demand)
+
+  // Refused blocks come first, whole and in turn. If they only got fair shares, two tasks that each
+  // need over half of the pool would be refused forever.
+  for turn in 0..needs.size {
+    id = (first_in_turn + turn) % needs.size
+    length = needs[id].longest_refused
+    if length > 0 and pool.take_best_fit(length) is some(run) {
+      supplies[id].push(run)
+      demands[id] = max(demands[id] - length, 0)
+    }
+  }
+
+  hand_out(edit pool, fair_shares(pool.chunk_count, demands), edit supplies)
+
+  // The surplus is split evenly, since nothing says which task will be the next to grow.
+  hand_out(edit pool, even_shares(pool.chunk_count, needs.size), edit supplies)
+  supplies
+}
+
+// Gives each task its share in as few runs as it can.
+fn hand_out(edit pool: Runs, shares: [Size], edit supplies: [List<Run>]) {
+  for id, share in shares {
+    var left = share
+    while left > 0 {
+      run = pool.take_up_to(left) else panic("the shares add up to no more than the pool")
+      supplies[id].push(run)
+      left -= run.length()
+    }
+  }
+}
+
+fn even_shares(available: Size, task_count: Size) -> List<Size> {
+  require task_count > 0
+
+  List.filled_by(task_count, id => available / task_count + Int(id < available % task_count))
+}
+
+// Meets every demand if it can. Otherwise it meets the small ones, and splits the rest evenly among
+// the large, so that a greedy task can't starve a modest one.
+fn fair_shares(available: Size, demands: [Size]) -> List<Size> {
+  level = highest_level(available, demands)
+  var shares = List<Size>(), left = available - total_up_to(level, demands)
+  for demand in demands {
+    extra = Int(demand > level and left > 0)
+    shares.push(min(demand, level) + extra)
+    left -= extra
+  }
+
+  shares
+}
+
+// Returns the highest limit, up to `available`, at which all the limited demands can be met.
+fn highest_level(available: Size, demands: [Size]) -> Size {
+  var low = 0, high = available
+  while low < high {
+    middle = high - (high - low) / 2
+    if total_up_to(middle, demands) <= available { low = middle } else { high = middle - 1 }
+  }
+
+  low
+}
+
+fn total_up_to(level: Int, demands: [Size]) -> Int { demands.sum(demand => min(demand, level)) }

@@ -1,0 +1,54 @@
+test fair_shares {
+  10, [1, 2, 3]    => [1, 2, 3]
+  10, [100, 2, 50] => [4, 2, 4]
+  10, [9, 9, 9]    => [4, 3, 3]
+  1, [0, 5, 5]     => [0, 1, 0]
+  5, [0, 9]        => [0, 5]
+  0, [1, 1]        => [0, 0]
+}
+
+fn pool_of(pairs: [(Int, Int)]) -> Runs {
+  var pool = Runs.new()
+  for (start, end) in pairs { pool.add(Run { start, end }) }
+  pool
+}
+
+fn totals(supplies: [List<Run>]) -> List<Int> {
+  supplies.map(supply => supply.sum(run => run.length()))
+}
+
+test "demands are met first, and the surplus is split evenly" {
+  supplies = deal(pool_of([(0, 20)]), [Need { demand: 8 }, Need {}, Need { demand: 2 }], 0)
+  expect totals(supplies) == [12, 3, 5]
+}
+
+test "two refused blocks that can't both fit take turns" {
+  need = Need { demand: 6, longest_refused: 6 }
+  first = each(0, 1)
+  supplies = deal(pool_of([(0, 10)]), [need, need], first)
+  expect supplies[first] == [Run { start: 0, end: 6 }]
+}
+
+test "a refused block gets a whole run, and not scraps" {
+  pool = pool_of([(0, 1), (2, 3), (4, 5), (6, 9)])
+  supplies = deal(pool, [Need { demand: 3 }, Need { demand: 3, longest_refused: 3 }], 0)
+  expect supplies[1] == [Run { start: 6, end: 9 }]
+}
+
+type Small = Int where 0 <= it < 16
+
+test "each chunk of the pool is dealt exactly once" (
+  chunks: List<Small>,
+  wants: [(Small, Small); 3],
+) {
+  spare = Set.of(chunks).keys().sorted()
+  needs = wants.map(((demand, longest_refused)) => Need { demand, longest_refused })
+  var dealt = List<Int>()
+  for supply in deal(pool_of(spare.map(chunk => (chunk, chunk + 1))), needs, each(0..3)) {
+    for run in supply {
+      for chunk in run.start..run.end { dealt.push(chunk) }
+    }
+  }
+
+  expect dealt.sorted() == spare.map(chunk => Int(chunk))
+}
