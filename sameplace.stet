@@ -5,7 +5,8 @@ pub module
 
 import parallel
 
-import ./runs { Run }
+import ./runs { Run, Runs }
+import ./sharing { Need }
 import ./sizes
 import ./task as tasks { HeldFree, Owners }
 
@@ -27,24 +28,23 @@ BadFrees is Shown {
 }
 
 // Hands out offsets into an arena that the caller owns, such as a buffer or a file.
-pub unique type Allocator { tasks: List<Task>, owners: Owners }
+pub unique type Allocator {
+  tasks: List<Task>,
+  owners: Owners,
+  pub readonly meeting_count: Size = 0,
+}
 
 // Makes an allocator for `chunk_count * chunk_size` bytes, and divides them evenly among the tasks.
 pub fn Allocator.new(chunk_count: Count, task_count: Count) -> Allocator {
-  var owner_list = List<u32>(), supplies = List<Run>()
-  for id in 0..task_count {
-    start = owner_list.size
-    owner_list.grow_by(chunk_count / task_count + Int(id < chunk_count % task_count), u32(id))
-    supplies.push(Run { start, end: owner_list.size })
+  var allocator = Allocator {
+    tasks: List.filled_by(task_count, id => Task.new(id)),
+    owners: Frozen.of(List.filled(chunk_count, u32(0))),
   }
 
-  owners = Frozen.of(owner_list)
-  var all = List.filled_by(task_count, id => Task.new(id, owners))
-  for id, supply in supplies {
-    if supply.length() > 0 { all[id].receive(supply) }
-  }
-
-  Allocator { tasks: all, owners }
+  var pool = Runs.new()
+  pool.add(Run { start: 0, end: chunk_count })
+  allocator.distribute(pool, List.filled(task_count, Need {}))
+  allocator
 }
 
 pub fn Allocator.task_count(self) -> Int { @tasks.size }
@@ -61,9 +61,16 @@ pub fn Allocator.owner_of(self, offset: Int) -> Int? {
   Int(try @owners.value.get(offset >> sizes.chunk_bits))
 }
 
-// Ends a round, by giving the blocks that tasks have freed for each other back to their owners.
+// Ends a round. The blocks that tasks have freed for each other go back to their owners, and then
+// the chunks that hold no live block are shared out again, by each task's recent demand.
 pub fn Allocator.meet(edit self) fails BadFrees {
   frees = @return_held_frees()
+
+  var pool = Runs.new(), needs = List<Need>()
+  for edit task in @tasks { needs.push(task.end_round(edit pool)) }
+  @distribute(pool, needs)
+  @meeting_count += 1
+
   if not frees.is_empty() { fail BadFrees { frees } }
 }
 
@@ -77,4 +84,15 @@ fn Allocator.return_held_frees(edit self) -> List<BadFree> {
   edit all = @tasks[..]
   parallel.each_index(all.size, id => { bad[id] = all[id].apply_held_frees(inboxes[id]) })
   bad.flatten()
+}
+
+fn Allocator.distribute(edit self, take pool: Runs, needs: [Need]) {
+  supplies = sharing.deal(pool, needs, first_in_turn: @meeting_count % @tasks.size)
+  @owners.edit_value(owners => {
+    for id, supply in supplies {
+      for run in supply { owners[run.start..run.end].fill(u32(id)) }
+    }
+  })
+
+  for id, edit task in @tasks { task.begin_round(supplies[id], @owners) }
 }

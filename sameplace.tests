@@ -98,3 +98,69 @@ test "no task owns an offset outside the arena" {
   expect allocator.owner_of(2 * chunk_size - 1) == 1
   expect allocator.owner_of(2 * chunk_size) is none and allocator.owner_of(-1) is none
 }
+
+fn Allocator.spares(self) -> List<Int> { @tasks.map(task => task.spare_chunks()) }
+
+fn Allocator.try_allocate(edit self, id: Int, size: Size) -> Int? {
+  @task(id).allocate(size) catch _ { return none }
+}
+
+test "a task that was refused has room for all that it asked for after the meeting" {
+  var allocator = Allocator.new(40, 4)
+  granted = List.filled_by(30 * 64, _ => allocator.try_allocate(2, 1024))
+  expect granted.count(block => block is none) == 20 * 64
+
+  for block in granted.filter_map(block => block) { allocator.task(0).free(block) }
+  allocator.meet()
+  expect allocator.spares() == [3, 3, 32, 2]
+  for _ in 0..30 * 64 { expect allocator.task(2).allocate(1024) succeeds }
+}
+
+test "demand is remembered for four rounds" {
+  var allocator = Allocator.new(20, 2)
+  block = allocator.task(1).allocate(10 * chunk_size)
+  allocator.task(1).free(block)
+  for _ in 0..4 {
+    allocator.meet()
+    expect allocator.spares() == [5, 15]
+  }
+
+  allocator.meet()
+  expect allocator.spares() == [10, 10]
+}
+
+test "a chunk with one live block stays with its task, however much another wants it" {
+  var allocator = Allocator.new(8, 2)
+  small = allocator.task(0).allocate(1)
+  large = allocator.task(0).allocate(chunk_size + 1)
+  for _ in 0..6 {
+    for _ in 0..20 { _ = allocator.try_allocate(1, chunk_size) }
+    allocator.meet()
+  }
+
+  expect [small, large, large + chunk_size].all(offset => allocator.owner_of(offset) == 0)
+  expect allocator.task(0).size_at(small) == 16 and allocator.task(1).used_chunks() == 5
+}
+
+test "tasks that each keep asking for most of the arena all get their turn" {
+  size = each(7, 10) * chunk_size
+  var allocator = Allocator.new(10, 3), served = Set<Int>()
+  for _ in 0..4 {
+    for id in 0..3 {
+      block = allocator.try_allocate(id, size) else continue
+      allocator.task(id).free(block)
+      _ = served.add(id)
+    }
+
+    allocator.meet()
+  }
+
+  expect served.size == 3
+}
+
+test "with more tasks than chunks, a task that has none gets one by asking" {
+  var allocator = Allocator.new(2, 5)
+  expect allocator.task(4).allocate(1) fails :out_of_chunks
+  allocator.meet()
+  expect allocator.task(4).allocate(1) succeeds
+}

@@ -2,7 +2,9 @@
 // no lock, and why nothing that another task does can change their answers.
 
 import hint
+import ./demand { Demand }
 import ./runs { Run, Runs }
+import ./sharing { Need }
 import ./sizes { Class, chunk_bits, chunk_size }
 import ./slabs { Slabs }
 
@@ -20,6 +22,7 @@ pub unique type Task {
   large_chunks: Int = 0,
 
   spare: Runs = Runs.new(),
+  demand: Demand = Demand.new(),
 
   // The offsets in other tasks' chunks that this one has freed since the last meeting, in order.
   held: List<Size> = [],
@@ -51,7 +54,7 @@ BadFree is Shown {
 // A free that waits for a meeting, and the task that made it.
 pub data HeldFree { task: Int, offset: Size }
 
-internal fn Task.new(id: Int, take owners: Owners) -> Task { Task { id, owners } }
+internal fn Task.new(id: Int) -> Task { Task { id, owners: no_owners() } }
 
 // Returns the offset of a new block of at least `size` bytes.
 pub fn Task.allocate(edit self, size: Size) -> Int fails Refusal uses nothing {
@@ -85,8 +88,6 @@ pub fn Task.used_chunks(self) -> Int { @slabs.used_chunks() + @large_chunks }
 // The number of this task's chunks that hold none.
 pub fn Task.spare_chunks(self) -> Int { @spare.chunk_count + @slabs.emptied_chunks() }
 
-internal fn Task.receive(edit self, run: Run) { @spare.add(run) }
-
 // Moves each held free to the inbox of the task that owns its chunk.
 internal fn Task.post_held_frees(edit self, edit inboxes: [List<HeldFree>]) {
   for offset in @held {
@@ -106,16 +107,39 @@ internal fn Task.apply_held_frees(edit self, inbox: [HeldFree]) -> List<BadFree>
   bad
 }
 
+// Moves every chunk that holds no live block to the pool, and returns what the task needs next.
+internal fn Task.end_round(edit self, edit pool: Runs) -> Need {
+  @close_emptied_slabs()
+  for run in replace(edit @spare, Runs.new()).list() { pool.add(run) }
+
+  // With no task holding the table, the meeting can change it without making a copy.
+  @owners = no_owners()
+  @demand.end_round()
+}
+
+internal fn Task.begin_round(edit self, supply: [Run], take owners: Owners) {
+  for run in supply { @spare.add(run) }
+  @owners = owners
+  @demand.begin_round(@used_chunks())
+}
+
+fn no_owners() -> Owners { Frozen.of([]) }
+
 fn Task.arena_size(self) -> Int { @owners.value.size << chunk_bits }
 
 fn Task.allocate_in_new_slab(edit self, class: Class) -> Int fails Refusal {
   hint.no_inline()
 
   if not @slabs.reopen(class) {
-    run = @spare.take_best_fit(1) else fail :out_of_chunks
+    run = @spare.take_best_fit(1) else {
+      @demand.note_refused_small(class)
+      fail :out_of_chunks
+    }
+
     @slabs.open(class, run.start)
   }
 
+  @demand.note_use(@used_chunks())
   @slabs.allocate(class) else panic("a new slab has room")
 }
 
@@ -127,10 +151,15 @@ fn Task.allocate_large(edit self, size: Size) -> Int fails Refusal {
 
   // An emptied slab's chunk may be what joins two runs.
   @close_emptied_slabs()
-  run = @spare.take_best_fit(length) else fail :out_of_chunks
+  run = @spare.take_best_fit(length) else {
+    @demand.note_refused_large(length, @owners.value.size)
+    fail :out_of_chunks
+  }
+
   offset = run.start << chunk_bits
   @large_blocks[offset] = length
   @large_chunks += length
+  @demand.note_use(@used_chunks())
   offset
 }
 
