@@ -3,6 +3,8 @@
 
 pub module
 
+part fingerprint
+
 import parallel
 
 import ./runs { Run, Runs }
@@ -21,7 +23,7 @@ pub type BadFree = tasks.BadFree
 pub type Count = Int where 1 <= it <= 0xffff_ffff
 
 // Some frees of other tasks' blocks matched no live block. The meeting was completed without them.
-pub data BadFrees { frees: List<BadFree> } where not frees.is_empty()
+pub data BadFrees { frees: List<BadFree>, fingerprint: Fingerprint } where not frees.is_empty()
 
 BadFrees is Shown {
   fn text(self) -> Text { @frees.map(free => "{free}").join("; ") }
@@ -63,15 +65,17 @@ pub fn Allocator.owner_of(self, offset: Int) -> Int? {
 
 // Ends a round. The blocks that tasks have freed for each other go back to their owners, and then
 // the chunks that hold no live block are shared out again, by each task's recent demand.
-pub fn Allocator.meet(edit self) fails BadFrees {
+pub fn Allocator.meet(edit self) -> Fingerprint fails BadFrees {
   frees = @return_held_frees()
 
   var pool = Runs.new(), needs = List<Need>()
   for edit task in @tasks { needs.push(task.end_round(edit pool)) }
   @distribute(pool, needs)
-  @meeting_count += 1
 
-  if not frees.is_empty() { fail BadFrees { frees } }
+  fingerprint = @take_fingerprint()
+  @meeting_count += 1
+  if not frees.is_empty() { fail BadFrees { frees, fingerprint } }
+  fingerprint
 }
 
 // Each owner gets its blocks back in a fixed order: by the id of the task that freed them, and then
@@ -95,4 +99,14 @@ fn Allocator.distribute(edit self, take pool: Runs, needs: [Need]) {
   })
 
   for id, edit task in @tasks { task.begin_round(supplies[id], @owners) }
+}
+
+fn Allocator.take_fingerprint(edit self) -> Fingerprint {
+  var layout: u64 = 0, calls = List<u64>()
+  for edit task in @tasks {
+    layout = task.hash_layout(layout)
+    calls.push(task.take_calls_hash())
+  }
+
+  Fingerprint { meeting: @meeting_count, layout, calls }
 }

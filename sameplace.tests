@@ -64,7 +64,7 @@ test "a block that another task frees isn't reused until the meeting" {
   expect allocator.task(0).size_at(block) is not none
   expect allocator.task(0).allocate(size) != block and allocator.task(1).allocate(size) != block
 
-  allocator.meet()
+  _ = allocator.meet()
   expect allocator.task(0).size_at(block) is none
 }
 
@@ -72,7 +72,7 @@ test "held frees are returned by task, and not in the order that they happened" 
   var allocator = Allocator.new(9, 3)
   blocks = List.filled_by(4, _ => allocator.task(0).allocate(chunk_size / 2))
   for id in each([1, 2], [2, 1]) { allocator.task(id).free(blocks[2 * id - 2]) }
-  allocator.meet()
+  _ = allocator.meet()
 
   // Task 2's free was applied last, so its slab is the first to be used.
   expect allocator.task(0).allocate(chunk_size / 2) == blocks[2]
@@ -111,7 +111,7 @@ test "a task that was refused has room for all that it asked for after the meeti
   expect granted.count(block => block is none) == 20 * 64
 
   for block in granted.filter_map(block => block) { allocator.task(0).free(block) }
-  allocator.meet()
+  _ = allocator.meet()
   expect allocator.spares() == [3, 3, 32, 2]
   for _ in 0..30 * 64 { expect allocator.task(2).allocate(1024) succeeds }
 }
@@ -121,11 +121,11 @@ test "demand is remembered for four rounds" {
   block = allocator.task(1).allocate(10 * chunk_size)
   allocator.task(1).free(block)
   for _ in 0..4 {
-    allocator.meet()
+    _ = allocator.meet()
     expect allocator.spares() == [5, 15]
   }
 
-  allocator.meet()
+  _ = allocator.meet()
   expect allocator.spares() == [10, 10]
 }
 
@@ -135,7 +135,7 @@ test "a chunk with one live block stays with its task, however much another want
   large = allocator.task(0).allocate(chunk_size + 1)
   for _ in 0..6 {
     for _ in 0..20 { _ = allocator.try_allocate(1, chunk_size) }
-    allocator.meet()
+    _ = allocator.meet()
   }
 
   expect [small, large, large + chunk_size].all(offset => allocator.owner_of(offset) == 0)
@@ -152,7 +152,7 @@ test "tasks that each keep asking for most of the arena all get their turn" {
       _ = served.add(id)
     }
 
-    allocator.meet()
+    _ = allocator.meet()
   }
 
   expect served.size == 3
@@ -161,6 +161,6 @@ test "tasks that each keep asking for most of the arena all get their turn" {
 test "with more tasks than chunks, a task that has none gets one by asking" {
   var allocator = Allocator.new(2, 5)
   expect allocator.task(4).allocate(1) fails :out_of_chunks
-  allocator.meet()
+  _ = allocator.meet()
   expect allocator.task(4).allocate(1) succeeds
 }

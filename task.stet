@@ -3,6 +3,7 @@
 
 import hint
 import ./demand { Demand }
+import ./recorder { Recorder }
 import ./runs { Run, Runs }
 import ./sharing { Need }
 import ./sizes { Class, chunk_bits, chunk_size }
@@ -23,6 +24,7 @@ pub unique type Task {
 
   spare: Runs = Runs.new(),
   demand: Demand = Demand.new(),
+  recorder: Recorder = Recorder.new(),
 
   // The offsets in other tasks' chunks that this one has freed since the last meeting, in order.
   held: List<Size> = [],
@@ -61,12 +63,15 @@ pub fn Task.allocate(edit self, size: Size) -> Int fails Refusal uses nothing {
   if size > chunk_size { return @allocate_large(size) }
 
   class = sizes.class_of(size)
-  @slabs.allocate(class) else @allocate_in_new_slab(class)
+  offset = @slabs.allocate(class) else @allocate_in_new_slab(class, size)
+  @recorder.note_allocated(offset, sizes.block_size(class), size)
+  offset
 }
 
 // Frees the block that starts at `offset`. This task's own block can be reused at once. Another
 // task's stays live until the next meeting, which is also when a mistake in that offset is found.
 pub fn Task.free(edit self, offset: Int) fails BadFree uses nothing {
+  @recorder.note_free_call(offset)
   if not 0 <= offset < @arena_size() { fail BadFree { task: @id, offset } }
 
   if @owners.value[offset >> chunk_bits] != @id {
@@ -123,16 +128,23 @@ internal fn Task.begin_round(edit self, supply: [Run], take owners: Owners) {
   @demand.begin_round(@used_chunks())
 }
 
+internal fn Task.take_calls_hash(edit self) -> u64 { @recorder.take_calls() }
+
+internal fn Task.hash_layout(self, earlier_tasks: u64) -> u64 {
+  @recorder.hash_layout(earlier_tasks, @spare.list())
+}
+
 fn no_owners() -> Owners { Frozen.of([]) }
 
 fn Task.arena_size(self) -> Int { @owners.value.size << chunk_bits }
 
-fn Task.allocate_in_new_slab(edit self, class: Class) -> Int fails Refusal {
+fn Task.allocate_in_new_slab(edit self, class: Class, size: Size) -> Int fails Refusal {
   hint.no_inline()
 
   if not @slabs.reopen(class) {
     run = @spare.take_best_fit(1) else {
       @demand.note_refused_small(class)
+      @recorder.note_refused(size)
       fail :out_of_chunks
     }
 
@@ -146,13 +158,18 @@ fn Task.allocate_in_new_slab(edit self, class: Class) -> Int fails Refusal {
 fn Task.allocate_large(edit self, size: Size) -> Int fails Refusal {
   hint.no_inline()
 
-  if size > @arena_size() { fail :too_large }
+  if size > @arena_size() {
+    @recorder.note_refused(size)
+    fail :too_large
+  }
+
   length = size.ceil_div(chunk_size)
 
   // An emptied slab's chunk may be what joins two runs.
   @close_emptied_slabs()
   run = @spare.take_best_fit(length) else {
     @demand.note_refused_large(length, @owners.value.size)
+    @recorder.note_refused(size)
     fail :out_of_chunks
   }
 
@@ -160,12 +177,15 @@ fn Task.allocate_large(edit self, size: Size) -> Int fails Refusal {
   @large_blocks[offset] = length
   @large_chunks += length
   @demand.note_use(@used_chunks())
+  @recorder.note_allocated(offset, length * chunk_size, size)
   offset
 }
 
 // Frees one of this task's own blocks, and returns false if none starts at `offset`.
 inline fn Task.release(edit self, offset: Size) -> Bool {
-  (@slabs.free(offset) else @release_large(offset)) is not none
+  size = @slabs.free(offset) else @release_large(offset) else return false
+  @recorder.note_released(offset, size)
+  true
 }
 
 fn Task.release_large(edit self, offset: Size) -> Int? {

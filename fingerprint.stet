@@ -1,0 +1,44 @@
+// Fingerprints, which show where two runs first differed.
+
+part of sameplace
+
+pub data Fingerprint {
+  meeting: Size,     // The first is 0.
+  layout: u64,       // Each task's live blocks and spare chunks, as the meeting left them.
+  calls: List<u64>,  // For each task, its calls in the round before the meeting, and their answers.
+}
+
+// It's one line, so that two runs' logs can be compared by diff.
+Fingerprint is Shown {
+  fn text(self) -> Text {
+    "meeting {@meeting}: layout {@layout.hex(16)}, calls {@calls.map(hash => hash.hex(16)).join(" ")}"
+  }
+}
+
+// `tasks` has those whose calls or answers differed in the round before the meeting. It's empty if
+// one run had already ended, or if only the arenas' sizes differed.
+pub data Difference { meeting: Size, tasks: List<Int> }
+
+// Compares two runs' fingerprints, each listed from its first meeting on.
+pub fn first_difference(first: [Fingerprint], second: [Fingerprint]) -> Difference? {
+  shared = min(first.size, second.size)
+  for meeting in 0..shared {
+    if first[meeting] != second[meeting] {
+      return Difference {
+        meeting,
+        tasks: differing_tasks(first[meeting].calls, second[meeting].calls),
+      }
+    }
+  }
+
+  if first.size == second.size { none } else { Difference { meeting: shared, tasks: [] } }
+}
+
+fn differing_tasks(first: [u64], second: [u64]) -> List<Int> {
+  var ids = List<Int>()
+  for id in 0..max(first.size, second.size) {
+    if first.get(id) != second.get(id) { ids.push(id) }
+  }
+
+  ids
+}
