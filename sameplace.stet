@@ -63,6 +63,27 @@ pub fn Allocator.owner_of(self, offset: Int) -> Int? {
   Int(try @owners.value.get(offset >> sizes.chunk_bits))
 }
 
+// Calls `work` once for each task, on as many threads as there are cores, with that task's own item
+// of `states`. If any of the calls fail, this fails as the task with the lowest id did.
+pub fn Allocator.run<State: Any, E: Owned>(
+  edit self,
+  edit states: [State],
+  work: pure fn(edit Task, edit State) fails E,
+) fails E {
+  require states.size == @task_count()
+
+  // A failure mustn't leave the parallel loop, as timing would then decide which other tasks ran.
+  var failures = List<E?>.filled_by(states.size, _ => none)
+  edit all = @tasks[..]
+  parallel.each_index(all.size, id => {
+    work(edit all[id], edit states[id]) catch e { failures[id] = e }
+  })
+
+  for failure in take failures {
+    if take failure is some(e) { fail e }
+  }
+}
+
 // Ends a round. The blocks that tasks have freed for each other go back to their owners, and then
 // the chunks that hold no live block are shared out again, by each task's recent demand.
 pub fn Allocator.meet(edit self) -> Fingerprint fails BadFrees {

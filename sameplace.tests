@@ -164,3 +164,15 @@ test "with more tasks than chunks, a task that has none gets one by asking" {
   _ = allocator.meet()
   expect allocator.task(4).allocate(1) succeeds
 }
+
+data Stopped { id: Int }
+
+test "every task runs even if some fail, and the lowest one's failure is passed on" {
+  var allocator = Allocator.new(4, 4), blocks = [-1; 4]
+  expect allocator.run(edit blocks, (edit task, edit block) => {
+    block = task.allocate(1)
+    if task.id is 1 | 2 { fail Stopped { id: task.id } }
+  }) fails Stopped { id: 1 }
+
+  expect blocks == [0, chunk_size, 2 * chunk_size, 3 * chunk_size]
+}
