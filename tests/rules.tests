@@ -1,0 +1,108 @@
+// The rules in NOTES.md, checked without any knowledge of how blocks are placed.
+
+import random
+import sameplace { Allocator, chunk_size }
+
+import ./programs { Answer, Call, ChunkCount, TaskCount, choose_call, make_call, meet }
+
+data Block { offset: Int, size: Int, owner: Int, is_held: Bool = false }
+
+fn Block.end(self) -> Int { @offset + max(@size, 1) }
+
+fn Block.chunks(self) -> List<Int> {
+  first = @offset / chunk_size
+  List.filled_by(@end().ceil_div(chunk_size) - first, at => first + at)
+}
+
+test "blocks never overlap, move or leak" (seed: Int, chunks: ChunkCount, tasks: TaskCount) {
+  var allocator = Allocator.new(chunks, tasks), rng = random.new(seed)
+
+  // A block that another task has freed stays in `live` until the meeting.
+  var live = List<Block>(), unfreed = List<Int>()
+  for _ in 0..12 {
+    for _ in 0..rng.below(40) {
+      id = rng.below(tasks)
+      call = choose_call(edit rng, edit unfreed, has_bugs: false)
+      match (call, make_call(edit allocator, id, call)) {
+        (:allocate(size), :block(offset)) => {
+          block = Block { offset, size, owner: id }
+          expect offset >= 0 and block.end() <= chunks * chunk_size
+          expect live.all(other => other.end() <= offset or block.end() <= other.offset)
+          live.push(block)
+          unfreed.push(offset)
+        }
+        (:allocate(size), :refused(why)) => {
+          expect (why == :too_large) == (size > chunks * chunk_size)
+          expect size > chunk_size or allocator.task(id).spare_chunks() == 0
+        }
+        (:free(offset), :freed) => {
+          at = try live.find_where(block => block.offset == offset)
+          if live[at].owner == id { _ = live.swap_remove(at) } else { live[at].is_held = true }
+        }
+        else => expect false
+      }
+    }
+
+    expect_intact(allocator, live, chunks)
+    expect meet(edit allocator).bad_frees.is_empty()
+    live.retain(block => not block.is_held)
+    expect_intact(allocator, live, chunks)
+  }
+
+  // With everything freed, the whole arena can be had as one block.
+  for offset in unfreed { allocator.task(0).free(offset) }
+  expect allocator.task(0).allocate(chunks * chunk_size + 1) fails :too_large
+  _ = allocator.meet()
+  if make_call(edit allocator, 0, :allocate(chunks * chunk_size)) != :block(0) {
+    _ = allocator.meet()
+    expect allocator.task(0).allocate(chunks * chunk_size) == 0
+  }
+}
+
+// Each live block is still its owner's, and every chunk that holds none is spare.
+fn expect_intact(allocator: Allocator, live: [Block], chunk_count: Int) {
+  for block in live {
+    expect allocator.task(block.owner).size_at(block.offset) is some(size) and size >= block.size
+    expect block.chunks().all(chunk => allocator.owner_of(chunk * chunk_size) == block.owner)
+  }
+
+  used = Set.of(live.flat_map(block => block.chunks()))
+  for id in 0..allocator.task_count() {
+    var used_count = 0, spare_count = 0
+    for chunk in 0..chunk_count {
+      if allocator.owner_of(chunk * chunk_size) != id { continue }
+      if used.has(chunk) { used_count += 1 } else { spare_count += 1 }
+    }
+
+    expect allocator.task(id).used_chunks() == used_count
+    expect allocator.task(id).spare_chunks() == spare_count
+  }
+}
+
+test "any interleaving gives the same answers, even to a program with bad frees" (
+  seed: Int,
+  chunks: ChunkCount,
+  tasks: TaskCount,
+) {
+  var first = Allocator.new(chunks, tasks), second = Allocator.new(chunks, tasks)
+  var rng = random.new(seed), blocks = List<Int>()
+  for _ in 0..12 {
+    var scripts = List.filled(tasks, Deque<(Call, Answer)>()), turns = List<Int>()
+    for _ in 0..rng.below(40) {
+      id = rng.below(tasks)
+      call = choose_call(edit rng, edit blocks, has_bugs: true)
+      answer = make_call(edit first, id, call)
+      if answer is :block(offset) { blocks.push(offset) }
+      scripts[id].push_back((call, answer))
+      turns.push(id)
+    }
+
+    rng.shuffle(edit turns)
+    for id in turns {
+      (call, answer) = try scripts[id].pop_front()
+      expect make_call(edit second, id, call) == answer
+    }
+
+    expect meet(edit first) == meet(edit second)
+  }
+}
