@@ -1,0 +1,221 @@
+// A slow, plain allocator that shares no code with the real one, and has to give the same answers.
+
+import random
+import sameplace { Allocator, BadFree, chunk_size }
+
+import ./programs { Answer, Call, ChunkCount, TaskCount, choose_call, make_call, meet }
+
+const nobody = -1
+
+type Model {
+  owners: List<Int>,
+  tasks: List<ModelTask>,
+  live: Map<Int, Int> = Map(),  // Each block's size, by its offset.
+  meetings: Int = 0,
+}
+
+type ModelTask {
+  with_room: List<Int> = [],  // Partly full chunks, in the order that they gained room.
+  emptied: List<Int> = [],
+  held: List<Int> = [],
+  use_this_round: List<Int> = [0],  // Its used chunks at the start, and after each allocation.
+  refused: List<Int> = [],
+  demands: List<Int> = [],
+}
+
+fn Model.new(chunks: Int, tasks: Int) -> Model {
+  var model = Model { owners: List.filled(chunks, nobody), tasks: List.filled(tasks, ModelTask {}) }
+  model.give_in_turns(List.filled(tasks, chunks))
+  model
+}
+
+fn rounded(size: Int) -> Int {
+  if size > chunk_size / 2 { return size.round_up(chunk_size) }
+  var step = 16
+  while size > 8 * step { step *= 2 }
+  max(size, 1).round_up(step)
+}
+
+fn Model.sizes_in(self, chunk: Int) -> List<Int> {
+  @live.filter_map((offset, size) => {
+    if offset < (chunk + 1) * chunk_size and chunk * chunk_size < offset + size {
+      size
+    } else {
+      none
+    }
+  })
+}
+
+fn Model.used_chunks(self, id: Int) -> Int {
+  var count = 0
+  for chunk, owner in @owners {
+    count += Int(owner == id and not @sizes_in(chunk).is_empty())
+  }
+
+  count
+}
+
+// The first chunk and the length of each of an owner's runs of chunks with no live block.
+fn Model.spare_runs(self, id: Int) -> List<(Int, Int)> {
+  var runs = List<(Int, Int)>()
+  for chunk, owner in @owners {
+    if owner != id or not @sizes_in(chunk).is_empty() { continue }
+    if runs.last() is some((start, length)) and start + length == chunk {
+      runs[runs.size - 1].1 += 1
+    } else {
+      runs.push((chunk, 1))
+    }
+  }
+
+  runs
+}
+
+fn Model.best_fit(self, id: Int, length: Int) -> Int? {
+  fitting = @spare_runs(id).filter(run => run.1 >= length)
+  (try fitting.min_by(run => (run.1, run.0))).0
+}
+
+fn Model.allocate(edit self, id: Int, requested: Int) -> Answer {
+  if requested > @owners.size * chunk_size { return :refused(:too_large) }
+  size = rounded(requested)
+  chunk = @choose_chunk(id, size) else {
+    @tasks[id].refused.push(size)
+    return :refused(:out_of_chunks)
+  }
+
+  var offset = chunk * chunk_size
+  while @live.has(offset) { offset += size }
+  @live[offset] = size
+
+  count = @sizes_in(chunk).size
+  if count == 1 { @tasks[id].with_room.push(chunk) }
+  if (count + 1) * size > chunk_size { @tasks[id].with_room.retain(other => other != chunk) }
+  used = @used_chunks(id)
+  @tasks[id].use_this_round.push(used)
+  :block(offset)
+}
+
+fn Model.choose_chunk(edit self, id: Int, size: Int) -> Int? {
+  if size > chunk_size { @tasks[id].emptied.clear() }
+  if @tasks[id].with_room.last_where(chunk => @sizes_in(chunk).has(size)) is some(chunk) {
+    return chunk
+  }
+
+  @tasks[id].emptied.pop() else @best_fit(id, size.ceil_div(chunk_size))
+}
+
+fn Model.free(edit self, id: Int, offset: Int) -> Answer {
+  if not 0 <= offset < @owners.size * chunk_size { return :bad_free }
+  chunk = offset / chunk_size
+  if @owners[chunk] != id {
+    @tasks[id].held.push(offset)
+    return :freed
+  }
+
+  size = @live.swap_remove(offset) else return :bad_free
+  is_empty = @sizes_in(chunk).is_empty()
+  edit task = @tasks[id]
+  if is_empty {
+    task.with_room.retain(other => other != chunk)
+    if size <= chunk_size { task.emptied.push(chunk) }
+  } else if not task.with_room.has(chunk) {
+    task.with_room.push(chunk)
+  }
+
+  :freed
+}
+
+fn Model.meet(edit self) -> List<BadFree> {
+  count = @tasks.size
+  var bad = List<BadFree>()
+  for owner in 0..count {
+    for task in 0..count {
+      for offset in @tasks[task].held.filter(offset => @owners[offset / chunk_size] == owner) {
+        if @free(owner, offset) == :bad_free { bad.push(BadFree { task, offset }) }
+      }
+    }
+  }
+
+  for chunk in 0..@owners.size {
+    if @sizes_in(chunk).is_empty() { @owners[chunk] = nobody }
+  }
+
+  for edit task in @tasks { task.demands.push(task.demand(@owners.size)) }
+  var wanted = @tasks.map(task => task.demands.last_items(4).max() else 0)
+  for turn in 0..count {
+    id = (@meetings + turn) % count
+    length = (@tasks[id].refused.max() else continue).ceil_div(chunk_size)
+    if @give_run(id, length) { wanted[id] -= length }
+  }
+
+  @give_in_turns(wanted)
+  @give_in_turns(List.filled(count, @owners.size))
+
+  for id in 0..count {
+    ModelTask { with_room, demands, .. } = @tasks[id]
+    @tasks[id] = ModelTask { with_room, demands, use_this_round: [@used_chunks(id)] }
+  }
+
+  @meetings += 1
+  bad
+}
+
+fn ModelTask.demand(self, arena_chunks: Int) -> Int {
+  var chunks = (@use_this_round.max() else 0) - @use_this_round[0]
+  chunks += min(@refused.filter(size => size > chunk_size).sum() / chunk_size, arena_chunks)
+  for size in Set.of(@refused.filter(size => size <= chunk_size)) {
+    chunks += @refused.count(other => other == size).ceil_div(chunk_size / size)
+  }
+
+  chunks
+}
+
+// Counts out shares as cards are dealt, one at a time to each task that wants more.
+fn Model.give_in_turns(edit self, wanted: [Int]) {
+  var shares = List.filled(wanted.size, 0)
+  available = @owners.count(owner => owner == nobody)
+  for _ in 0..available {
+    for id, want in wanted {
+      if shares[id] < want and shares.sum() < available { shares[id] += 1 }
+    }
+  }
+
+  for id in 0..shares.size {
+    for length in reverse 1..=shares[id] {
+      while length <= shares[id] and @give_run(id, length) { shares[id] -= length }
+    }
+  }
+}
+
+fn Model.give_run(edit self, id: Int, length: Int) -> Bool {
+  start = @best_fit(nobody, length) else return false
+  for chunk in start..start + length { @owners[chunk] = id }
+  true
+}
+
+fn Model.make_call(edit self, id: Int, call: Call) -> Answer {
+  match call {
+    :allocate(size) => @allocate(id, size)
+    :free(offset) => @free(id, offset)
+  }
+}
+
+test "the allocator agrees with the plain one" (seed: Int, chunks: ChunkCount, tasks: TaskCount) {
+  var allocator = Allocator.new(chunks, tasks), model = Model.new(chunks, tasks)
+  var rng = random.new(seed), blocks = List<Int>()
+  for _ in 0..12 {
+    for _ in 0..rng.below(40) {
+      id = rng.below(tasks)
+      call = choose_call(edit rng, edit blocks, has_bugs: true)
+      answer = make_call(edit allocator, id, call)
+      expect answer == model.make_call(id, call)
+      if answer is :block(offset) { blocks.push(offset) }
+    }
+
+    expect meet(edit allocator).bad_frees == model.meet()
+    for chunk, owner in model.owners { expect allocator.owner_of(chunk * chunk_size) == owner }
+    for offset, size in model.live {
+      expect allocator.task(model.owners[offset / chunk_size]).size_at(offset) == size
+    }
+  }
+}
