@@ -1,0 +1,88 @@
+// Times the allocator. Each task does the same work, so with a core for each, the time for a call
+// should hardly grow with the number of tasks.
+
+import sameplace { Allocator, Task, chunk_size }
+
+const gigabyte = (1 << 30) / chunk_size
+
+type Load = one_block | batches | small_churn | large_churn
+
+// A generator that's cheap enough not to be what's measured.
+fn next_random(edit state: u64) -> Int {
+  state = state *% 6_364_136_223_846_793_005 +% 1
+  Int(state >> 33)
+}
+
+// Allocates and frees `pairs` blocks.
+fn run_load(edit task: Task, load: Load, pairs: Int) {
+  match load {
+    :one_block => for _ in 0..pairs { task.free(task.allocate(48)) }
+    :batches => {
+      var blocks = List.filled(10_000, 0)
+      for _ in 0..pairs / blocks.size {
+        for edit block in blocks { block = task.allocate(48) }
+        for block in blocks { task.free(block) }
+      }
+    }
+    :small_churn => churn(edit task, pairs, live_bits: 16, size_bits: 10)
+    :large_churn => churn(edit task, pairs, live_bits: 10, size_bits: 20)
+  }
+}
+
+// Keeps 2^live_bits blocks of random sizes live, and replaces them in a random order.
+fn churn(edit task: Task, pairs: Int, live_bits: Int, size_bits: Int) {
+  var state = u64(task.id), blocks = List.filled(1 << live_bits, -1)
+  for _ in 0..pairs {
+    edit block = blocks[next_random(edit state) & (blocks.size - 1)]
+    if block >= 0 { task.free(block) }
+    block = task.allocate(next_random(edit state) & ((1 << size_bits) - 1))
+  }
+}
+
+fn nanoseconds(time: Duration, count: Int) -> Text {
+  (time.float_seconds() * 1e9 / F64(count)).to_fixed(1) + " ns"
+}
+
+fn time_calls(load: Load, task_count: Int) {
+  pairs = if load == :large_churn { 2_000_000 } else { 20_000_000 }
+  var allocator = Allocator.new(4 * gigabyte, task_count), loads = List.filled(task_count, load)
+  start = Clock.monotonic()
+  allocator.run(edit loads, (edit task, edit own) => run_load(edit task, own, pairs))
+  each_call = nanoseconds(Clock.monotonic() - start, 2 * pairs)
+  Console.print("{load.name}, {task_count.with_noun("task", "tasks")}: {each_call} a call")
+}
+
+// In each round, every task frees what its neighbor allocated in the last one.
+fn time_meetings(gigabytes: Int, task_count: Int, blocks_each: Int) {
+  rounds = 20
+  var allocator = Allocator.new(gigabytes * gigabyte, task_count)
+  var batches = List.filled(task_count, List<Int>()), spent = 0s
+  for _ in 0..rounds {
+    allocator.run(edit batches, (edit task, edit batch) => {
+      for block in batch { task.free(block) }
+      batch.clear()
+      for _ in 0..blocks_each { batch.push(task.allocate(48)) }
+    })
+
+    start = Clock.monotonic()
+    _ = allocator.meet()
+    spent += Clock.monotonic() - start
+    batches.push(batches.remove(0))
+  }
+
+  held = (task_count * blocks_each).with_commas()
+  Console.print(
+    "{gigabytes} GiB, {task_count} tasks, {held} held frees: {spent / rounds} a meeting"
+  )
+}
+
+fn main() {
+  for load in Load.all {
+    for task_count in [1, 4] { time_calls(load, task_count) }
+  }
+
+  time_meetings(1, 4, 0)
+  time_meetings(1, 4, 1_000_000)
+  time_meetings(16, 10_000, 100)
+  time_meetings(1024, 4, 0)
+}
