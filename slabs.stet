@@ -9,6 +9,7 @@ import ./sizes { Class, chunk_bits, chunk_size, class_count, smallest_block }
 type Position = u32
 
 const nowhere: Position = 0xffff_ffff
+const guess_count = 1024
 const words_per_slab = chunk_size / smallest_block / 64
 
 type Slab {
@@ -27,6 +28,10 @@ type Slab {
 
 pub type Slabs {
   by_chunk: Map<Int, Slab> = Map(),
+
+  // Where a chunk's slab was last found, by the low bits of its number. That spares most frees a
+  // search of the map. A guess is checked before it's used, so a stale one does no harm.
+  guesses: [Position; guess_count] = [nowhere; guess_count],
 
   // The head of each class's list. The slab that gained room last comes first.
   with_room: [Position; class_count] = [nowhere; class_count],
@@ -72,7 +77,7 @@ pub fn Slabs.open(edit self, class: Class, chunk: Int) {
 
 // Frees the block at an offset and returns its size, or returns none if no live block starts there.
 pub inline fn Slabs.free(edit self, offset: Size) -> Int? {
-  position = Position(try @by_chunk.position(offset >> chunk_bits))
+  position = try @find(offset >> chunk_bits)
   edit slab = @by_chunk.value_at(position)
   class = slab.class
   slot = try sizes.slot_at(class, offset % chunk_size)
@@ -110,6 +115,15 @@ pub fn Slabs.close_emptied(edit self) -> Int? {
   }
 
   chunk
+}
+
+inline fn Slabs.find(edit self, chunk: Size) -> Position? {
+  guess = @guesses[chunk % guess_count]
+  if guess < @by_chunk.size and @by_chunk.key_at(guess) == chunk { return guess }
+
+  position = Position(try @by_chunk.position(chunk))
+  @guesses[chunk % guess_count] = position
+  position
 }
 
 fn Slabs.link(edit self, position: Position) {

@@ -51,3 +51,21 @@ test "a list keeps its order when one of its slabs is moved to fill a gap" {
   for chunk in reverse order { expect slabs.allocate(halves) == chunk * chunk_size }
   expect slabs.allocate(halves) is none
 }
+
+test "a wrong guess at a slab's position doesn't free another chunk's block" {
+  chunks = [5, 5 + guess_count]
+  var slabs = Slabs.new()
+  for chunk in chunks {
+    slabs.open(halves, chunk)
+    for _ in 0..2 { _ = slabs.allocate(halves) }
+  }
+
+  for chunk in chunks { expect slabs.free(chunk * chunk_size) is not none }
+  expect slabs.free((5 + 2 * guess_count) * chunk_size + chunk_size / 2) is none
+
+  // Closing the first slab moves the second, so the guess for it is out of date.
+  expect slabs.free(chunks[0] * chunk_size + chunk_size / 2) is not none
+  expect slabs.close_emptied() == chunks[0]
+  expect slabs.free(chunks[0] * chunk_size + chunk_size / 2) is none
+  expect slabs.free(chunks[1] * chunk_size + chunk_size / 2) is not none
+}
