@@ -28,6 +28,9 @@ pub unique type Task {
 
   // The offsets in other tasks' chunks that this one has freed since the last meeting, in order.
   held: List<Size> = [],
+
+  // Tasks lie side by side in a list. This keeps two of them from sharing a cache line.
+  padding: [u64; 16] = [0; 16],
 }
 
 // Why a request was refused.
