@@ -28,6 +28,7 @@ type Slab {
 
 pub type Slabs {
   by_chunk: Map<Int, Slab> = Map(),
+  most_slabs: Int = 0,  // The map's largest size since it was last trimmed.
 
   // Where a chunk's slab was last found, by the low bits of its number. That spares most frees a
   // search of the map. A guess is checked before it's used, so a stale one does no harm.
@@ -73,6 +74,7 @@ pub fn Slabs.reopen(edit self, class: Class) -> Bool {
 pub fn Slabs.open(edit self, class: Class, chunk: Int) {
   if @by_chunk.put(chunk, Slab { class: u8(class) }) is not none { panic("a chunk has two slabs") }
   @link(Position(@by_chunk.size - 1))
+  @most_slabs = max(@most_slabs, @by_chunk.size)
 }
 
 // Frees the block at an offset and returns its size, or returns none if no live block starts there.
@@ -115,6 +117,15 @@ pub fn Slabs.close_emptied(edit self) -> Int? {
   }
 
   chunk
+}
+
+// Gives back the map's memory once it's far larger than the task needs. Otherwise tasks that took
+// turns to fill the arena would each keep room for all of its slabs.
+pub fn Slabs.trim(edit self, expected_growth: Int) {
+  if @most_slabs <= 4 * (@by_chunk.size + expected_growth) { return }
+  @by_chunk.shrink_to_fit()
+  @emptied.shrink_to_fit()
+  @most_slabs = @by_chunk.size
 }
 
 inline fn Slabs.find(edit self, chunk: Size) -> Position? {

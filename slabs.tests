@@ -69,3 +69,21 @@ test "a wrong guess at a slab's position doesn't free another chunk's block" {
   expect slabs.free(chunks[0] * chunk_size + chunk_size / 2) is none
   expect slabs.free(chunks[1] * chunk_size + chunk_size / 2) is not none
 }
+
+test "trimming waits until the map is far too large, and keeps the slabs that are left" {
+  var slabs = Slabs.new()
+  for chunk in 0..100 {
+    slabs.open(halves, chunk)
+    _ = slabs.allocate(halves)
+  }
+
+  for chunk in 0..98 { _ = slabs.free(chunk * chunk_size) }
+  while slabs.close_emptied() is not none {}
+  slabs.trim(expected_growth: 23)
+  expect slabs.most_slabs == 100
+  slabs.trim(expected_growth: 22)
+  expect slabs.most_slabs == 2
+  for chunk in [99, 98] {
+    expect slabs.allocate(halves) == chunk * chunk_size + chunk_size / 2
+  }
+}

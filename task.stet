@@ -102,6 +102,7 @@ internal fn Task.post_held_frees(edit self, edit inboxes: [List<HeldFree>]) {
     inboxes[@owners.value[offset >> chunk_bits]].push(HeldFree { task: @id, offset })
   }
 
+  @held.shrink_to_fit()  // It keeps room for another round like this one, and no more.
   @held.clear()
 }
 
@@ -122,7 +123,10 @@ internal fn Task.end_round(edit self, edit pool: Runs) -> Need {
 
   // With no task holding the table, the meeting can change it without making a copy.
   @owners = no_owners()
-  @demand.end_round()
+
+  need = @demand.end_round()
+  @slabs.trim(need.demand)
+  need
 }
 
 internal fn Task.begin_round(edit self, supply: [Run], take owners: Owners) {
