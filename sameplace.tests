@@ -176,3 +176,18 @@ test "every task runs even if some fail, and the lowest one's failure is passed 
 
   expect blocks == [0, chunk_size, 2 * chunk_size, 3 * chunk_size]
 }
+
+test "failures say what went wrong" {
+  var allocator = Allocator.new(2, 2), messages = List<Text>()
+  for size in [2 * chunk_size, 3 * chunk_size] {
+    _ = allocator.task(0).allocate(size) catch refusal { messages.push("{refusal}") }
+  }
+
+  for offset in [0, 16] { allocator.task(1).free(offset) }
+  _ = allocator.meet() catch bad { messages.push("{bad}") }
+  expect messages == [
+    "the task has no room for the block until it gets more chunks at a meeting",
+    "the block is larger than the whole arena",
+    "task 1 freed offset 0, where no live block starts; task 1 freed offset 16, where no live block starts",
+  ]
+}
