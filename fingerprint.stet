@@ -21,6 +21,12 @@ pub data Difference { meeting: Size, tasks: List<Int> }
 
 // Compares two runs' fingerprints, each listed from its first meeting on.
 pub fn first_difference(first: [Fingerprint], second: [Fingerprint]) -> Difference? {
+  claim (result is none) == (first == second)
+  claim if result is some(found) {
+    first[..found.meeting] == second[..found.meeting]
+      and first.get(found.meeting) != second.get(found.meeting)
+  }
+
   shared = min(first.size, second.size)
   for meeting in 0..shared {
     if first[meeting] != second[meeting] {

@@ -44,6 +44,10 @@ fn hand_out(edit pool: Runs, shares: [Size], edit supplies: [List<Run>]) {
 
 fn even_shares(available: Size, task_count: Size) -> List<Size> {
   require task_count > 0
+  claim result.size == task_count
+  claim every share in result {
+    available / task_count <= share <= available / task_count + 1
+  }
 
   List.filled_by(task_count, id => available / task_count + Int(id < available % task_count))
 }
@@ -51,9 +55,30 @@ fn even_shares(available: Size, task_count: Size) -> List<Size> {
 // Meets every demand if it can. Otherwise it meets the small ones, and splits the rest evenly among
 // the large, so that a greedy task can't starve a modest one.
 fn fair_shares(available: Size, demands: [Size]) -> List<Size> {
+  claim result.size == demands.size and result.sum() <= available
+  claim every id, share in result { share <= demands[id] }
+  claim if demands.sum() <= available { result == demands } else { result.sum() == available }
+
+  // A task that goes short is at most one chunk behind any other, however much that one asked for.
+  claim every id, share in result {
+    if share < demands[id] {
+      every other in result { other <= share + 1 }
+    }
+  }
+
   level = highest_level(available, demands)
   var shares = List<Size>(), left = available - total_up_to(level, demands)
-  for demand in demands {
+  spec left_over = left
+  proof raising_the_level(level, demands)
+
+  for at, demand in demands {
+    invariant shares.size == at
+      and left == max(left_over - demands[..at].count(other => other > level), 0)
+    invariant shares.sum() + left == demands[..at].sum(other => min(other, level)) + left_over
+    invariant every id, share in shares {
+      min(demands[id], level) <= share <= min(demands[id], level + 1)
+    }
+
     extra = Int(demand > level and left > 0)
     shares.push(min(demand, level) + extra)
     left -= extra
@@ -64,6 +89,9 @@ fn fair_shares(available: Size, demands: [Size]) -> List<Size> {
 
 // Returns the highest limit, up to `available`, at which all the limited demands can be met.
 fn highest_level(available: Size, demands: [Size]) -> Size {
+  claim result <= available and total_up_to(result, demands) <= available
+  claim result == available or total_up_to(result + 1, demands) > available
+
   var low = 0, high = available
   while low < high {
     middle = high - (high - low) / 2
@@ -74,3 +102,8 @@ fn highest_level(available: Size, demands: [Size]) -> Size {
 }
 
 fn total_up_to(level: Int, demands: [Size]) -> Int { demands.sum(demand => min(demand, level)) }
+
+proof fn raising_the_level(level: Int, demands: [Size]) {
+  claim demands.sum(demand => min(demand, level + 1))
+    == demands.sum(demand => min(demand, level)) + demands.count(demand => demand > level)
+}
