@@ -74,6 +74,13 @@ pub fn Task.allocate(edit self, size: Size) -> Int fails Refusal uses nothing {
 // Frees the block that starts at `offset`. This task's own block can be reused at once. Another
 // task's stays live until the next meeting, which is also when a mistake in that offset is found.
 pub fn Task.free(edit self, offset: Int) fails BadFree uses nothing {
+  // Freeing another task's block always works, and only makes a note for the meeting.
+  claim if 0 <= offset < @arena_size() and @owners.value[offset / chunk_size] != @id {
+    succeeds and @held == old @held + [offset] and @has_same_blocks_as(old self)
+  }
+
+  claim if fails { @held == old @held }
+
   @recorder.note_free_call(offset)
   if not 0 <= offset < @arena_size() { fail BadFree { task: @id, offset } }
 
@@ -207,4 +214,10 @@ fn Task.release_large(edit self, offset: Size) -> Int? {
 
 fn Task.close_emptied_slabs(edit self) {
   while @slabs.close_emptied() is some(chunk) { @spare.add(Run { start: chunk, end: chunk + 1 }) }
+}
+
+spec fn Task.has_same_blocks_as(self, other: Task) -> Bool {
+  identical(@slabs, other.slabs)
+    and identical(@large_blocks, other.large_blocks)
+    and identical(@spare, other.spare)
 }
