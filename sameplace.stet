@@ -51,7 +51,8 @@ pub fn Allocator.new(chunk_count: Count, task_count: Count) -> Allocator {
 
 pub fn Allocator.task_count(self) -> Int { @tasks.size }
 
-// Returns a task, to make calls as it from the current thread.
+// Returns a task, to make calls as it from the current thread. It only works in this allocator, so
+// don't swap it with another's.
 pub fn Allocator.task(self, id: Int) -> edit Task {
   require 0 <= id < @task_count()
 
@@ -87,6 +88,11 @@ pub fn Allocator.run<State: Any, E: Owned>(
 // Ends a round. The blocks that tasks have freed for each other go back to their owners, and then
 // the chunks that hold no live block are shared out again, by each task's recent demand.
 pub fn Allocator.meet(edit self) -> Fingerprint fails BadFrees {
+  // A chunk that changes hands holds no live block.
+  tested claim every chunk, owner in old @owners.value {
+    @owners.value[chunk] == owner or not @tasks[owner].has_live_block_in(chunk)
+  }
+
   frees = @return_held_frees()
 
   var pool = Runs.new(), needs = List<Need>()

@@ -186,3 +186,7 @@ inline fn Slab.release(edit self, slot: Int) {
   @full_words &= ~(u64(1) << (slot >> 6))
   @live_count -= 1
 }
+
+pub spec fn Slabs.has_live_block_in(self, chunk: Int) -> Bool {
+  @by_chunk.get(chunk) is some(slab) and any word in slab.live { word != 0 }
+}

@@ -63,6 +63,10 @@ internal fn Task.new(id: Int) -> Task { Task { id, owners: no_owners() } }
 
 // Returns the offset of a new block of at least `size` bytes.
 pub fn Task.allocate(edit self, size: Size) -> Int fails Refusal uses nothing {
+  tested claim if succeeds {
+    (old self).size_at(result) is none and @size_at(result) is some(usable) and usable >= size
+  }
+
   if size > chunk_size { return @allocate_large(size) }
 
   class = sizes.class_of(size)
@@ -220,4 +224,9 @@ spec fn Task.has_same_blocks_as(self, other: Task) -> Bool {
   identical(@slabs, other.slabs)
     and identical(@large_blocks, other.large_blocks)
     and identical(@spare, other.spare)
+}
+
+internal spec fn Task.has_live_block_in(self, chunk: Int) -> Bool {
+  @slabs.has_live_block_in(chunk)
+    or any offset, length in @large_blocks { 0 <= chunk - offset / chunk_size < length }
 }
