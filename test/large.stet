@@ -1,0 +1,55 @@
+// Runs the optimized allocator at sizes that ordinary tests don't reach.
+
+import sameplace { Allocator, Task, chunk_size }
+
+data Failed { why: Text }
+
+fn insist(holds: Bool, why: Str) {
+  if not holds { fail Failed { why } }
+}
+
+fn fill(edit task: Task, size: Size, edit blocks: List<Int>) {
+  loop {
+    blocks.push(task.allocate(size) catch _ { return })
+  }
+}
+
+// Every task fills its supply, and its neighbor frees it all.
+fn fill_and_free(chunk_count: Int, task_count: Int, size: Size) {
+  var allocator = Allocator.new(chunk_count, task_count)
+  var batches = List.filled(task_count, List<Int>())
+  allocator.run(edit batches, (edit task, edit batch) => fill(edit task, size, edit batch))
+
+  var next = 0
+  for batch in batches {
+    for block in batch {
+      insist(block == next, "the blocks tile the arena")
+      next += size
+    }
+  }
+
+  insist(next == chunk_count * chunk_size, "the whole arena is used")
+  _ = allocator.meet()
+
+  // Freeing every other block first leaves as many holes as there can be.
+  batches.push(batches.remove(0))
+  for parity in 0..2 {
+    allocator.run(edit batches, (edit task, edit batch) => {
+      for at in parity..batch.size by 2 { task.free(batch[at]) }
+    })
+
+    _ = allocator.meet()
+  }
+
+  // The refusal is what gets the task the whole arena at the next meeting.
+  _ = allocator.task(0).allocate(next) catch _ {}
+  _ = allocator.meet()
+  insist(allocator.task(0).allocate(next) == 0, "the arena is in one piece again")
+}
+
+fn main() {
+  fill_and_free(chunk_count: 1 << 12, task_count: 4, size: 16)  // 256 MiB in 17 million blocks
+  fill_and_free(chunk_count: 1 << 20, task_count: 4, size: 2 * chunk_size)  // 64 GiB
+  fill_and_free(chunk_count: 1 << 14, task_count: 1 << 14, size: 1024)  // A chunk for each task
+  fill_and_free(chunk_count: 1 << 24, task_count: 4, size: 1 << 30)  // 1 TiB
+}
