@@ -1,8 +1,6 @@
 // Size classes. A request of up to one chunk is rounded up to one of a few sizes, and a chunk is
 // cut into slots of just one of those.
 
-import arrays
-
 pub const chunk_bits = 16
 pub const chunk_size = 1 << chunk_bits
 pub const smallest_block = 16
@@ -23,11 +21,16 @@ const block_sizes: [u32; class_count] = [
   65536,
 ]
 
-const slot_counts: [u32; class_count] = arrays.map(block_sizes, size => chunk_size / size)
+const slot_counts = for_each_class(size => chunk_size / size)
 
 // 2^32 divided by each size, rounded up, so that a free multiplies where it would divide.
-const reciprocals: [u32; class_count] =
-  arrays.map(block_sizes, size => u32((1 << 32).ceil_div(Int(size))))
+const reciprocals = for_each_class(size => (1 << 32).ceil_div(size))
+
+fn for_each_class(from_size: fn(Int) -> Int) -> [u32; class_count] {
+  var column = [u32(0); class_count]
+  for class, size in block_sizes { column[class] = u32(from_size(size)) }
+  column
+}
 
 pub fn block_size(class: Class) -> Int { block_sizes[class] }
 

@@ -1,7 +1,6 @@
 // One task's part of the arena. Its calls touch nothing but its own fields, which is why they need
 // no lock, and why nothing that another task does can change their answers.
 
-import hint
 import ./demand { Demand }
 import ./recorder { Recorder }
 import ./runs { Run, Runs }
@@ -157,8 +156,6 @@ fn no_owners() -> Owners { Frozen.of([]) }
 fn Task.arena_size(self) -> Int { @owners.value.size << chunk_bits }
 
 fn Task.allocate_in_new_slab(edit self, class: Class, size: Size) -> Int fails Refusal {
-  hint.no_inline()
-
   if not @slabs.reopen(class) {
     run = @spare.take_best_fit(1) else {
       @demand.note_refused_small(class)
@@ -174,8 +171,6 @@ fn Task.allocate_in_new_slab(edit self, class: Class, size: Size) -> Int fails R
 }
 
 fn Task.allocate_large(edit self, size: Size) -> Int fails Refusal {
-  hint.no_inline()
-
   if size > @arena_size() {
     @recorder.note_refused(size)
     fail :too_large
@@ -207,8 +202,6 @@ inline fn Task.release(edit self, offset: Size) -> Bool {
 }
 
 fn Task.release_large(edit self, offset: Size) -> Int? {
-  hint.no_inline()
-
   length = try @large_blocks.swap_remove(offset)
   start = offset >> chunk_bits
   @spare.add(Run { start, end: start + length })
