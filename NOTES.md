@@ -18,3 +18,22 @@
 6. A task that needs more gets more at the next meeting, if there's any to spare.
 7. Two runs that did the same have the same fingerprints, and two that didn't differ at the first
    meeting after they parted.
+
+## Other rules
+- Sizes are rounded up to a multiple of 16 up to 128 bytes, then to one of four steps in each
+  doubling up to 32 KiB, and then to whole chunks. A size of 0 gets 16 bytes.
+- A block that's larger than a chunk needs neighboring chunks, so it can be refused although the
+  task has enough scattered ones. Blocks are never moved.
+- A round's demand is how far the task's used chunks rose, plus the chunks that its refused requests
+  would have filled. Each retry counts again, and a `:too_large` request doesn't count. A meeting
+  goes by the highest demand of the last four rounds.
+- A meeting first gives each task that was just refused one run for its largest refused block, if
+  there's one left. Which task goes first moves on by one at each meeting. Then it meets demands,
+  the smallest in full if it can't meet all, and then it splits what's left evenly.
+- Each owner gets its held frees by the id of the task that made them, and then in the order of that
+  task's calls. `BadFrees` lists the bad ones by owner, and then in that order.
+- A stale free of an offset that has been handed out again frees the new block, as in C.
+- A fingerprint's `calls` cover one round, and differ even if the layout comes out the same, as when
+  a block is allocated and freed again.
+- There are from 1 to 2^32 - 1 chunks, and likewise tasks. A count outside that range, a size outside
+  0 to 2^56, an unknown task id or the wrong number of states is the caller's bug, and panics.
