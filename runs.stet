@@ -1,29 +1,77 @@
 // A set of spare chunks, kept as runs of neighbors so that its cost doesn't grow with the arena.
 
-import sorted { SortedMap, SortedSet }
+import sorted { SortedMap }
 
 // The chunks from `start` up to but not including `end`.
 pub data Run { start: Int, end: Int }
 
 pub fn Run.length(self) -> Int { @end - @start }
 
-// No two runs touch, since `add` joins them.
+pub spec fn Run.has(self, chunk: Int) -> Bool { @start <= chunk < @end }
+
 pub type Runs {
   starts_by_end: SortedMap<Int, Int> = SortedMap.new(),
-  by_length: SortedSet<(Int, Int)> = SortedSet.new(),  // Each run's length and start.
+
+  // Each run's length and start. It would be a SortedSet, but that has no claims to build on.
+  by_length: SortedMap<(Int, Int), ()> = SortedMap.new(),
   pub readonly chunk_count: Int = 0,
 }
+  claim @starts_by_end.is_valid() and @by_length.is_valid()
+  claim @chunk_count == @starts_by_end.entries().sum(run => run.key - run.value)
 
-pub fn Runs.new() -> Runs { Runs {} }
+  // No run is empty, and no two overlap or touch.
+  claim every run in @starts_by_end.entries() { 0 <= run.value < run.key }
+  claim every low in @starts_by_end.entries() {
+    every high in @starts_by_end.entries() {
+      if low.key < high.key { low.key < high.value }
+    }
+  }
+
+  // The two maps have the same runs.
+  claim every run in @starts_by_end.entries() { @by_length.has((run.key - run.value, run.value)) }
+  claim every run in @by_length.entries() {
+    (length, start) = run.key
+    0 < length and start + length <= Int.max_value() and @starts_by_end.get(start + length) == start
+  }
+
+pub spec fn Runs.has(self, chunk: Int) -> Bool {
+  any run in @starts_by_end.entries() { run.value <= chunk < run.key }
+}
+
+pub spec fn Runs.has_run_of(self, length: Int) -> Bool {
+  any run in @starts_by_end.entries() { run.key - run.value >= length }
+}
+
+pub proof fn count_is_zero_only_if_empty(runs: Runs) {
+  claim runs.chunk_count >= 0
+  claim (runs.chunk_count > 0) == runs.has_run_of(1)
+  claim every chunk: Int {
+    if runs.has(chunk) { runs.chunk_count > 0 }
+  }
+}
+
+pub fn Runs.new() -> Runs {
+  claim result.chunk_count == 0 and every chunk: Int { not result.has(chunk) }
+
+  Runs {}
+}
 
 // Returns the runs in address order.
 pub fn Runs.list(self) -> List<Run> {
+  claim every chunk: Int {
+    @has(chunk) == any run in result { run.has(chunk) }
+  }
+
+  claim result.sum(run => run.end - run.start) == @chunk_count
+
   @starts_by_end.iter().map((end, start) => Run { start, end })
 }
 
 // Adds chunks, none of which may be in the set already.
 pub fn Runs.add(edit self, run: Run) {
-  require run.start < run.end
+  require 0 <= run.start < run.end
+  claim every chunk: Int { @has(chunk) == ((old self).has(chunk) or run.has(chunk)) }
+  claim @chunk_count == old @chunk_count + run.end - run.start
 
   var joined = run
   if @first_ending_after(run.start) is some(next) {
@@ -46,8 +94,14 @@ pub fn Runs.add(edit self, run: Run) {
 // those. That leaves the long runs for the large blocks.
 pub fn Runs.take_best_fit(edit self, length: Int) -> Run? {
   require length > 0
+  claim (result is not none) == (old self).has_run_of(length)
+  claim if result is some(run) {
+    run.end - run.start == length and @is_rest_of(old self, run)
+  } else {
+    identical(self, old self)
+  }
 
-  (found, start) = try @by_length.iter().at_least((length, 0)).first()
+  (found, start) = (try @by_length.iter().at_least((length, 0)).first()).key
   @remove(Run { start, end: start + found })
   if found > length { @insert(Run { start: start + length, end: start + found }) }
   Run { start, end: start + length }
@@ -56,23 +110,63 @@ pub fn Runs.take_best_fit(edit self, length: Int) -> Run? {
 // Takes the best fit, or if no run is that long, all of the longest.
 pub fn Runs.take_up_to(edit self, length: Int) -> Run? {
   require length > 0
+  claim (result is none) == (old @chunk_count == 0)
+  claim if result is some(run) {
+    0 < run.end - run.start <= length and @is_rest_of(old self, run)
+  } else {
+    identical(self, old self)
+  }
 
-  longest = (try @by_length.last()).0
+  longest = (try @by_length.last()).key.0
   @take_best_fit(min(length, longest))
 }
 
+// `taken` was all in `before`, and this is what's left without it.
+pub spec fn Runs.is_rest_of(self, before: Runs, taken: Run) -> Bool {
+  @chunk_count == before.chunk_count - (taken.end - taken.start)
+    and (every chunk: Int {
+      if taken.has(chunk) { before.has(chunk) }
+    })
+    and (every chunk: Int { @has(chunk) == (before.has(chunk) and not taken.has(chunk)) })
+}
+
 fn Runs.first_ending_after(self, chunk: Int) -> Run? {
+  claim if result is some(run) { chunk < run.end and @starts_by_end.get(run.end) == run.start }
+  claim every other in @starts_by_end.entries() {
+    if chunk < other.key { result is some(run) and run.end <= other.key }
+  }
+
   entry = try @starts_by_end.iter().greater_than(chunk).first()
   Run { start: entry.value, end: entry.key }
 }
 
 fn Runs.insert(edit self, run: Run) {
+  proved require 0 <= run.start < run.end
+  proved require every other in @starts_by_end.entries() {
+    other.key < run.start or run.end < other.value
+  }
+
+  claim every end: Int {
+    @starts_by_end.get(end)
+      == if end == run.end { some(run.start) } else { (old @starts_by_end).get(end) }
+  }
+
+  claim every chunk: Int { @has(chunk) == ((old self).has(chunk) or run.has(chunk)) }
+  claim @chunk_count == old @chunk_count + run.end - run.start
+
   _ = @starts_by_end.put(run.end, run.start)
-  _ = @by_length.add((run.length(), run.start))
+  _ = @by_length.put((run.length(), run.start), ())
   @chunk_count += run.length()
 }
 
 fn Runs.remove(edit self, run: Run) {
+  proved require @starts_by_end.get(run.end) == run.start
+  claim every end: Int {
+    @starts_by_end.get(end) == if end == run.end { none } else { (old @starts_by_end).get(end) }
+  }
+
+  claim @is_rest_of(old self, run)
+
   _ = @starts_by_end.remove(run.end)
   _ = @by_length.remove((run.length(), run.start))
   @chunk_count -= run.length()
