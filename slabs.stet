@@ -3,27 +3,23 @@
 // Nothing is stored in the arena itself, so a program that overruns a block can't change where
 // later blocks go.
 
-import ./sizes { Class, chunk_bits, chunk_size, class_count, smallest_block }
+import ./sizes { Class, chunk_bits, chunk_size, class_count }
+import ./slots { Slots }
 
 // A slab's position in the map of slabs.
 type Position = u32
 
 const nowhere: Position = 0xffff_ffff
 const guess_count = 1024
-const words_per_slab = chunk_size / smallest_block / 64
 
 type Slab {
   class: u8 where it < class_count,
-  live_count: u16 = 0,
 
   // Its neighbors in its class's list, while it has both a live block and a free slot.
   previous: Position = nowhere,
   next: Position = nowhere,
 
-  // `live` has a bit for each slot, and `full_words` has one for each word of `live` that's all
-  // ones, so the lowest free slot is found without a search.
-  full_words: u64 = 0,
-  live: [u64; words_per_slab] = [0; words_per_slab],
+  live: Slots = Slots.new(),
 }
 
 pub type Slabs {
@@ -56,8 +52,8 @@ pub inline fn Slabs.allocate(edit self, class: Class) -> Int? {
   if position == nowhere { return none }
 
   edit slab = @by_chunk.value_at(position)
-  slot = slab.take_lowest_slot()
-  if slab.live_count == sizes.slot_count(class) { @unlink(position) }
+  slot = slab.live.take_lowest()
+  if slab.live.count == sizes.slot_count(class) { @unlink(position) }
   (@by_chunk.key_at(position) << chunk_bits) + slot * sizes.block_size(class)
 }
 
@@ -83,11 +79,11 @@ pub inline fn Slabs.free(edit self, offset: Size) -> Int? {
   edit slab = @by_chunk.value_at(position)
   class = slab.class
   slot = try sizes.slot_at(class, offset % chunk_size)
-  if not slab.is_live(slot) { return none }
+  if not slab.live.contains(slot) { return none }
 
-  was_full = slab.live_count == sizes.slot_count(class)
-  slab.release(slot)
-  if slab.live_count == 0 {
+  was_full = slab.live.count == sizes.slot_count(class)
+  slab.live.release(slot)
+  if slab.live.count == 0 {
     if not was_full { @unlink(position) }
     @emptied.push(offset >> chunk_bits)
   } else if was_full {
@@ -101,14 +97,14 @@ pub inline fn Slabs.free(edit self, offset: Size) -> Int? {
 pub fn Slabs.size_at(self, offset: Size) -> Int? {
   slab = try @by_chunk.get(offset >> chunk_bits)
   slot = try sizes.slot_at(slab.class, offset % chunk_size)
-  if slab.is_live(slot) { sizes.block_size(slab.class) } else { none }
+  if slab.live.contains(slot) { sizes.block_size(slab.class) } else { none }
 }
 
 // Drops a slab that has no live block, and returns its chunk.
 pub fn Slabs.close_emptied(edit self) -> Int? {
   chunk = try @emptied.pop()
   position = @by_chunk.position(chunk) else panic("an emptied chunk has a slab")
-  if @by_chunk.value_at(position).live_count > 0 { panic("an emptied slab has a live block") }
+  if @by_chunk.value_at(position).live.count > 0 { panic("an emptied slab has a live block") }
   @by_chunk.swap_remove(chunk)
 
   // The map has moved its last slab into the gap, so that slab's list has to follow it.
@@ -168,25 +164,8 @@ fn Slabs.unlink(edit self, position: Position) {
 
 fn Slab.links(self) -> (Class, Position, Position) { (@class, @previous, @next) }
 
-fn Slab.is_listed(self) -> Bool { 0 < @live_count < sizes.slot_count(@class) }
-
-fn Slab.is_live(self, slot: Int) -> Bool { ((@live[slot >> 6] >> (slot & 63)) & 1) == 1 }
-
-inline fn Slab.take_lowest_slot(edit self) -> Int {
-  word = (~@full_words).trailing_zeros()
-  bit = (~@live[word]).trailing_zeros()
-  @live[word] |= u64(1) << bit
-  @full_words |= u64(@live[word] == u64.max_value()) << word
-  @live_count += 1
-  word * 64 + bit
-}
-
-inline fn Slab.release(edit self, slot: Int) {
-  @live[slot >> 6] &= ~(u64(1) << (slot & 63))
-  @full_words &= ~(u64(1) << (slot >> 6))
-  @live_count -= 1
-}
+fn Slab.is_listed(self) -> Bool { 0 < @live.count < sizes.slot_count(@class) }
 
 pub spec fn Slabs.has_live_block_in(self, chunk: Int) -> Bool {
-  @by_chunk.get(chunk) is some(slab) and any word in slab.live { word != 0 }
+  @by_chunk.get(chunk) is some(slab) and slab.live.count > 0
 }
