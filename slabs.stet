@@ -57,20 +57,26 @@ pub inline fn Slabs.allocate(edit self, class: Class) -> Int? {
   (@by_chunk.key_at(position) << chunk_bits) + slot * sizes.block_size(class)
 }
 
-// Gives a class the slab that was emptied last, and returns false if there's none.
-pub fn Slabs.reopen(edit self, class: Class) -> Bool {
-  chunk = @emptied.pop() else return false
+// Gives a class the slab that was emptied last, if there is one, and allocates its first slot.
+pub fn Slabs.reopen(edit self, class: Class) -> Int? {
+  chunk = try @emptied.pop()
   position = @by_chunk.position(chunk) else panic("an emptied chunk has a slab")
-  @by_chunk.value_at(position).class = u8(class)
-  @link(Position(position))
-  true
+  edit slab = @by_chunk.value_at(position)
+  slab.class = u8(class)
+  _ = slab.live.take_lowest()
+  if slab.is_listed() { @link(Position(position)) }
+  chunk << chunk_bits
 }
 
-// Gives a class a new slab, in a chunk that has none.
-pub fn Slabs.open(edit self, class: Class, chunk: Int) {
+// Gives a class a new slab, in a chunk that has none, and allocates its first slot.
+pub fn Slabs.open(edit self, class: Class, chunk: Int) -> Int {
   if @by_chunk.put(chunk, Slab { class: u8(class) }) is not none { panic("a chunk has two slabs") }
-  @link(Position(@by_chunk.size - 1))
+  position = @by_chunk.size - 1
+  edit slab = @by_chunk.value_at(position)
+  _ = slab.live.take_lowest()
+  if slab.is_listed() { @link(Position(position)) }
   @most_slabs = max(@most_slabs, @by_chunk.size)
+  chunk << chunk_bits
 }
 
 // Frees the block at an offset and returns its size, or returns none if no live block starts there.

@@ -4,23 +4,22 @@ test "a slab hands out each of its slots in order, and then has no room" {
   class = each(0..class_count)
   size = sizes.block_size(class)
   var slabs = Slabs.new()
-  slabs.open(class, 3)
-  for slot in 0..chunk_size / size { expect slabs.allocate(class) == 3 * chunk_size + slot * size }
+  expect slabs.open(class, 3) == 3 * chunk_size
+  for slot in 1..chunk_size / size { expect slabs.allocate(class) == 3 * chunk_size + slot * size }
   expect slabs.allocate(class) is none
 }
 
 test "the lowest free slot is used first" {
   var slabs = Slabs.new()
-  slabs.open(0, 0)
-  for _ in 0..4096 { _ = slabs.allocate(0) }
+  _ = slabs.open(0, 0)
+  for _ in 1..4096 { _ = slabs.allocate(0) }
   for offset in [65_520, 1024, 40_000] { expect slabs.free(offset) == 16 }
   for offset in [1024, 40_000, 65_520] { expect slabs.allocate(0) == offset }
 }
 
 test "only the start of a live block can be freed" {
   var slabs = Slabs.new()
-  slabs.open(2, 0)
-  expect slabs.allocate(2) == 0 and slabs.allocate(2) == 48
+  expect slabs.open(2, 0) == 0 and slabs.allocate(2) == 48
 
   // 65,520 is a multiple of 48, but it's in the scrap after the last slot.
   for offset in [1, 16, 96, 65_520, chunk_size] { expect slabs.free(offset) is none }
@@ -30,19 +29,18 @@ test "only the start of a live block can be freed" {
 
 test "an emptied slab can serve another class" {
   var slabs = Slabs.new()
-  slabs.open(0, 7)
-  _ = slabs.free(try slabs.allocate(0))
+  _ = slabs.free(slabs.open(0, 7))
   expect slabs.used_chunks() == 0 and slabs.allocate(0) is none
-  expect slabs.reopen(halves) and not slabs.reopen(halves)
-  expect slabs.allocate(halves) == 7 * chunk_size
+  expect slabs.reopen(halves) == 7 * chunk_size and slabs.reopen(halves) is none
+  expect slabs.allocate(halves) == 7 * chunk_size + chunk_size / 2
 }
 
 test "a list keeps its order when one of its slabs is moved to fill a gap" {
   order = each([1, 2, 3], [1, 3, 2], [3, 1, 2])
   var slabs = Slabs.new()
   for chunk in 0..4 {
-    slabs.open(halves, chunk)
-    for _ in 0..2 { _ = slabs.allocate(halves) }
+    _ = slabs.open(halves, chunk)
+    _ = slabs.allocate(halves)
   }
 
   for chunk in order { _ = slabs.free(chunk * chunk_size) }
@@ -56,8 +54,8 @@ test "a wrong guess at a slab's position doesn't free another chunk's block" {
   chunks = [5, 5 + guess_count]
   var slabs = Slabs.new()
   for chunk in chunks {
-    slabs.open(halves, chunk)
-    for _ in 0..2 { _ = slabs.allocate(halves) }
+    _ = slabs.open(halves, chunk)
+    _ = slabs.allocate(halves)
   }
 
   for chunk in chunks { expect slabs.free(chunk * chunk_size) is not none }
@@ -72,11 +70,7 @@ test "a wrong guess at a slab's position doesn't free another chunk's block" {
 
 test "trimming waits until the map is far too large, and keeps the slabs that are left" {
   var slabs = Slabs.new()
-  for chunk in 0..100 {
-    slabs.open(halves, chunk)
-    _ = slabs.allocate(halves)
-  }
-
+  for chunk in 0..100 { _ = slabs.open(halves, chunk) }
   for chunk in 0..98 { _ = slabs.free(chunk * chunk_size) }
   while slabs.close_emptied() is not none {}
   slabs.trim(expected_growth: 23)

@@ -156,7 +156,7 @@ fn no_owners() -> Owners { Frozen.of([]) }
 fn Task.arena_size(self) -> Int { @owners.value.size << chunk_bits }
 
 fn Task.allocate_in_new_slab(edit self, class: Class, size: Size) -> Int fails Refusal {
-  if not @slabs.reopen(class) {
+  offset = @slabs.reopen(class) else {
     run = @spare.take_best_fit(1) else {
       @demand.note_refused_small(class)
       @recorder.note_refused(size)
@@ -167,7 +167,7 @@ fn Task.allocate_in_new_slab(edit self, class: Class, size: Size) -> Int fails R
   }
 
   @demand.note_use(@used_chunks())
-  @slabs.allocate(class) else panic("a new slab has room")
+  offset
 }
 
 fn Task.allocate_large(edit self, size: Size) -> Int fails Refusal {
