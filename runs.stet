@@ -123,7 +123,8 @@ pub fn Runs.take_up_to(edit self, length: Int) -> Run? {
 
 // `taken` was all in `before`, and this is what's left without it.
 pub spec fn Runs.is_rest_of(self, before: Runs, taken: Run) -> Bool {
-  @chunk_count == before.chunk_count - (taken.end - taken.start)
+  0 <= taken.start < taken.end
+    and @chunk_count == before.chunk_count - (taken.end - taken.start)
     and (every chunk: Int {
       if taken.has(chunk) { before.has(chunk) }
     })

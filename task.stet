@@ -1,7 +1,10 @@
 // One task's part of the arena. Its calls touch nothing but its own fields, which is why they need
 // no lock, and why nothing that another task does can change their answers.
 
+part proofs/task
+
 import ./demand { Demand }
+import ./large { LargeBlocks }
 import ./recorder { Recorder }
 import ./runs { Run, Runs }
 import ./sharing { Need }
@@ -16,11 +19,7 @@ pub unique type Task {
   pub readonly id: Int,
   owners: Owners,
   slabs: Slabs = Slabs.new(),
-
-  // The number of chunks in each block that's larger than one, by the block's offset.
-  large_blocks: Map<Int, Int> = Map(),
-  large_chunks: Int = 0,
-
+  large: LargeBlocks = LargeBlocks.new(),
   spare: Runs = Runs.new(),
   demand: Demand = Demand.new(),
   recorder: Recorder = Recorder.new(),
@@ -30,6 +29,45 @@ pub unique type Task {
 
   // Tasks lie side by side in a list. This keeps two of them from sharing a cache line.
   padding: [u64; 16] = [0; 16],
+}
+  // Only a meeting changes which chunks a task has.
+  claim every method except [end_round, begin_round] {
+    if (old self).is_valid() { @is_valid() and @has_same_chunks_as(old self) }
+  }
+
+// No chunk has two uses. This can't be a claim on the type, because a caller who swapped tasks
+// between two allocators would break it at their next meetings.
+internal spec fn Task.is_valid(self) -> Bool {
+  @large.are_apart() and every chunk: Int {
+    Int(@slabs.has_slab(chunk)) + Int(@large.has(chunk)) + Int(@spare.has(chunk)) <= 1
+  }
+}
+
+// The size of this task's live block that starts at `offset`, if there is one.
+internal spec fn Task.block_at(self, offset: Int) -> Int? {
+  @slabs.block_at(offset) else @large.block_at(offset)
+}
+
+// Whether this is one of the task's chunks, in use or spare.
+internal spec fn Task.holds(self, chunk: Int) -> Bool {
+  @slabs.has_slab(chunk) or @large.has(chunk) or @spare.has(chunk)
+}
+
+internal spec fn Task.has_same_chunks_as(self, other: Task) -> Bool {
+  @id == other.id
+    and identical(@owners, other.owners)
+    and every chunk: Int { @holds(chunk) == other.holds(chunk) }
+}
+
+internal spec fn Task.has_same_blocks_as(self, other: Task) -> Bool {
+  every offset: Int { @block_at(offset) == other.block_at(offset) }
+}
+
+// This has a block at `offset` that `fewer` lacks, and all of the same others.
+internal spec fn Task.has_one_more_than(self, fewer: Task, offset: Int) -> Bool {
+  fewer.block_at(offset) is none
+    and @block_at(offset) is not none
+    and every other: Int { other == offset or @block_at(other) == fewer.block_at(other) }
 }
 
 // Why a request was refused.
@@ -62,9 +100,15 @@ internal fn Task.new(id: Int) -> Task { Task { id, owners: no_owners() } }
 
 // Returns the offset of a new block of at least `size` bytes.
 pub fn Task.allocate(edit self, size: Size) -> Int fails Refusal uses nothing {
-  tested claim if succeeds {
-    (old self).size_at(result) is none and @size_at(result) is some(usable) and usable >= size
+  claim @held == old @held
+  claim if succeeds and (old self).is_valid() {
+    @has_one_more_than(old self, result) and @block_at(result) is some(usable) and usable >= size
   }
+
+  claim if fails { @has_same_blocks_as(old self) }
+
+  // A request of up to a chunk is only refused if the task has no spare chunk.
+  claim if fails and size <= chunk_size { (old self).spare_chunks() == 0 }
 
   if size > chunk_size { return @allocate_large(size) }
 
@@ -79,10 +123,23 @@ pub fn Task.allocate(edit self, size: Size) -> Int fails Refusal uses nothing {
 pub fn Task.free(edit self, offset: Int) fails BadFree uses nothing {
   // Freeing another task's block always works, and only makes a note for the meeting.
   claim if 0 <= offset < @arena_size() and @owners.value[offset / chunk_size] != @id {
-    succeeds and @held == old @held + [offset] and @has_same_blocks_as(old self)
+    succeeds and @held == old @held + [offset] and @has_same_layout_as(old self)
   }
 
-  claim if fails { @held == old @held }
+  // Freeing its own block removes that one, and works just if there is one.
+  claim if (old self).is_valid()
+      and 0 <= offset < @arena_size()
+      and @owners.value[offset / chunk_size] == @id {
+    @held == old @held
+      and if succeeds {
+        (old self).has_one_more_than(self, offset)
+      } else {
+        (old self).block_at(offset) is none
+      }
+  }
+
+  claim if not 0 <= offset < @arena_size() { fails }
+  claim if fails { @held == old @held and @has_same_blocks_as(old self) }
 
   @recorder.note_free_call(offset)
   if not 0 <= offset < @arena_size() { fail BadFree { task: @id, offset } }
@@ -96,12 +153,14 @@ pub fn Task.free(edit self, offset: Int) fails BadFree uses nothing {
 
 // Returns the usable size of this task's live block that starts at `offset`, if there is one.
 pub fn Task.size_at(self, offset: Int) -> Int? {
+  claim result == @block_at(offset)
+
   if offset < 0 { return none }
-  @slabs.size_at(offset) else ((try @large_blocks.get(offset)) * chunk_size)
+  @slabs.size_at(offset) else @large.size_at(offset)
 }
 
 // The number of this task's chunks that hold a live block.
-pub fn Task.used_chunks(self) -> Int { @slabs.used_chunks() + @large_chunks }
+pub fn Task.used_chunks(self) -> Int { @slabs.used_chunks() + @large.chunk_count }
 
 // The number of this task's chunks that hold none.
 pub fn Task.spare_chunks(self) -> Int { @spare.chunk_count + @slabs.emptied_chunks() }
@@ -156,6 +215,15 @@ fn no_owners() -> Owners { Frozen.of([]) }
 fn Task.arena_size(self) -> Int { @owners.value.size << chunk_bits }
 
 fn Task.allocate_in_new_slab(edit self, class: Class, size: Size) -> Int fails Refusal {
+  claim @held == old @held
+  claim if succeeds and (old self).is_valid() {
+    @has_one_more_than(old self, result) and @block_at(result) == sizes.block_size(class)
+  }
+
+  claim if fails {
+    @has_same_blocks_as(old self) and (old self).spare_chunks() == 0
+  }
+
   offset = @slabs.reopen(class) else {
     run = @spare.take_best_fit(1) else {
       @demand.note_refused_small(class)
@@ -171,6 +239,13 @@ fn Task.allocate_in_new_slab(edit self, class: Class, size: Size) -> Int fails R
 }
 
 fn Task.allocate_large(edit self, size: Size) -> Int fails Refusal {
+  claim @held == old @held
+  claim if succeeds and (old self).is_valid() {
+    @has_one_more_than(old self, result) and @block_at(result) is some(usable) and usable >= size
+  }
+
+  claim if fails { @has_same_blocks_as(old self) }
+
   if size > @arena_size() {
     @recorder.note_refused(size)
     fail :too_large
@@ -186,9 +261,7 @@ fn Task.allocate_large(edit self, size: Size) -> Int fails Refusal {
     fail :out_of_chunks
   }
 
-  offset = run.start << chunk_bits
-  @large_blocks[offset] = length
-  @large_chunks += length
+  offset = @large.add(run)
   @demand.note_use(@used_chunks())
   @recorder.note_allocated(offset, length * chunk_size, size)
   offset
@@ -196,30 +269,40 @@ fn Task.allocate_large(edit self, size: Size) -> Int fails Refusal {
 
 // Frees one of this task's own blocks, and returns false if none starts at `offset`.
 inline fn Task.release(edit self, offset: Size) -> Bool {
+  claim @held == old @held
+  claim if not result { @has_same_blocks_as(old self) and @block_at(offset) is none }
+  claim if result and (old self).is_valid() { (old self).has_one_more_than(self, offset) }
+
   size = @slabs.free(offset) else @release_large(offset) else return false
   @recorder.note_released(offset, size)
   true
 }
 
 fn Task.release_large(edit self, offset: Size) -> Int? {
-  length = try @large_blocks.swap_remove(offset)
-  start = offset >> chunk_bits
-  @spare.add(Run { start, end: start + length })
-  @large_chunks -= length
-  length * chunk_size
+  run = try @large.remove(offset)
+  @spare.add(run)
+  run.length() * chunk_size
 }
 
 fn Task.close_emptied_slabs(edit self) {
-  while @slabs.close_emptied() is some(chunk) { @spare.add(Run { start: chunk, end: chunk + 1 }) }
+  claim @has_same_blocks_as(old self) and @held == old @held
+  claim @slabs.emptied_chunks() == 0
+
+  loop {
+    invariant if (old self).is_valid() { @is_valid() and @has_same_chunks_as(old self) }
+    invariant @has_same_blocks_as(old self)
+
+    chunk = @slabs.close_emptied() else return
+    @spare.add(Run { start: chunk, end: chunk + 1 })
+  }
 }
 
-spec fn Task.has_same_blocks_as(self, other: Task) -> Bool {
+spec fn Task.has_same_layout_as(self, other: Task) -> Bool {
   identical(@slabs, other.slabs)
-    and identical(@large_blocks, other.large_blocks)
+    and identical(@large, other.large)
     and identical(@spare, other.spare)
 }
 
 internal spec fn Task.has_live_block_in(self, chunk: Int) -> Bool {
-  @slabs.has_live_block_in(chunk)
-    or any offset, length in @large_blocks { 0 <= chunk - offset / chunk_size < length }
+  @slabs.has_live_block_in(chunk) or @large.has(chunk)
 }
