@@ -37,8 +37,9 @@ test "a bad free is refused, and frees nothing" {
   freed = task.allocate(100)
   task.free(freed)
 
-  offset =
-    each(freed, small + 16, large + 16, large + chunk_size, 7 * chunk_size, 8 * chunk_size, -1)
+  inside = [freed, small + 16, large + 16, large + chunk_size, 7 * chunk_size]
+  outside = [8 * chunk_size, -1, Int.max_value(), Int.min_value()]
+  offset = each(inside[..] + outside)
   expect task.free(offset) fails BadFree { task: 0, offset }
   expect task.size_at(offset) is none
   expect task.size_at(small) == 32 and task.size_at(large) == 2 * chunk_size

@@ -176,9 +176,10 @@ pub inline fn Slabs.free(edit self, offset: Size) -> Int? {
 }
 
 // Returns the size of the live block that starts at an offset, if there is one.
-pub fn Slabs.size_at(self, offset: Size) -> Int? {
+pub fn Slabs.size_at(self, offset: Int) -> Int? {
   claim result == @block_at(offset)
 
+  if offset < 0 { return none }
   slab = try @by_chunk.get(offset >> chunk_bits)
   slot = try sizes.slot_at(slab.class, offset % chunk_size)
   if slab.live.contains(slot) { sizes.block_size(slab.class) } else { none }

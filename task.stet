@@ -155,7 +155,6 @@ pub fn Task.free(edit self, offset: Int) fails BadFree uses nothing {
 pub fn Task.size_at(self, offset: Int) -> Int? {
   claim result == @block_at(offset)
 
-  if offset < 0 { return none }
   @slabs.size_at(offset) else @large.size_at(offset)
 }
 
