@@ -9,6 +9,12 @@ pub fn Run.length(self) -> Int { @end - @start }
 
 pub spec fn Run.has(self, chunk: Int) -> Bool { @start <= chunk < @end }
 
+pub spec fn covers(runs: [Run], chunk: Int) -> Bool {
+  any run in runs { run.has(chunk) }
+}
+
+pub spec fn total_length(runs: [Run]) -> Int { runs.sum(run => run.end - run.start) }
+
 pub type Runs {
   starts_by_end: SortedMap<Int, Int> = SortedMap.new(),
 
@@ -58,11 +64,8 @@ pub fn Runs.new() -> Runs {
 
 // Returns the runs in address order.
 pub fn Runs.list(self) -> List<Run> {
-  claim every chunk: Int {
-    @has(chunk) == any run in result { run.has(chunk) }
-  }
-
-  claim result.sum(run => run.end - run.start) == @chunk_count
+  claim every chunk: Int { @has(chunk) == covers(result, chunk) }
+  claim total_length(result) == @chunk_count
 
   @starts_by_end.iter().map((end, start) => Run { start, end })
 }

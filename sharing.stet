@@ -1,6 +1,6 @@
 // Decides which spare chunks each task gets at a meeting.
 
-import ./runs { Run, Runs }
+import ./runs { Run, Runs, covers, total_length }
 
 // What a task's past calls say about its next round. Both are numbers of chunks.
 pub data Need { demand: Size = 0, longest_refused: Size = 0 }
@@ -8,13 +8,19 @@ pub data Need { demand: Size = 0, longest_refused: Size = 0 }
 // Deals out all of the pool, and returns each task's runs.
 pub fn deal(take pool: Runs, needs: [Need], first_in_turn: Int) -> List<List<Run>> {
   require 0 <= first_in_turn < needs.size
+  claim result.size == needs.size
+  claim is_dealt(pool, result)
 
+  spec whole = pool
   var supplies = List.filled(needs.size, List<Run>())
   var demands = needs.map(need => need.demand)
 
   // Refused blocks come first, whole and in turn. If they only got fair shares, two tasks that each
   // need over half of the pool would be refused forever.
   for turn in 0..needs.size {
+    invariant supplies.size == needs.size and demands.size == needs.size
+    invariant is_partly_dealt(whole, pool, supplies)
+
     id = (first_in_turn + turn) % needs.size
     length = needs[id].longest_refused
     if length > 0 and pool.take_best_fit(length) is some(run) {
@@ -23,18 +29,41 @@ pub fn deal(take pool: Runs, needs: [Need], first_in_turn: Int) -> List<List<Run
     }
   }
 
-  hand_out(edit pool, fair_shares(pool.chunk_count, demands), edit supplies)
+  hand_out(edit pool, fair_shares(pool.chunk_count, demands), edit supplies, proof_only(whole))
 
   // The surplus is split evenly, since nothing says which task will be the next to grow.
-  hand_out(edit pool, even_shares(pool.chunk_count, needs.size), edit supplies)
+  hand_out(edit pool, even_shares(pool.chunk_count, needs.size), edit supplies, proof_only(whole))
+  proof runs.count_is_zero_only_if_empty(pool)
   supplies
 }
 
 // Gives each task its share in as few runs as it can.
-fn hand_out(edit pool: Runs, shares: [Size], edit supplies: [List<Run>]) {
+fn hand_out(edit pool: Runs, shares: [Size], edit supplies: [List<Run>], whole: ProofOnly<Runs>) {
+  proved require is_partly_dealt(whole, pool, supplies) and shares.size == supplies.size
+  claim is_partly_dealt(whole, pool, supplies)
+  claim pool.chunk_count == old pool.chunk_count - shares.sum()
+  claim every id, share in shares {
+    total_length(supplies[id]) == total_length((old supplies)[id]) + share
+  }
+
   for id, share in shares {
+    invariant is_partly_dealt(whole, pool, supplies)
+    invariant pool.chunk_count == old pool.chunk_count - shares[..id].sum()
+    invariant every other in 0..shares.size {
+      total_length(supplies[other])
+        == total_length((old supplies)[other]) + if other < id { shares[other] } else { 0 }
+    }
+
     var left = share
     while left > 0 {
+      invariant is_partly_dealt(whole, pool, supplies) and left >= 0
+      invariant pool.chunk_count == old pool.chunk_count - shares[..id].sum() - share + left
+      invariant every other in 0..shares.size {
+        total_length(supplies[other])
+          == total_length((old supplies)[other])
+            + if other < id { shares[other] } else if other == id { share - left } else { 0 }
+      }
+
       run = pool.take_up_to(left) else panic("the shares add up to no more than the pool")
       supplies[id].push(run)
       left -= run.length()
@@ -44,7 +73,7 @@ fn hand_out(edit pool: Runs, shares: [Size], edit supplies: [List<Run>]) {
 
 fn even_shares(available: Size, task_count: Size) -> List<Size> {
   require task_count > 0
-  claim result.size == task_count
+  claim result.size == task_count and result.sum() == available
   claim every share in result {
     available / task_count <= share <= available / task_count + 1
   }
@@ -106,4 +135,29 @@ fn total_up_to(level: Int, demands: [Size]) -> Int { demands.sum(demand => min(d
 proof fn raising_the_level(level: Int, demands: [Size]) {
   claim demands.sum(demand => min(demand, level + 1))
     == demands.sum(demand => min(demand, level)) + demands.count(demand => demand > level)
+}
+
+// Each chunk of the pool is in just one task's supply, and no other chunk is in any.
+pub spec fn is_dealt(pool: Runs, supplies: [List<Run>]) -> Bool {
+  are_apart(supplies) and every chunk: Int { pool.has(chunk) == is_supplied(supplies, chunk) }
+}
+
+spec fn is_partly_dealt(whole: Runs, rest: Runs, supplies: [List<Run>]) -> Bool {
+  are_apart(supplies) and every chunk: Int {
+    Int(whole.has(chunk)) == Int(rest.has(chunk)) + Int(is_supplied(supplies, chunk))
+  }
+}
+
+pub spec fn is_supplied(supplies: [List<Run>], chunk: Int) -> Bool {
+  any id in 0..supplies.size { covers(supplies[id], chunk) }
+}
+
+pub spec fn are_apart(supplies: [List<Run>]) -> Bool {
+  every id in 0..supplies.size {
+    every other in 0..supplies.size {
+      every chunk: Int {
+        if covers(supplies[id], chunk) and covers(supplies[other], chunk) { id == other }
+      }
+    }
+  }
 }
