@@ -3,14 +3,14 @@
 
 pub module
 
-part fingerprint
+part fingerprint, proofs/sameplace
 
 import parallel
 
-import ./runs { Run, Runs }
+import ./runs { Run, Runs, covers }
 import ./sharing { Need }
 import ./sizes
-import ./task as tasks { HeldFree, Owners }
+import ./task as tasks { HeldFree, Owners, is_in, is_owner }
 
 // The arena is divided into chunks of this many bytes, and each chunk belongs to one task.
 pub const chunk_size = sizes.chunk_size
@@ -36,8 +36,35 @@ pub unique type Allocator {
   pub readonly meeting_count: Size = 0,
 }
 
+// Each task has exactly the chunks that the table says are its own, and gives each one use. It's
+// not a claim on the type, since a caller could break it by swapping two tasks.
+pub spec fn Allocator.is_valid(self) -> Bool {
+  every id, task in @tasks {
+    task.id == id
+      and task.is_valid()
+      and task.has_table(@owners)
+      and every chunk: Int { task.holds(chunk) == is_owner(@owners.value, chunk, id) }
+  } and every owner in @owners.value { owner < @tasks.size }
+}
+
+pub spec fn Allocator.chunk_count(self) -> Int { @owners.value.size }
+
+// Whether a task has freed this offset of another's since the last meeting.
+pub spec fn Allocator.is_held(self, offset: Int) -> Bool {
+  any task in @tasks { task.has_held(offset) }
+}
+
+// The size of the task's live block that starts at `offset`, if it has one.
+pub spec fn Allocator.block_at(self, id: Int, offset: Int) -> Int? {
+  if 0 <= id < @tasks.size { @tasks[id].block_at(offset) } else { none }
+}
+
 // Makes an allocator for `chunk_count * chunk_size` bytes, and divides them evenly among the tasks.
 pub fn Allocator.new(chunk_count: Count, task_count: Count) -> Allocator {
+  claim result.is_valid()
+    and result.task_count() == task_count
+    and result.chunk_count() == chunk_count
+
   var allocator = Allocator {
     tasks: List.filled_by(task_count, id => Task.new(id)),
     owners: Frozen.of(List.filled(chunk_count, u32(0))),
@@ -88,15 +115,15 @@ pub fn Allocator.run<State: Any, E: Owned>(
 // Ends a round. The blocks that tasks have freed for each other go back to their owners, and then
 // the chunks that hold no live block are shared out again, by each task's recent demand.
 pub fn Allocator.meet(edit self) -> Fingerprint fails BadFrees {
-  // A chunk that changes hands holds no live block.
-  tested claim every chunk, owner in old @owners.value {
-    @owners.value[chunk] == owner or not @tasks[owner].has_live_block_in(chunk)
-  }
+  claim @task_count() == (old self).task_count() and @chunk_count() == (old self).chunk_count()
+  claim every offset: Int { not @is_held(offset) }
+
+  // It frees the blocks whose frees were held, and forgets no other.
+  claim if (old self).is_valid() { @is_valid() and @has_unheld_blocks_of(old self) }
 
   frees = @return_held_frees()
 
-  var pool = Runs.new(), needs = List<Need>()
-  for edit task in @tasks { needs.push(task.end_round(edit pool)) }
+  (pool, needs) = @end_rounds()
   @distribute(pool, needs)
 
   fingerprint = @take_fingerprint()
@@ -108,29 +135,155 @@ pub fn Allocator.meet(edit self) -> Fingerprint fails BadFrees {
 // Each owner gets its blocks back in a fixed order: by the id of the task that freed them, and then
 // in the order of that task's calls.
 fn Allocator.return_held_frees(edit self) -> List<BadFree> {
-  var inboxes = List.filled(@tasks.size, List<HeldFree>())
-  for edit task in @tasks { task.post_held_frees(edit inboxes) }
+  claim @tasks.size == old @tasks.size and identical(@owners, old @owners)
+  claim if (old self).is_valid() { @is_valid() and @has_unheld_blocks_of(old self) }
+  claim every offset: Int { not @is_held(offset) }
 
+  inboxes = @post_held_frees()
+  spec posted = self
   var bad = List.filled(@tasks.size, List<BadFree>())
   edit all = @tasks[..]
-  parallel.each_index(all.size, id => { bad[id] = all[id].apply_held_frees(inboxes[id]) })
+  parallel.each_index(all.size, id => {
+    invariant every later in id..all.size { identical(all[later], posted.tasks[later]) }
+    invariant every done in 0..id { all[done].has_applied(posted.tasks[done], inboxes[done]) }
+
+    bad[id] = all[id].apply_held_frees(inboxes[id])
+  })
+
+  prove every task in posted.tasks {
+    every offset: Int {
+      if posted.is_valid() and task.block_at(offset) is not none { task.holds(offset / chunk_size) }
+    }
+  } by {
+    tasks.block_is_in_held_chunks(task, offset, offset)
+  }
+
   bad.flatten()
 }
 
-fn Allocator.distribute(edit self, take pool: Runs, needs: [Need]) {
-  supplies = sharing.deal(pool, needs, first_in_turn: @meeting_count % @tasks.size)
-  @owners.edit_value(owners => {
-    for id, supply in supplies {
-      for run in supply { owners[run.start..run.end].fill(u32(id)) }
+fn Allocator.post_held_frees(edit self) -> List<List<HeldFree>> {
+  claim @has_same_blocks_as(old self)
+    and identical(@owners, old @owners)
+    and result.size == @tasks.size
+  claim every offset: Int { not @is_held(offset) }
+  claim if (old self).is_valid() {
+    @is_valid() and every id, inbox in result {
+      every offset: Int {
+        is_in(inbox, offset)
+          == ((old self).is_held(offset) and is_owner(@owners.value, offset / chunk_size, id))
+      }
     }
-  })
+  }
 
-  for id, edit task in @tasks { task.begin_round(supplies[id], @owners) }
+  var inboxes = List.filled(@tasks.size, List<HeldFree>())
+  for at, edit task in @tasks {
+    invariant inboxes.size == @tasks.size
+    invariant every later in at..@tasks.size { identical(@tasks[later], (old @tasks)[later]) }
+    invariant every done in 0..at { @tasks[done].has_posted((old @tasks)[done]) }
+    invariant if (old self).is_valid() {
+      every id, inbox in inboxes {
+        every offset: Int {
+          is_in(inbox, offset)
+            == ((any done in 0..at { (old @tasks)[done].has_held(offset) })
+              and is_owner(@owners.value, offset / chunk_size, id))
+        }
+      }
+    }
+
+    task.post_held_frees(edit inboxes)
+  }
+
+  inboxes
+}
+
+// Takes every chunk that holds no live block, and returns those and what each task needs.
+fn Allocator.end_rounds(edit self) -> (Runs, List<Need>) {
+  claim @has_same_blocks_as(old self)
+    and @has_same_held_as(old self)
+    and identical(@owners, old @owners)
+    and result.1.size == @tasks.size
+  claim if (old self).is_valid() { @is_ready_for(result.0) }
+
+  var pool = Runs.new(), needs = List<Need>()
+  for at, edit task in @tasks {
+    invariant needs.size == at
+    invariant every later in at..@tasks.size { identical(@tasks[later], (old @tasks)[later]) }
+    invariant every done in 0..at { @tasks[done].has_ended((old @tasks)[done]) }
+    invariant if (old self).is_valid() {
+      every chunk: Int {
+        pool.has(chunk)
+          == (0 <= chunk < @owners.value.size
+            and @owners.value[chunk] < at
+            and not @tasks[@owners.value[chunk]].holds(chunk))
+      }
+    }
+
+    needs.push(task.end_round(edit pool))
+  }
+
+  (pool, needs)
+}
+
+fn Allocator.distribute(edit self, take pool: Runs, needs: [Need]) {
+  proved require needs.size == @tasks.size
+  claim @has_same_blocks_as(old self)
+    and @has_same_held_as(old self)
+    and @chunk_count() == (old self).chunk_count()
+  claim if (old self).is_ready_for(pool) { @is_valid() }
+
+  supplies = sharing.deal(pool, needs, first_in_turn: @meeting_count % @tasks.size)
+  @owners.edit_value(owners => note_owners(edit owners, supplies))
+
+  for id, edit task in @tasks {
+    invariant every later in id..@tasks.size { identical(@tasks[later], (old @tasks)[later]) }
+    invariant every done in 0..id {
+      @tasks[done].has_begun((old @tasks)[done], supplies[done], @owners)
+    }
+
+    task.begin_round(supplies[id], @owners)
+  }
+}
+
+fn note_owners(edit owners: [u32], supplies: [List<Run>]) {
+  claim every chunk in 0..owners.size {
+    if sharing.is_supplied(supplies, chunk) {
+      owners[chunk] < supplies.size and covers(supplies[owners[chunk]], chunk)
+    } else {
+      owners[chunk] == (old owners)[chunk]
+    }
+  }
+
+  for id, supply in supplies {
+    invariant every chunk in 0..owners.size {
+      if sharing.is_supplied(supplies[..id], chunk) {
+        owners[chunk] < id and covers(supplies[owners[chunk]], chunk)
+      } else {
+        owners[chunk] == (old owners)[chunk]
+      }
+    }
+
+    spec before = owners
+    for at, run in supply {
+      invariant every chunk in 0..owners.size {
+        owners[chunk] == if covers(supply[..at], chunk) { id } else { Int(before[chunk]) }
+      }
+
+      owners[run.start..run.end].fill(u32(id))
+    }
+  }
 }
 
 fn Allocator.take_fingerprint(edit self) -> Fingerprint {
+  claim @has_same_blocks_as(old self)
+    and @has_same_held_as(old self)
+    and identical(@owners, old @owners)
+  claim if (old self).is_valid() { @is_valid() }
+
   var layout: u64 = 0, calls = List<u64>()
-  for edit task in @tasks {
+  for at, edit task in @tasks {
+    invariant every later in at..@tasks.size { identical(@tasks[later], (old @tasks)[later]) }
+    invariant every done in 0..at { @tasks[done].differs_only_in_hashes((old @tasks)[done]) }
+
     layout = task.hash_layout(layout)
     calls.push(task.take_calls_hash())
   }

@@ -46,7 +46,7 @@ pub type Slabs {
   // and freeing one block over and over doesn't split and join runs.
   emptied: List<Int> = [],
 }
-  claim every chunk, _ in @by_chunk { chunk >= 0 }
+  claim every chunk, _ in @by_chunk { 0 <= chunk * chunk_size <= Int.max_value() }
   claim are_linked(@by_chunk, @with_room, nowhere, false)
 
   // `emptied` has each slab with no live block, once.
@@ -310,7 +310,3 @@ spec fn block_in(class: Class, live: Slots, byte: Int) -> Int? {
 fn Slab.links(self) -> (Class, Position, Position) { (@class, @previous, @next) }
 
 fn Slab.is_listed(self) -> Bool { 0 < @live.count < sizes.slot_count(@class) }
-
-pub spec fn Slabs.has_live_block_in(self, chunk: Int) -> Bool {
-  @by_chunk.get(chunk) is some(slab) and slab.live.count > 0
-}

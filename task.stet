@@ -6,7 +6,7 @@ part proofs/task
 import ./demand { Demand }
 import ./large { LargeBlocks }
 import ./recorder { Recorder }
-import ./runs { Run, Runs }
+import ./runs { Run, Runs, covers, total_length }
 import ./sharing { Need }
 import ./sizes { Class, chunk_bits, chunk_size }
 import ./slabs { Slabs }
@@ -96,7 +96,12 @@ BadFree is Shown {
 // A free that waits for a meeting, and the task that made it.
 pub data HeldFree { task: Int, offset: Size }
 
-internal fn Task.new(id: Int) -> Task { Task { id, owners: no_owners() } }
+internal fn Task.new(id: Int) -> Task {
+  claim result.id == id and result.is_valid() and result.held.is_empty()
+  claim every chunk: Int { not result.holds(chunk) }
+
+  Task { id, owners: no_owners() }
+}
 
 // Returns the offset of a new block of at least `size` bytes.
 pub fn Task.allocate(edit self, size: Size) -> Int fails Refusal uses nothing {
@@ -166,7 +171,25 @@ pub fn Task.spare_chunks(self) -> Int { @spare.chunk_count + @slabs.emptied_chun
 
 // Moves each held free to the inbox of the task that owns its chunk.
 internal fn Task.post_held_frees(edit self, edit inboxes: [List<HeldFree>]) {
-  for offset in @held {
+  claim @has_posted(old self) and inboxes.size == old inboxes.size
+  claim every id in 0..inboxes.size {
+    every offset: Int {
+      is_in(inboxes[id], offset)
+        == (is_in((old inboxes)[id], offset)
+          or ((old self).has_held(offset) and @sees_owner(offset / chunk_size, id)))
+    }
+  }
+
+  for at, offset in @held {
+    invariant every id in 0..inboxes.size {
+      every other: Int {
+        is_in(inboxes[id], other)
+          == (is_in((old inboxes)[id], other)
+            or (@held[..at].any(earlier => earlier == other)
+              and @sees_owner(other / chunk_size, id)))
+      }
+    }
+
     inboxes[@owners.value[offset >> chunk_bits]].push(HeldFree { task: @id, offset })
   }
 
@@ -176,8 +199,17 @@ internal fn Task.post_held_frees(edit self, edit inboxes: [List<HeldFree>]) {
 
 // Frees the blocks that other tasks have freed, and returns the frees that matched no live block.
 internal fn Task.apply_held_frees(edit self, inbox: [HeldFree]) -> List<BadFree> {
+  claim @has_applied(old self, inbox)
+
   var bad = List<BadFree>()
-  for free in inbox {
+  for at, free in inbox {
+    invariant if (old self).is_valid() {
+      @is_valid() and @has_same_chunks_as(old self) and every offset: Int {
+        @block_at(offset)
+          == if is_in(inbox[..at], offset) { none } else { (old self).block_at(offset) }
+      }
+    }
+
     if not @release(free.offset) { bad.push(BadFree { task: free.task, offset: free.offset }) }
   }
 
@@ -186,19 +218,50 @@ internal fn Task.apply_held_frees(edit self, inbox: [HeldFree]) -> List<BadFree>
 
 // Moves every chunk that holds no live block to the pool, and returns what the task needs next.
 internal fn Task.end_round(edit self, edit pool: Runs) -> Need {
+  claim @has_ended(old self)
+  claim if (old self).is_valid() {
+    every chunk: Int {
+      pool.has(chunk) == ((old pool).has(chunk) or ((old self).holds(chunk) and not @holds(chunk)))
+    }
+  }
+
   @close_emptied_slabs()
-  for run in replace(edit @spare, Runs.new()).list() { pool.add(run) }
+  spare = replace(edit @spare, Runs.new()).list()
+  for at, run in spare {
+    invariant every chunk: Int {
+      pool.has(chunk) == ((old pool).has(chunk) or covers(spare[..at], chunk))
+    }
+
+    pool.add(run)
+  }
 
   // With no task holding the table, the meeting can change it without making a copy.
   @owners = no_owners()
 
   need = @demand.end_round()
   @slabs.trim(need.demand)
+  prove every chunk: Int {
+    if @is_valid() { @holds(chunk) == @has_live_block_in(chunk) }
+  } by {
+    used_chunks_have_blocks(self, chunk)
+  }
+
   need
 }
 
 internal fn Task.begin_round(edit self, supply: [Run], take owners: Owners) {
-  for run in supply { @spare.add(run) }
+  claim @has_begun(old self, supply, owners)
+
+  for at, run in supply {
+    invariant every chunk: Int {
+      @spare.has(chunk) == ((old @spare).has(chunk) or covers(supply[..at], chunk))
+    }
+
+    invariant @spare.chunk_count == old @spare.chunk_count + total_length(supply[..at])
+
+    @spare.add(run)
+  }
+
   @owners = owners
   @demand.begin_round(@used_chunks())
 }
@@ -303,5 +366,25 @@ spec fn Task.has_same_layout_as(self, other: Task) -> Bool {
 }
 
 internal spec fn Task.has_live_block_in(self, chunk: Int) -> Bool {
-  @slabs.has_live_block_in(chunk) or @large.has(chunk)
+  any offset: Int {
+    @block_at(offset) is some(size)
+      and offset < (chunk + 1) * chunk_size
+      and chunk * chunk_size < offset + size
+  }
+}
+
+internal spec fn Task.is_spare(self, chunk: Int) -> Bool { @spare.has(chunk) }
+
+internal spec fn Task.has_held(self, offset: Int) -> Bool { @held.any(held => held == offset) }
+
+internal spec fn Task.has_table(self, owners: Owners) -> Bool { identical(@owners, owners) }
+
+spec fn Task.sees_owner(self, chunk: Int, id: Int) -> Bool { is_owner(@owners.value, chunk, id) }
+
+internal spec fn is_owner(owners: [u32], chunk: Int, id: Int) -> Bool {
+  0 <= chunk < owners.size and owners[chunk] == id
+}
+
+internal spec fn is_in(inbox: [HeldFree], offset: Int) -> Bool {
+  any free in inbox { free.offset == offset }
 }

@@ -21,3 +21,89 @@ pub proof fn blocks_are_apart(task: Task, low: Int, high: Int) {
   slabs.block_is_in_its_slab(task.slabs, high)
   if task.slabs.block_at(high) is not none { slabs.blocks_are_apart(task.slabs, low, high) }
 }
+
+// With its spare chunks gone, each chunk that a task still has holds a live block.
+proof fn used_chunks_have_blocks(task: Task, chunk: Int) {
+  require task.slabs.emptied_chunks() == 0 and every other: Int { not task.spare.has(other) }
+  claim if task.is_valid() { task.holds(chunk) == task.has_live_block_in(chunk) }
+
+  if not task.is_valid() { return }
+  prove every offset: Int {
+    if task.block_at(offset) is some(size)
+        and offset < (chunk + 1) * chunk_size
+        and chunk * chunk_size < offset + size {
+      task.holds(chunk)
+    }
+  } by {
+    slabs.block_is_in_its_slab(task.slabs, offset)
+  }
+
+  if task.slabs.has_slab(chunk) {
+    offset = task.slabs.some_block_in(chunk)
+    slabs.block_is_in_its_slab(task.slabs, offset)
+    prove task.block_at(offset) is not none
+  }
+
+  prove every offset: Int {
+    if task.large.block_at(offset) is not none {
+      task.block_at(offset) == task.large.block_at(offset)
+    }
+  } by {
+    slabs.block_is_in_its_slab(task.slabs, offset)
+  }
+}
+
+// These say what each stage of a meeting does to a task, given how it was before.
+
+internal spec fn Task.has_same_held_as(self, other: Task) -> Bool { @held == other.held }
+
+internal spec fn Task.has_posted(self, before: Task) -> Bool {
+  @held.is_empty()
+    and @has_same_blocks_as(before)
+    and if before.is_valid() { @is_valid() and @has_same_chunks_as(before) }
+}
+
+internal spec fn Task.has_applied(self, before: Task, inbox: [HeldFree]) -> Bool {
+  @held == before.held
+    and if before.is_valid() {
+      @is_valid() and @has_same_chunks_as(before) and every offset: Int {
+        @block_at(offset) == if is_in(inbox, offset) { none } else { before.block_at(offset) }
+      }
+    }
+}
+
+internal spec fn Task.has_ended(self, before: Task) -> Bool {
+  @id == before.id
+    and @held == before.held
+    and @has_same_blocks_as(before)
+    and @spare_chunks() == 0
+    and if before.is_valid() {
+      @is_valid()
+        and (every chunk: Int { @holds(chunk) == @has_live_block_in(chunk) })
+        and (every chunk: Int {
+          if @holds(chunk) { before.holds(chunk) }
+        })
+    }
+}
+
+internal spec fn Task.has_begun(self, before: Task, supply: [Run], owners: Owners) -> Bool {
+  @id == before.id
+    and @held == before.held
+    and @has_same_blocks_as(before)
+    and identical(@owners, owners)
+    and (every chunk: Int {
+      @holds(chunk) == (before.holds(chunk) or covers(supply, chunk))
+    })
+    and (every chunk: Int {
+      if covers(supply, chunk) { @is_spare(chunk) }
+    })
+    and @spare_chunks() == before.spare_chunks() + total_length(supply)
+    and if before.is_valid()
+        and every chunk: Int { not (before.holds(chunk) and covers(supply, chunk)) } {
+          @is_valid()
+        }
+}
+
+internal spec fn Task.differs_only_in_hashes(self, other: Task) -> Bool {
+  identical(self, Task { ..other, recorder: @recorder })
+}
