@@ -59,6 +59,10 @@ pub spec fn Allocator.block_at(self, id: Int, offset: Int) -> Int? {
   if 0 <= id < @tasks.size { @tasks[id].block_at(offset) } else { none }
 }
 
+pub spec fn Allocator.is_in_block(self, id: Int, offset: Int, byte: Int) -> Bool {
+  @block_at(id, offset) is some(size) and offset <= byte < offset + size
+}
+
 // Makes an allocator for `chunk_count * chunk_size` bytes, and divides them evenly among the tasks.
 pub fn Allocator.new(chunk_count: Count, task_count: Count) -> Allocator {
   claim result.is_valid()
@@ -120,6 +124,22 @@ pub fn Allocator.meet(edit self) -> Fingerprint fails BadFrees {
 
   // It frees the blocks whose frees were held, and forgets no other.
   claim if (old self).is_valid() { @is_valid() and @has_unheld_blocks_of(old self) }
+
+  // So every byte of a block that's still live stays in a chunk of the same task.
+  claim every id: Int {
+    every offset: Int {
+      every byte: Int {
+        if (old self).is_valid() and (old self).is_in_block(id, offset, byte) {
+          (old self).is_held(offset) or @owner_of(byte) == id
+        }
+      }
+    }
+  } by {
+    block_is_in_own_chunks(self, id, offset, byte)
+  }
+
+  // No chunk is lost: each one either holds a live block or is spare.
+  claim if (old self).is_valid() { @has_no_idle_chunk() }
 
   frees = @return_held_frees()
 
@@ -202,7 +222,7 @@ fn Allocator.end_rounds(edit self) -> (Runs, List<Need>) {
     and @has_same_held_as(old self)
     and identical(@owners, old @owners)
     and result.1.size == @tasks.size
-  claim if (old self).is_valid() { @is_ready_for(result.0) }
+  claim if (old self).is_valid() { @is_ready_for(result.0) and @has_no_idle_chunk() }
 
   var pool = Runs.new(), needs = List<Need>()
   for at, edit task in @tasks {
@@ -230,6 +250,7 @@ fn Allocator.distribute(edit self, take pool: Runs, needs: [Need]) {
     and @has_same_held_as(old self)
     and @chunk_count() == (old self).chunk_count()
   claim if (old self).is_ready_for(pool) { @is_valid() }
+  claim if (old self).has_no_idle_chunk() { @has_no_idle_chunk() }
 
   supplies = sharing.deal(pool, needs, first_in_turn: @meeting_count % @tasks.size)
   @owners.edit_value(owners => note_owners(edit owners, supplies))
@@ -278,6 +299,7 @@ fn Allocator.take_fingerprint(edit self) -> Fingerprint {
     and @has_same_held_as(old self)
     and identical(@owners, old @owners)
   claim if (old self).is_valid() { @is_valid() }
+  claim if (old self).has_no_idle_chunk() { @has_no_idle_chunk() }
 
   var layout: u64 = 0, calls = List<u64>()
   for at, edit task in @tasks {

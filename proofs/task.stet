@@ -95,7 +95,7 @@ internal spec fn Task.has_begun(self, before: Task, supply: [Run], owners: Owner
       @holds(chunk) == (before.holds(chunk) or covers(supply, chunk))
     })
     and (every chunk: Int {
-      if covers(supply, chunk) { @is_spare(chunk) }
+      @is_spare(chunk) == (before.is_spare(chunk) or covers(supply, chunk))
     })
     and @spare_chunks() == before.spare_chunks() + total_length(supply)
     and if before.is_valid()
