@@ -1,6 +1,6 @@
 // Laws about several calls. This file is only here for its proofs, and users can't import it.
 
-import ./sameplace { Allocator, Count, Refusal, Task }
+import ./sameplace { Allocator, BadFree, BadFrees, Count, Fingerprint, Refusal, Task }
 
 pub type Call = allocate(Size) | free(Int)
 pub type Answer = block(Int) | refused(Refusal) | freed | bad_free
@@ -86,8 +86,133 @@ pub fn block_is_not_reused(
   true
 }
 
+// Two schedules of a round in which each task makes the same calls give each task the same answers,
+// and then the same meeting. They leave the same state, so that goes for every later round too.
+pub fn schedule_is_ignored(
+  edit one: Allocator,
+  edit other: Allocator,
+  first: [Turn],
+  second: [Turn],
+) -> Bool {
+  proved require identical(one, other)
+  proved require every id in 0..one.task_count() { calls_of(id, first) == calls_of(id, second) }
+  claim result and identical(one, other)
+
+  answers = take_turns(edit one, first)
+  other_answers = take_turns(edit other, second)
+  prove identical(one.all_tasks(), other.all_tasks())
+  prove identical(one, other)
+  answers == other_answers and meet(edit one) == meet(edit other)
+}
+
+pub data Script { calls: List<Call>, ends_in_failure: Bool, answers: List<Answer> }
+data Stopped { id: Int }
+
+// `run` gives what any schedule of the same calls would, whichever tasks end by failing.
+// - That its threads give the results of a plain loop is the compiler's promise.
+pub fn run_is_like_any_schedule(
+  edit one: Allocator,
+  edit other: Allocator,
+  edit scripts: [Script],
+  turns: [Turn],
+) -> Bool {
+  proved require identical(one, other) and scripts.size == one.task_count()
+  proved require every id, script in scripts { script.calls == calls_of(id, turns) }
+  claim result and identical(one, other)
+
+  run_scripts(edit one, edit scripts)
+  answers = take_turns(edit other, turns)
+  prove identical(one.all_tasks(), other.all_tasks())
+  prove identical(one, other)
+  scripts.map(script => script.answers) == answers and meet(edit one) == meet(edit other)
+}
+
+fn meet(edit allocator: Allocator) -> (Fingerprint, List<BadFree>) {
+  fingerprint = allocator.meet() catch BadFrees { frees, fingerprint: completed } {
+    return (completed, frees)
+  }
+
+  (fingerprint, [])
+}
+
 fn take_turn(edit allocator: Allocator, turn: Turn) -> Answer {
   claim if (old allocator).is_valid() { allocator.is_valid() }
 
   make_call(edit allocator.task(turn.id), turn.call)
+}
+
+// Returns each task's answers.
+fn take_turns(edit allocator: Allocator, turns: [Turn]) -> List<List<Answer>> {
+  claim allocator.differs_only_in_tasks(old allocator) and result.size == allocator.task_count()
+  claim every id, task in allocator.all_tasks() {
+    alone((old allocator).all_tasks()[id], calls_of(id, turns)) is some(end)
+      and identical(task, end.task)
+      and result[id] == end.answers
+  }
+
+  var answers = List.filled(allocator.task_count(), List<Answer>())
+  for at, turn in turns {
+    invariant allocator.differs_only_in_tasks(old allocator)
+      and answers.size == allocator.task_count()
+    invariant every id, task in allocator.all_tasks() {
+      alone((old allocator).all_tasks()[id], calls_of(id, turns[..at])) is some(end)
+        and identical(task, end.task)
+        and answers[id] == end.answers
+    }
+
+    answers[turn.id].push(make_call(edit allocator.task(turn.id), turn.call))
+  }
+
+  answers
+}
+
+fn run_scripts(edit allocator: Allocator, edit scripts: [Script]) {
+  claim allocator.differs_only_in_tasks(old allocator) and scripts.size == allocator.task_count()
+  claim every id, task in allocator.all_tasks() {
+    alone((old allocator).all_tasks()[id], (old scripts)[id].calls) is some(end)
+      and identical(task, end.task)
+      and scripts[id].answers == end.answers
+  }
+
+  allocator.run(edit scripts, (edit task, edit script) => {
+    script.answers = make_calls(edit task, script.calls)
+    if script.ends_in_failure { fail Stopped { id: task.id } }
+  }) catch _ {}
+}
+
+fn make_calls(edit task: Task, calls: [Call]) -> List<Answer> {
+  claim alone(old task, calls) is some(end) and identical(task, end.task) and result == end.answers
+
+  var answers = List<Answer>()
+  for at, call in calls {
+    invariant alone(old task, calls[..at]) is some(end)
+      and identical(task, end.task)
+      and answers == end.answers
+
+    answers.push(make_call(edit task, call))
+  }
+
+  answers
+}
+
+spec fn calls_of(id: Int, turns: [Turn]) -> [Call] {
+  last = turns.last() else return []
+  earlier = calls_of(id, turns[..turns.size - 1])
+  if last.id == id { earlier + [last.call] } else { earlier }
+}
+
+spec data Ending { task: Task, answers: List<Answer> }
+
+// How a task ends up, and what it's told, if it makes these calls with no other task there.
+spec fn alone(task: Task, calls: [Call]) -> Ending? {
+  last = calls.last() else return Ending { task, answers: [] }
+  before = try alone(task, calls[..calls.size - 1])
+  (after, answer) = try after_call(before.task, last)
+  Ending { task: after, answers: before.answers + [answer] }
+}
+
+fn after_call(task: Task, call: Call) -> (Task, Answer)? {
+  var twin = task.twin()
+  answer = make_call(edit twin, call)
+  (twin, answer)
 }

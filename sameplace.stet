@@ -47,6 +47,14 @@ pub spec fn Allocator.is_valid(self) -> Bool {
   } and every owner in @owners.value { owner < @tasks.size }
 }
 
+internal spec fn Allocator.all_tasks(self) -> [Task] { @tasks }
+
+internal spec fn Allocator.differs_only_in_tasks(self, other: Allocator) -> Bool {
+  @tasks.size == other.tasks.size
+    and identical(@owners, other.owners)
+    and @meeting_count == other.meeting_count
+}
+
 pub spec fn Allocator.chunk_count(self) -> Int { @owners.value.size }
 
 // Whether a task has freed this offset of another's since the last meeting.

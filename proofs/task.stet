@@ -107,3 +107,20 @@ internal spec fn Task.has_begun(self, before: Task, supply: [Run], owners: Owner
 internal spec fn Task.differs_only_in_hashes(self, other: Task) -> Bool {
   identical(self, Task { ..other, recorder: @recorder })
 }
+
+// A copy, so that a claim can ask what a call would do. It mustn't reach users.
+internal fn Task.twin(self) -> Task {
+  claim identical(result, self)
+
+  Task {
+    id: @id,
+    owners: @owners,
+    slabs: @slabs,
+    large: @large,
+    spare: @spare,
+    demand: @demand,
+    recorder: @recorder,
+    held: @held,
+    padding: @padding,
+  }
+}
