@@ -1,9 +1,10 @@
 // A slow, plain allocator that shares no code with the real one, and has to give the same answers.
 
-import random
-import sameplace { Allocator, BadFree, chunk_size }
+import sameplace { BadFree, chunk_size }
 
-import ./programs { Answer, Call, ChunkCount, TaskCount, choose_call, make_call, meet }
+import ./programs {
+  Answer, Call, ChunkCount, Program, TaskCount, Turn, crowded_program, make_call, meet,
+}
 
 const nobody = -1
 
@@ -200,16 +201,12 @@ fn Model.make_call(edit self, id: Int, call: Call) -> Answer {
   }
 }
 
-test "the allocator agrees with the plain one" (seed: Int, chunks: ChunkCount, tasks: TaskCount) {
-  var allocator = Allocator.new(chunks, tasks), model = Model.new(chunks, tasks)
-  var rng = random.new(seed), blocks = List<Int>()
-  for _ in 0..12 {
-    for _ in 0..rng.below(40) {
-      id = rng.below(tasks)
-      call = choose_call(edit rng, edit blocks, has_bugs: true)
-      answer = make_call(edit allocator, id, call)
-      expect answer == model.make_call(id, call)
-      if answer is :block(offset) { blocks.push(offset) }
+fn expect_agreement(program: Program) {
+  var allocator = program.new_allocator()
+  var model = Model.new(program.chunk_count, program.task_count)
+  for round in program.rounds {
+    for Turn { id, call } in round {
+      expect make_call(edit allocator, id, call) == model.make_call(id, call)
     }
 
     expect meet(edit allocator).bad_frees == model.meet()
@@ -218,4 +215,8 @@ test "the allocator agrees with the plain one" (seed: Int, chunks: ChunkCount, t
       expect allocator.task(model.owners[offset / chunk_size]).size_at(offset) == size
     }
   }
+}
+
+test "the allocator agrees with the plain one" (seed: Int, chunks: ChunkCount, tasks: TaskCount) {
+  expect_agreement(crowded_program(seed, chunks, tasks, has_bugs: true))
 }

@@ -1,4 +1,4 @@
-// Makes up programs for the other tests to run. The arenas are small, so they often run out.
+// Makes up programs for the other tests to run.
 
 import random
 import sameplace { Allocator, BadFree, BadFrees, Fingerprint, Refusal, chunk_size }
@@ -10,17 +10,69 @@ pub data Meeting { fingerprint: Fingerprint, bad_frees: List<BadFree> }
 pub type ChunkCount = Int where 1 <= it <= 40
 pub type TaskCount = Int where 1 <= it <= 5
 
-// Most frees are of a block in `blocks`, whoever owns it. With `has_bugs`, some are wild or
-// repeated.
-pub fn choose_call(edit rng: random.Rng, edit blocks: List<Int>, has_bugs: Bool) -> Call {
-  if blocks.is_empty() or rng.below(100) < 55 { return :allocate(choose_size(edit rng)) }
+pub data Turn { id: Int, call: Call }
 
-  at = rng.below(blocks.size)
-  if has_bugs and rng.below(8) == 0 {
-    return :free(blocks[at] + (rng.choice([0, 0, 1, 16, chunk_size, -chunk_size]) else 0))
+// Each round ends with a meeting.
+pub data Program { chunk_count: Int, task_count: Int, rounds: List<List<Turn>> }
+
+pub fn Program.new_allocator(self) -> Allocator { Allocator.new(@chunk_count, @task_count) }
+
+// Runs a program as it makes it up, to know which offsets there are to free.
+type Author {
+  program: Program,
+  allocator: Allocator,
+  rng: random.Rng,
+  has_bugs: Bool,  // Whether some frees are wild or repeated.
+  unfreed: List<Int> = [],
+}
+
+fn Author.new(seed: Int, chunk_count: Int, task_count: Int, has_bugs: Bool) -> Author {
+  program = Program { chunk_count, task_count, rounds: [] }
+  Author { allocator: program.new_allocator(), program, rng: random.new(seed), has_bugs }
+}
+
+fn Author.add_round(
+  edit self,
+  calls: Int,
+  percent_allocating: Int,
+  size: fn(edit random.Rng) -> Size,
+) {
+  var turns = List<Turn>()
+  for _ in 0..calls {
+    id = @rng.below(@program.task_count)
+    call: Call = if @unfreed.is_empty() or @rng.below(100) < percent_allocating {
+      :allocate(size(edit @rng))
+    } else {
+      :free(@choose_free())
+    }
+
+    if make_call(edit @allocator, id, call) is :block(offset) { @unfreed.push(offset) }
+    turns.push(Turn { id, call })
   }
 
-  :free(blocks.swap_remove(at))
+  _ = meet(edit @allocator)
+  @program.rounds.push(turns)
+}
+
+// Most frees are of an unfreed block, whoever owns it.
+fn Author.choose_free(edit self) -> Int {
+  at = @rng.below(@unfreed.size)
+  if @has_bugs and @rng.below(8) == 0 {
+    return @unfreed[at] + (@rng.choice([0, 0, 1, 16, chunk_size, -chunk_size]) else 0)
+  }
+
+  @unfreed.swap_remove(at)
+}
+
+// A short program with blocks of every kind, in an arena that often runs out.
+pub fn crowded_program(seed: Int, chunks: ChunkCount, tasks: TaskCount, has_bugs: Bool) -> Program {
+  var author = Author.new(seed, chunks, tasks, has_bugs)
+  for _ in 0..12 {
+    calls = author.rng.below(40)
+    author.add_round(calls, percent_allocating: 55, size: choose_size)
+  }
+
+  author.program
 }
 
 // A few sizes that fill a chunk quickly come up often, so that classes have several slabs.

@@ -3,7 +3,9 @@
 import random
 import sameplace { Allocator, chunk_size }
 
-import ./programs { Answer, Call, ChunkCount, TaskCount, choose_call, make_call, meet }
+import ./programs {
+  Answer, Call, ChunkCount, Program, TaskCount, Turn, crowded_program, make_call, meet,
+}
 
 data Block { offset: Int, size: Int, owner: Int, is_held: Bool = false }
 
@@ -15,28 +17,30 @@ fn Block.chunks(self) -> List<Int> {
 }
 
 test "blocks never overlap, move or leak" (seed: Int, chunks: ChunkCount, tasks: TaskCount) {
-  var allocator = Allocator.new(chunks, tasks), rng = random.new(seed)
+  expect_safe_blocks(crowded_program(seed, chunks, tasks, has_bugs: false))
+}
+
+fn expect_safe_blocks(program: Program) {
+  chunks = program.chunk_count
+  var allocator = program.new_allocator()
 
   // A block that another task has freed stays in `live` until the meeting.
-  var live = List<Block>(), unfreed = List<Int>()
-  for _ in 0..12 {
-    for _ in 0..rng.below(40) {
-      id = rng.below(tasks)
-      call = choose_call(edit rng, edit unfreed, has_bugs: false)
+  var live = List<Block>()
+  for round in program.rounds {
+    for Turn { id, call } in round {
       match (call, make_call(edit allocator, id, call)) {
         (:allocate(size), :block(offset)) => {
           block = Block { offset, size, owner: id }
           expect offset >= 0 and block.end() <= chunks * chunk_size
           expect live.all(other => other.end() <= offset or block.end() <= other.offset)
           live.push(block)
-          unfreed.push(offset)
         }
         (:allocate(size), :refused(why)) => {
           expect (why == :too_large) == (size > chunks * chunk_size)
           expect size > chunk_size or allocator.task(id).spare_chunks() == 0
         }
         (:free(offset), :freed) => {
-          at = try live.find_where(block => block.offset == offset)
+          at = live.find_where(block => block.offset == offset) else panic("the block is live")
           if live[at].owner == id { _ = live.swap_remove(at) } else { live[at].is_held = true }
         }
         else => expect false
@@ -50,7 +54,7 @@ test "blocks never overlap, move or leak" (seed: Int, chunks: ChunkCount, tasks:
   }
 
   // With everything freed, the whole arena can be had as one block.
-  for offset in unfreed { allocator.task(0).free(offset) }
+  for block in live { allocator.task(0).free(block.offset) }
   expect allocator.task(0).allocate(chunks * chunk_size + 1) fails :too_large
   _ = allocator.meet()
   if make_call(edit allocator, 0, :allocate(chunks * chunk_size)) != :block(0) {
@@ -84,16 +88,12 @@ test "any interleaving gives the same answers, even to a program with bad frees"
   chunks: ChunkCount,
   tasks: TaskCount,
 ) {
-  var first = Allocator.new(chunks, tasks), second = Allocator.new(chunks, tasks)
-  var rng = random.new(seed), blocks = List<Int>()
-  for _ in 0..12 {
+  program = crowded_program(seed, chunks, tasks, has_bugs: true)
+  var first = program.new_allocator(), second = program.new_allocator(), rng = random.new(seed)
+  for round in program.rounds {
     var scripts = List.filled(tasks, Deque<(Call, Answer)>()), turns = List<Int>()
-    for _ in 0..rng.below(40) {
-      id = rng.below(tasks)
-      call = choose_call(edit rng, edit blocks, has_bugs: true)
-      answer = make_call(edit first, id, call)
-      if answer is :block(offset) { blocks.push(offset) }
-      scripts[id].push_back((call, answer))
+    for Turn { id, call } in round {
+      scripts[id].push_back((call, make_call(edit first, id, call)))
       turns.push(id)
     }
 
