@@ -3,7 +3,8 @@
 import sameplace { BadFree, chunk_size }
 
 import ./programs {
-  Answer, Call, ChunkCount, Program, TaskCount, Turn, crowded_program, make_call, meet,
+  Answer, Call, ChunkCount, Program, TaskCount, Turn, crowded_program, dense_program, wide_program,
+  make_call, meet,
 }
 
 const nobody = -1
@@ -12,6 +13,7 @@ type Model {
   owners: List<Int>,
   tasks: List<ModelTask>,
   live: Map<Int, Int> = Map(),  // Each block's size, by its offset.
+  sizes_in: List<List<Int>>,    // For each chunk, the sizes of the live blocks in it.
   meetings: Int = 0,
 }
 
@@ -25,7 +27,12 @@ type ModelTask {
 }
 
 fn Model.new(chunks: Int, tasks: Int) -> Model {
-  var model = Model { owners: List.filled(chunks, nobody), tasks: List.filled(tasks, ModelTask {}) }
+  var model = Model {
+    owners: List.filled(chunks, nobody),
+    tasks: List.filled(tasks, ModelTask {}),
+    sizes_in: List.filled(chunks, List<Int>()),
+  }
+
   model.give_in_turns(List.filled(tasks, chunks))
   model
 }
@@ -37,20 +44,15 @@ fn rounded(size: Int) -> Int {
   max(size, 1).round_up(step)
 }
 
-fn Model.sizes_in(self, chunk: Int) -> List<Int> {
-  @live.filter_map((offset, size) => {
-    if offset < (chunk + 1) * chunk_size and chunk * chunk_size < offset + size {
-      size
-    } else {
-      none
-    }
-  })
+fn chunks_of(offset: Int, size: Int) -> List<Int> {
+  first = offset / chunk_size
+  List.filled_by((offset + size).ceil_div(chunk_size) - first, at => first + at)
 }
 
 fn Model.used_chunks(self, id: Int) -> Int {
   var count = 0
   for chunk, owner in @owners {
-    count += Int(owner == id and not @sizes_in(chunk).is_empty())
+    count += Int(owner == id and not @sizes_in[chunk].is_empty())
   }
 
   count
@@ -60,7 +62,7 @@ fn Model.used_chunks(self, id: Int) -> Int {
 fn Model.spare_runs(self, id: Int) -> List<(Int, Int)> {
   var runs = List<(Int, Int)>()
   for chunk, owner in @owners {
-    if owner != id or not @sizes_in(chunk).is_empty() { continue }
+    if owner != id or not @sizes_in[chunk].is_empty() { continue }
     if runs.last() is some((start, length)) and start + length == chunk {
       runs[runs.size - 1].1 += 1
     } else {
@@ -87,8 +89,9 @@ fn Model.allocate(edit self, id: Int, requested: Int) -> Answer {
   var offset = chunk * chunk_size
   while @live.has(offset) { offset += size }
   @live[offset] = size
+  for covered in chunks_of(offset, size) { @sizes_in[covered].push(size) }
 
-  count = @sizes_in(chunk).size
+  count = @sizes_in[chunk].size
   if count == 1 { @tasks[id].with_room.push(chunk) }
   if (count + 1) * size > chunk_size { @tasks[id].with_room.retain(other => other != chunk) }
   used = @used_chunks(id)
@@ -98,7 +101,7 @@ fn Model.allocate(edit self, id: Int, requested: Int) -> Answer {
 
 fn Model.choose_chunk(edit self, id: Int, size: Int) -> Int? {
   if size > chunk_size { @tasks[id].emptied.clear() }
-  if @tasks[id].with_room.last_where(chunk => @sizes_in(chunk).has(size)) is some(chunk) {
+  if @tasks[id].with_room.last_where(chunk => @sizes_in[chunk][0] == size) is some(chunk) {
     return chunk
   }
 
@@ -114,7 +117,8 @@ fn Model.free(edit self, id: Int, offset: Int) -> Answer {
   }
 
   size = @live.swap_remove(offset) else return :bad_free
-  is_empty = @sizes_in(chunk).is_empty()
+  for covered in chunks_of(offset, size) { _ = @sizes_in[covered].pop() }
+  is_empty = @sizes_in[chunk].is_empty()
   edit task = @tasks[id]
   if is_empty {
     task.with_room.retain(other => other != chunk)
@@ -138,7 +142,7 @@ fn Model.meet(edit self) -> List<BadFree> {
   }
 
   for chunk in 0..@owners.size {
-    if @sizes_in(chunk).is_empty() { @owners[chunk] = nobody }
+    if @sizes_in[chunk].is_empty() { @owners[chunk] = nobody }
   }
 
   for edit task in @tasks { task.demands.push(task.demand(@owners.size)) }
@@ -219,4 +223,14 @@ fn expect_agreement(program: Program) {
 
 test "the allocator agrees with the plain one" (seed: Int, chunks: ChunkCount, tasks: TaskCount) {
   expect_agreement(crowded_program(seed, chunks, tasks, has_bugs: true))
+}
+
+test "they agree on full slabs of tiny blocks" (seed: Size) {
+  set_time_limit(120s)
+  expect_agreement(dense_program(seed, has_bugs: true))
+}
+
+test "they agree on more slabs than there are guesses" (seed: Size) {
+  set_time_limit(120s)
+  expect_agreement(wide_program(seed, has_bugs: true))
 }

@@ -75,6 +75,39 @@ pub fn crowded_program(seed: Int, chunks: ChunkCount, tasks: TaskCount, has_bugs
   author.program
 }
 
+// Fills slabs of the smallest blocks, frees about half, and fills the holes.
+pub fn dense_program(seed: Size, has_bugs: Bool) -> Program {
+  var author = Author.new(seed, chunk_count: 6, task_count: 1 + seed % 2, has_bugs)
+  for (calls, percent_allocating) in [
+    (14_000, 95),
+    (6000, 10),
+    (8000, 75),
+    (12_000, 5),
+    (4000, 60),
+  ] {
+    author.add_round(
+      calls,
+      percent_allocating,
+      (edit rng) => rng.choice([16, 16, 16, 16, 16, 48]) else 0,
+    )
+  }
+
+  author.program
+}
+
+// Gives each task over 1,024 slabs, so that some share an entry in its table of guesses.
+pub fn wide_program(seed: Size, has_bugs: Bool) -> Program {
+  tasks = 1 + seed % 2
+  var author = Author.new(seed, chunk_count: 1300 * tasks, task_count: tasks, has_bugs)
+  for (calls, percent_allocating) in [(3000, 90), (1500, 40), (2000, 15), (2000, 70)] {
+    author.add_round(calls * tasks, percent_allocating, (edit rng) => {
+      rng.choice([20_000, 32_768, 32_768, 32_768, chunk_size, chunk_size + 1]) else 0
+    })
+  }
+
+  author.program
+}
+
 // A few sizes that fill a chunk quickly come up often, so that classes have several slabs.
 fn choose_size(edit rng: random.Rng) -> Size {
   match rng.below(10) {
@@ -104,4 +137,46 @@ pub fn meet(edit allocator: Allocator) -> Meeting {
   }
 
   Meeting { fingerprint, bad_frees: [] }
+}
+
+// The other tests rely on the large programs to reach these states.
+
+test "a dense program fills a slab of tiny blocks, and reuses holes all over it" {
+  program = dense_program(each(0, 1), has_bugs: each(false, true))
+  var allocator = program.new_allocator(), full_chunks = Set<Int>(), refilled_words = Set<Int>()
+  for round in program.rounds {
+    for Turn { id, call } in round {
+      :block(offset) = make_call(edit allocator, id, call) else continue
+      if allocator.task(id).size_at(offset) != 16 { continue }
+      if full_chunks.has(offset / chunk_size) { _ = refilled_words.add(offset % chunk_size / 1024) }
+      if offset % chunk_size == chunk_size - 16 { _ = full_chunks.add(offset / chunk_size) }
+    }
+
+    _ = meet(edit allocator)
+  }
+
+  expect refilled_words.size == 64
+}
+
+test "a wide program has a task free small blocks in chunks that share a guess" {
+  program = wide_program(each(0, 1), has_bugs: each(false, true))
+  var allocator = program.new_allocator(), guesses = Map<(Int, Int), Int>(), clashes = 0
+  for round in program.rounds {
+    for Turn { id, call } in round {
+      if call is :free(offset)
+          and allocator.task(id).size_at(offset) is some(size)
+          and size <= chunk_size {
+        chunk = offset / chunk_size
+        if guesses.put((id, chunk % 1024), chunk) is some(earlier) {
+          clashes += Int(earlier != chunk)
+        }
+      }
+
+      _ = make_call(edit allocator, id, call)
+    }
+
+    _ = meet(edit allocator)
+  }
+
+  expect clashes >= 50
 }

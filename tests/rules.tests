@@ -4,7 +4,8 @@ import random
 import sameplace { Allocator, chunk_size }
 
 import ./programs {
-  Answer, Call, ChunkCount, Program, TaskCount, Turn, crowded_program, make_call, meet,
+  Answer, Call, ChunkCount, Program, TaskCount, Turn, crowded_program, dense_program, wide_program,
+  make_call, meet,
 }
 
 data Block { offset: Int, size: Int, owner: Int, is_held: Bool = false }
@@ -20,11 +21,22 @@ test "blocks never overlap, move or leak" (seed: Int, chunks: ChunkCount, tasks:
   expect_safe_blocks(crowded_program(seed, chunks, tasks, has_bugs: false))
 }
 
+test "nor do they in full slabs, or in many" {
+  seed = each(0..4)
+  expect_safe_blocks(
+    if each(true, false) {
+      dense_program(seed, has_bugs: false)
+    } else {
+      wide_program(seed, has_bugs: false)
+    }
+  )
+}
+
 fn expect_safe_blocks(program: Program) {
   chunks = program.chunk_count
   var allocator = program.new_allocator()
 
-  // A block that another task has freed stays in `live` until the meeting.
+  // A block that another task has freed stays in `live` until the meeting. It's in order of offset.
   var live = List<Block>()
   for round in program.rounds {
     for Turn { id, call } in round {
@@ -32,16 +44,19 @@ fn expect_safe_blocks(program: Program) {
         (:allocate(size), :block(offset)) => {
           block = Block { offset, size, owner: id }
           expect offset >= 0 and block.end() <= chunks * chunk_size
-          expect live.all(other => other.end() <= offset or block.end() <= other.offset)
-          live.push(block)
+          at = live.partition_point(other => other.offset < offset)
+          expect at == 0 or live[at - 1].end() <= offset
+          expect at == live.size or block.end() <= live[at].offset
+          live.insert(at, block)
         }
         (:allocate(size), :refused(why)) => {
           expect (why == :too_large) == (size > chunks * chunk_size)
           expect size > chunk_size or allocator.task(id).spare_chunks() == 0
         }
         (:free(offset), :freed) => {
-          at = live.find_where(block => block.offset == offset) else panic("the block is live")
-          if live[at].owner == id { _ = live.swap_remove(at) } else { live[at].is_held = true }
+          at = live.partition_point(block => block.offset < offset)
+          expect live[at].offset == offset
+          if live[at].owner == id { _ = live.remove(at) } else { live[at].is_held = true }
         }
         else => expect false
       }
