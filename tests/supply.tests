@@ -1,0 +1,133 @@
+// Rule 6 in NOTES.md: what a task is sure to get at a meeting. These tests only watch from outside.
+
+import random
+import sameplace { Allocator, chunk_size }
+
+import ./programs {
+  ChunkCount, Program, TaskCount, Turn, crowded_program, dense_program, make_call, meet,
+}
+
+// What one task was seen to do in a round.
+data Round { used_at_start: Int, peak: Int, refused: List<Size> = [] }
+
+// Runs a round and its meeting, and returns what each task did.
+fn watch_round(edit allocator: Allocator, turns: [Turn]) -> List<Round> {
+  var rounds = List.filled_by(allocator.task_count(), id => {
+    used = allocator.task(id).used_chunks()
+    Round { used_at_start: used, peak: used }
+  })
+
+  for Turn { id, call } in turns {
+    answer = make_call(edit allocator, id, call)
+    if call is :allocate(size) and answer == :refused(:out_of_chunks) {
+      rounds[id].refused.push(size)
+    }
+
+    rounds[id].peak = max(rounds[id].peak, allocator.task(id).used_chunks())
+  }
+
+  _ = meet(edit allocator)
+  rounds
+}
+
+// Its refused requests count for what they fill in an arena of their own.
+fn Round.demand(self, chunk_count: Int) -> Int {
+  var roomy = Allocator.new(@refused.sum(size => size / chunk_size + 1) + 1, 1)
+  for size in @refused.filter(size => size <= chunk_size) {
+    _ = roomy.task(0).allocate(size) catch _ { panic("it has a chunk for each") }
+  }
+
+  large = @refused.filter(size => size > chunk_size).sum(size => size.ceil_div(chunk_size))
+  @peak - @used_at_start + roomy.task(0).used_chunks() + min(large, chunk_count)
+}
+
+fn Round.longest_refused(self) -> Int {
+  @refused.map(size => max(size, 1).ceil_div(chunk_size)).max() else 0
+}
+
+fn expect_sure_shares(program: Program) {
+  var allocator = program.new_allocator(), history = List.filled(program.task_count, List<Int>())
+  for turns in program.rounds {
+    rounds = watch_round(edit allocator, turns)
+    for id, round in rounds { history[id].push(round.demand(program.chunk_count)) }
+
+    demands = history.map(past => past.last_items(4).max() else 0)
+    spares = List.filled_by(program.task_count, id => allocator.task(id).spare_chunks())
+    even_part = (spares.sum() - rounds.sum(round => round.longest_refused())) / program.task_count
+    for id, demand in demands {
+      expect spares[id]
+        >= if demands.sum() <= spares.sum() { demand } else { min(demand, even_part) }
+    }
+  }
+}
+
+test "a task gets its demand if there's enough, and otherwise an even part" (
+  seed: Int,
+  chunks: ChunkCount,
+  tasks: TaskCount,
+) {
+  expect_sure_shares(crowded_program(seed, chunks, tasks, has_bugs: true))
+}
+
+test "so it does when its blocks are tiny" {
+  expect_sure_shares(dense_program(each(0..4), has_bugs: true))
+}
+
+type SmallSize = Int where 0 <= it <= chunk_size
+
+test "a task can repeat its refused requests after a meeting, if the arena has room for them" (
+  sizes: List<SmallSize>,
+  id: u8,
+) {
+  // There are far more tasks than chunks, so this one starts with one chunk or none.
+  var allocator = Allocator.new(sizes.size + 1, task_count: 256 + sizes.size)
+  rounds = watch_round(edit allocator, sizes.map(size => Turn { id, call: :allocate(size) }))
+  for size in rounds[id].refused { expect allocator.task(id).allocate(size) succeeds }
+}
+
+test "after any program, tasks that keep asking for a block that would fit all get their turn" (
+  seed: Int,
+  chunks: ChunkCount,
+  tasks: TaskCount,
+) {
+  program = crowded_program(seed, chunks, tasks, has_bugs: true)
+  var allocator = program.new_allocator(), rng = random.new(seed)
+  for turns in program.rounds[..rng.below(6)] { _ = watch_round(edit allocator, turns) }
+
+  room = longest_spare_run(allocator, chunks) * chunk_size
+  if room == 0 { return }
+
+  // They each give the block back at once, so the room is there at every meeting.
+  sizes = List.filled_by(tasks, _ => room - rng.below(room))
+  var served = Set<Int>()
+  for _ in 0..=tasks {
+    for id, size in sizes {
+      :block(offset) = make_call(edit allocator, id, :allocate(size)) else continue
+      allocator.task(id).free(offset)
+      _ = served.add(id)
+    }
+
+    _ = allocator.meet()
+  }
+
+  expect served.size == tasks
+}
+
+// The most neighboring chunks that hold no live block, whoever has them.
+fn longest_spare_run(allocator: Allocator, chunk_count: Int) -> Int {
+  var longest = 0, run = 0, used_up_to = 0
+  for chunk in 0..chunk_count {
+    start = chunk * chunk_size
+    owner = allocator.owner_of(start) else panic("it's inside the arena")
+    for offset in start..start + chunk_size by 16 {
+      size = allocator.task(owner).size_at(offset) else continue
+      used_up_to = offset + size
+      break
+    }
+
+    run = if used_up_to > start { 0 } else { run + 1 }
+    longest = max(longest, run)
+  }
+
+  longest
+}
