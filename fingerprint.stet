@@ -5,7 +5,7 @@ part of sameplace
 pub data Fingerprint {
   meeting: Size,     // The first is 0.
   layout: u64,       // Each task's live blocks and spare chunks, as the meeting left them.
-  calls: List<u64>,  // For each task, its calls in the round before the meeting, and their answers.
+  calls: List<u64>,  // For each task, its calls in the round before, and the blocks that it got.
 }
 
 // It's one line, so that two runs' logs can be compared by diff.

@@ -1,4 +1,10 @@
+import random
 import sameplace { Allocator, Difference, Fingerprint, chunk_size, first_difference }
+
+import ./programs {
+  Answer, Call, ChunkCount, Program, TaskCount, Turn, crowded_program, dense_program, make_call,
+  meet,
+}
 
 type Slip = nothing | extra_block | other_size | brief_block | other_order | refusal | held_free
 
@@ -68,4 +74,108 @@ test "a fingerprint prints as one line" {
   fingerprint = Fingerprint { meeting: 3, layout: 255, calls: [1, 0] }
   expect "{fingerprint}"
     == "meeting 3: layout 00000000000000ff, calls 0000000000000001 0000000000000000"
+}
+
+// All that a fingerprint stands for, written out.
+data Layout { owners: List<Int?>, blocks: List<(Int, Int)> }
+data Snapshot { fingerprint: Fingerprint, layout: Layout, calls: List<List<(Call, Answer)>> }
+
+fn snapshots(program: Program) -> List<Snapshot> {
+  var allocator = program.new_allocator(), taken = List<Snapshot>(), given = Set<Int>()
+  for round in program.rounds {
+    var calls = List.filled(program.task_count, List<(Call, Answer)>())
+    for Turn { id, call } in round {
+      answer = make_call(edit allocator, id, call)
+      if answer is :block(offset) { _ = given.add(offset) }
+      calls[id].push((call, answer))
+    }
+
+    fingerprint = meet(edit allocator).fingerprint
+    owners = List.filled_by(program.chunk_count, chunk => allocator.owner_of(chunk * chunk_size))
+    blocks = given.keys().sorted().filter_map(offset => {
+      (offset, try allocator.task(try allocator.owner_of(offset)).size_at(offset))
+    })
+
+    taken.push(Snapshot { fingerprint, layout: Layout { owners, blocks }, calls })
+  }
+
+  taken
+}
+
+type Change = drop | repeat | nudge | reorder | reassign | postpone
+
+// Makes one small change to a round. It may come to nothing, as when two tasks' calls trade places.
+fn changed(program: Program, change: Change, seed: Int) -> Program {
+  var rng = random.new(seed), rounds = program.rounds
+  round = rng.below(rounds.size - 1)
+  if rounds[round].is_empty() { return program }
+
+  edit turns = rounds[round]
+  at = rng.below(turns.size)
+  match change {
+    :drop => _ = turns.remove(at)
+    :repeat => turns.insert(at, turns[at])
+    :nudge => turns[at].call = match turns[at].call {
+      :allocate(size) => :allocate(size ^ (1 << rng.below(24)))
+      :free(offset) => :free(offset ^ (1 << rng.below(63)))
+    }
+    :reorder => turns.swap(at, min(at + 1 + rng.below(3), turns.size - 1))
+    :reassign => turns[at].id = rng.below(program.task_count)
+    :postpone => {
+      turn = turns.remove(at)
+      rounds[round + 1].insert(0, turn)
+    }
+  }
+
+  Program { ..program, rounds }
+}
+
+fn expect_true_fingerprints(one: Program, other: Program) {
+  first = snapshots(one)
+  second = snapshots(other)
+
+  var parting: Difference? = none
+  for meeting in reverse 0..first.size {
+    tasks = List
+      .filled_by(one.task_count, id => id)
+      .filter(id => first[meeting].calls[id] != second[meeting].calls[id])
+    if not tasks.is_empty() { parting = Difference { meeting, tasks } }
+  }
+
+  expect first_difference(first.map(seen => seen.fingerprint), second.map(seen => seen.fingerprint))
+    == parting
+
+  // A layout has one hash, whenever and however it came about, and no other layout has that.
+  all = first + second
+  for a in all {
+    for b in all {
+      expect (a.fingerprint.layout == b.fingerprint.layout) == (a.layout == b.layout)
+    }
+  }
+}
+
+test "a change to a generated program shows at the next meeting, and names its tasks" (
+  seed: Int,
+  chunks: ChunkCount,
+  tasks: TaskCount,
+  change: Change,
+  place: Int,
+) {
+  program = crowded_program(seed, chunks, tasks, has_bugs: true)
+  expect_true_fingerprints(program, changed(program, change, place))
+}
+
+test "one changed call shows among thousands" {
+  program = dense_program(1, has_bugs: true)
+  expect_true_fingerprints(program, changed(program, each(Change.all), seed: each(0, 1)))
+}
+
+test "arenas of different sizes differ at the first meeting" (
+  seed: Int,
+  chunks: ChunkCount,
+  tasks: TaskCount,
+) {
+  program = crowded_program(seed, chunks, tasks, has_bugs: true)
+  larger = Program { ..program, chunk_count: chunks + 1 }
+  expect snapshots(program)[0].fingerprint.layout != snapshots(larger)[0].fingerprint.layout
 }
