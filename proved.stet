@@ -49,8 +49,6 @@ pub fn every_program_keeps_it_valid(
 
   var allocator = Allocator.new(chunk_count, task_count)
   for step in steps {
-    invariant allocator.is_valid()
-
     match step {
       :turn(turn) => _ = take_turn(edit allocator, turn)
       :meeting => _ = allocator.meet() catch _ {}
@@ -100,7 +98,6 @@ pub fn schedule_is_ignored(
 
   answers = take_turns(edit one, first)
   other_answers = take_turns(edit other, second)
-  prove identical(one.all_tasks(), other.all_tasks())
   prove identical(one, other)
   answers == other_answers and meet(edit one) == meet(edit other)
 }
@@ -122,7 +119,6 @@ pub fn run_is_like_any_schedule(
 
   run_scripts(edit one, edit scripts)
   answers = take_turns(edit other, turns)
-  prove identical(one.all_tasks(), other.all_tasks())
   prove identical(one, other)
   scripts.map(script => script.answers) == answers and meet(edit one) == meet(edit other)
 }

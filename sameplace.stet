@@ -171,19 +171,12 @@ fn Allocator.return_held_frees(edit self) -> List<BadFree> {
   spec posted = self
   var bad = List.filled(@tasks.size, List<BadFree>())
   edit all = @tasks[..]
-  parallel.each_index(all.size, id => {
-    invariant every later in id..all.size { identical(all[later], posted.tasks[later]) }
-    invariant every done in 0..id { all[done].has_applied(posted.tasks[done], inboxes[done]) }
-
-    bad[id] = all[id].apply_held_frees(inboxes[id])
-  })
+  parallel.each_index(all.size, id => { bad[id] = all[id].apply_held_frees(inboxes[id]) })
 
   prove every task in posted.tasks {
     every offset: Int {
       if posted.is_valid() and task.block_at(offset) is not none { task.holds(offset / chunk_size) }
     }
-  } by {
-    tasks.block_is_in_held_chunks(task, offset, offset)
   }
 
   bad.flatten()
@@ -206,8 +199,6 @@ fn Allocator.post_held_frees(edit self) -> List<List<HeldFree>> {
   var inboxes = List.filled(@tasks.size, List<HeldFree>())
   for at, edit task in @tasks {
     invariant inboxes.size == @tasks.size
-    invariant every later in at..@tasks.size { identical(@tasks[later], (old @tasks)[later]) }
-    invariant every done in 0..at { @tasks[done].has_posted((old @tasks)[done]) }
     invariant if (old self).is_valid() {
       every id, inbox in inboxes {
         every offset: Int {
@@ -234,15 +225,11 @@ fn Allocator.end_rounds(edit self) -> (Runs, List<Need>) {
 
   var pool = Runs.new(), needs = List<Need>()
   for at, edit task in @tasks {
-    invariant needs.size == at
-    invariant every later in at..@tasks.size { identical(@tasks[later], (old @tasks)[later]) }
-    invariant every done in 0..at { @tasks[done].has_ended((old @tasks)[done]) }
+    // The pool has the chunks that the tasks so far have given up, and no others.
     invariant if (old self).is_valid() {
       every chunk: Int {
         pool.has(chunk)
-          == (0 <= chunk < @owners.value.size
-            and @owners.value[chunk] < at
-            and not @tasks[@owners.value[chunk]].holds(chunk))
+          == (@owners.value.get(chunk) is some(id) and id < at and not @tasks[id].holds(chunk))
       }
     }
 
@@ -283,14 +270,6 @@ fn note_owners(edit owners: [u32], supplies: [List<Run>]) {
   }
 
   for id, supply in supplies {
-    invariant every chunk in 0..owners.size {
-      if sharing.is_supplied(supplies[..id], chunk) {
-        owners[chunk] < id and covers(supplies[owners[chunk]], chunk)
-      } else {
-        owners[chunk] == (old owners)[chunk]
-      }
-    }
-
     spec before = owners
     for at, run in supply {
       invariant every chunk in 0..owners.size {
@@ -310,10 +289,7 @@ fn Allocator.take_fingerprint(edit self) -> Fingerprint {
   claim if (old self).has_no_idle_chunk() { @has_no_idle_chunk() }
 
   var layout: u64 = 0, calls = List<u64>()
-  for at, edit task in @tasks {
-    invariant every later in at..@tasks.size { identical(@tasks[later], (old @tasks)[later]) }
-    invariant every done in 0..at { @tasks[done].differs_only_in_hashes((old @tasks)[done]) }
-
+  for edit task in @tasks {
     layout = task.hash_layout(layout)
     calls.push(task.take_calls_hash())
   }

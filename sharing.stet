@@ -108,12 +108,7 @@ fn hand_out(edit pool: Runs, shares: [Size], edit supplies: [List<Run>], whole: 
   }
 
   for id, share in shares {
-    invariant is_partly_dealt(whole, pool, supplies)
     invariant pool.chunk_count == old pool.chunk_count - shares[..id].sum()
-    invariant every other in 0..shares.size {
-      total_length(supplies[other])
-        == total_length((old supplies)[other]) + if other < id { shares[other] } else { 0 }
-    }
 
     var left = share
     while left > 0 {
@@ -161,7 +156,6 @@ fn fair_shares(available: Size, demands: [Size]) -> List<Size> {
   level = highest_level(available, demands)
   var shares = List<Size>(), left = available - total_up_to(level, demands)
   spec left_over = left
-  proof raising_the_level(level, demands)
 
   for at, demand in demands {
     invariant shares.size == at
@@ -198,11 +192,6 @@ fn total_up_to(level: Int, demands: [Size]) -> Int { demands.sum(demand => min(d
 proof fn dividing_keeps_order(low: Int, high: Int, count: Int) {
   require low <= high and count > 0
   claim low / count <= high / count
-}
-
-proof fn raising_the_level(level: Int, demands: [Size]) {
-  claim demands.sum(demand => min(demand, level + 1))
-    == demands.sum(demand => min(demand, level)) + demands.count(demand => demand > level)
 }
 
 // Each chunk of the pool is in just one task's supply, and no other chunk is in any.

@@ -36,10 +36,8 @@ pub inline fn Slots.take_lowest(edit self) -> Int {
   claim @count == old @count + 1
 
   spec before = @words
-  proof bounds_of_count(before, most_slots)
   word = (~@full_words).trailing_zeros()
   bit = (~@words[word]).trailing_zeros()
-  prove every slot in 0..word * 64 + bit { is_set(before, slot) }
   proof count_of_full_start(before, word * 64 + bit, most_slots)
   @words[word] |= u64(1) << bit
   @full_words |= u64(@words[word] == u64.max_value()) << word

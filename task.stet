@@ -350,13 +350,7 @@ fn Task.close_emptied_slabs(edit self) {
   claim @has_same_blocks_as(old self) and @held == old @held
   claim @slabs.emptied_chunks() == 0
 
-  loop {
-    invariant if (old self).is_valid() { @is_valid() and @has_same_chunks_as(old self) }
-    invariant @has_same_blocks_as(old self)
-
-    chunk = @slabs.close_emptied() else return
-    @spare.add(Run { start: chunk, end: chunk + 1 })
-  }
+  while @slabs.close_emptied() is some(chunk) { @spare.add(Run { start: chunk, end: chunk + 1 }) }
 }
 
 spec fn Task.has_same_layout_as(self, other: Task) -> Bool {

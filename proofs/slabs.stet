@@ -65,10 +65,6 @@ pub proof fn block_is_in_its_slab(slabs: Slabs, offset: Int) {
       and slabs.has_slab(offset / chunk_size)
       and 0 < size <= chunk_size - offset % chunk_size
   }
-
-  if offset >= 0 and slabs.by_chunk.get(offset / chunk_size) is some(slab) {
-    block_fits(slab, offset % chunk_size)
-  }
 }
 
 pub proof fn blocks_are_apart(slabs: Slabs, low: Int, high: Int) {
@@ -76,11 +72,6 @@ pub proof fn blocks_are_apart(slabs: Slabs, low: Int, high: Int) {
   claim if slabs.block_at(low) is some(size) { low + size <= high }
 
   block_is_in_its_slab(slabs, low)
-  if low >= 0
-      and low / chunk_size == high / chunk_size
-      and slabs.by_chunk.get(low / chunk_size) is some(slab) {
-    slots_are_apart(slab, low % chunk_size, high % chunk_size)
-  }
 }
 
 // Returns the offset of a live block in a slab, when no slab is empty.
@@ -103,19 +94,4 @@ spec fn Slab.some_block(self) -> Int {
 
   slot = range_list(0, sizes.slot_count(@class)).first_where(slot => @live.has(slot)) else never
   slot * sizes.block_size(@class)
-}
-
-proof fn block_fits(slab: Slab, byte: Int) {
-  require byte >= 0
-  claim if block_in(slab.class, slab.live, byte) is some(size) { 0 < size <= chunk_size - byte }
-
-  unfold block_in(slab.class, slab.live, byte)
-}
-
-proof fn slots_are_apart(slab: Slab, low: Int, high: Int) {
-  require 0 <= low < high and block_in(slab.class, slab.live, high) is not none
-  claim if block_in(slab.class, slab.live, low) is some(size) { low + size <= high }
-
-  unfold block_in(slab.class, slab.live, low)
-  unfold block_in(slab.class, slab.live, high)
 }

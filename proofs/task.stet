@@ -7,8 +7,6 @@ pub proof fn block_is_in_held_chunks(task: Task, offset: Int, byte: Int) {
   require task.is_valid()
   require task.block_at(offset) is some(size) and offset <= byte < offset + size
   claim offset >= 0 and task.holds(byte / chunk_size) and not task.spare.has(byte / chunk_size)
-
-  slabs.block_is_in_its_slab(task.slabs, offset)
 }
 
 // No two of a task's live blocks overlap.
@@ -17,8 +15,6 @@ pub proof fn blocks_are_apart(task: Task, low: Int, high: Int) {
   require low < high and task.block_at(high) is not none
   claim if task.block_at(low) is some(size) { low + size <= high }
 
-  slabs.block_is_in_its_slab(task.slabs, low)
-  slabs.block_is_in_its_slab(task.slabs, high)
   if task.slabs.block_at(high) is not none { slabs.blocks_are_apart(task.slabs, low, high) }
 }
 
@@ -102,10 +98,6 @@ internal spec fn Task.has_begun(self, before: Task, supply: [Run], owners: Owner
         and every chunk: Int { not (before.holds(chunk) and covers(supply, chunk)) } {
           @is_valid()
         }
-}
-
-internal spec fn Task.differs_only_in_hashes(self, other: Task) -> Bool {
-  identical(self, Task { ..other, recorder: @recorder })
 }
 
 // A copy, so that a claim can ask what a call would do. It mustn't reach users.
