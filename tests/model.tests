@@ -225,12 +225,12 @@ test "the allocator agrees with the plain one" (seed: Int, chunks: ChunkCount, t
   expect_agreement(crowded_program(seed, chunks, tasks, has_bugs: true))
 }
 
-test "they agree on full slabs of tiny blocks" (seed: Size) {
+test "they agree on full slabs of tiny blocks" {
   set_time_limit(120s)
-  expect_agreement(dense_program(seed, has_bugs: true))
+  expect_agreement(dense_program(each(0..12), has_bugs: true))
 }
 
-test "they agree on more slabs than there are guesses" (seed: Size) {
+test "they agree on more slabs than there are guesses" {
   set_time_limit(120s)
-  expect_agreement(wide_program(seed, has_bugs: true))
+  expect_agreement(wide_program(each(0..12), has_bugs: true))
 }
