@@ -76,6 +76,9 @@ pub fn Allocator.new(chunk_count: Count, task_count: Count) -> Allocator {
   claim result.is_valid()
     and result.task_count() == task_count
     and result.chunk_count() == chunk_count
+  claim every offset: Int {
+    not result.is_held(offset) and every id in 0..task_count { result.block_at(id, offset) is none }
+  }
 
   var allocator = Allocator {
     tasks: List.filled_by(task_count, id => Task.new(id)),

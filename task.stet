@@ -99,6 +99,7 @@ pub data HeldFree { task: Int, offset: Size }
 internal fn Task.new(id: Int) -> Task {
   claim result.id == id and result.is_valid() and result.held.is_empty()
   claim every chunk: Int { not result.holds(chunk) }
+  claim every offset: Int { result.block_at(offset) is none }
 
   Task { id, owners: no_owners() }
 }
@@ -112,8 +113,12 @@ pub fn Task.allocate(edit self, size: Size) -> Int fails Refusal uses nothing {
 
   claim if fails { @has_same_blocks_as(old self) }
 
-  // A request of up to a chunk is only refused if the task has no spare chunk.
+  // It's only refused if it's larger than the arena, or the task has no run of spare chunks for it.
+  claim if fails :too_large { size > @arena_size() }
   claim if fails and size <= chunk_size { (old self).spare_chunks() == 0 }
+  claim if fails :out_of_chunks and size > chunk_size {
+    size <= @arena_size() and @lacks_run_for(size)
+  }
 
   if size > chunk_size { return @allocate_large(size) }
 
@@ -283,7 +288,7 @@ fn Task.allocate_in_new_slab(edit self, class: Class, size: Size) -> Int fails R
   }
 
   claim if fails {
-    @has_same_blocks_as(old self) and (old self).spare_chunks() == 0
+    fails :out_of_chunks and @has_same_blocks_as(old self) and (old self).spare_chunks() == 0
   }
 
   offset = @slabs.reopen(class) else {
@@ -307,6 +312,8 @@ fn Task.allocate_large(edit self, size: Size) -> Int fails Refusal {
   }
 
   claim if fails { @has_same_blocks_as(old self) }
+  claim if fails :too_large { size > @arena_size() }
+  claim if fails :out_of_chunks { size <= @arena_size() and @lacks_run_for(size) }
 
   if size > @arena_size() {
     @recorder.note_refused(size)
@@ -351,6 +358,10 @@ fn Task.close_emptied_slabs(edit self) {
   claim @slabs.emptied_chunks() == 0
 
   while @slabs.close_emptied() is some(chunk) { @spare.add(Run { start: chunk, end: chunk + 1 }) }
+}
+
+spec fn Task.lacks_run_for(self, size: Int) -> Bool {
+  @slabs.emptied_chunks() == 0 and not @spare.has_run_of(size.ceil_div(chunk_size))
 }
 
 spec fn Task.has_same_layout_as(self, other: Task) -> Bool {
