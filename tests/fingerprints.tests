@@ -70,6 +70,11 @@ test "a run that ends early differs at the meeting that it missed" {
   expect first_difference([], []) is none
 }
 
+test "a fingerprint is the same in every process, and can be compared with an old log" {
+  expect "{run_with(:held_free)[2]}"
+    == "meeting 2: layout 340fd40d03d3439e, calls ff1dd51265347c0c 216d5e5676dd360b a0269336b6648d94"
+}
+
 test "a fingerprint prints as one line" {
   fingerprint = Fingerprint { meeting: 3, layout: 255, calls: [1, 0] }
   expect "{fingerprint}"
