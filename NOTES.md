@@ -1,6 +1,9 @@
 # Notes
 
 ## Open questions
+- **May one task's calls move another's blocks?** SPEC.md opens by saying that offsets depend only on
+  each task's own calls, but it also asks that chunks be shared out by demand. So the first holds
+  within a round. After a meeting, a task's offsets also depend on the other tasks' earlier rounds.
 - **Should the package own the memory too?** SPEC.md speaks only of offsets, so it hands out offsets
   into a space that the caller owns, such as a buffer or a file, and never touches the bytes.
 - **What if a block's owner frees it in the same round as another task does?** That's a double free.
@@ -9,13 +12,18 @@
   is. Either happens the same way on every run.
 
 ## Rules that must always hold
-1. If each of my tasks makes the same calls, I get the same offsets and the same refusals, whatever
-   the timing or the number of threads.
+1. If each of my tasks makes the same calls in each round, I get the same offsets and the same
+   refusals, whatever the timing or the number of threads.
 2. No two of my live blocks overlap, and each is inside the arena and as large as I asked.
 3. A block that another task frees isn't reused before the next meeting.
 4. A meeting never takes away a chunk that holds a live block.
 5. No memory is lost: once I've freed everything and met, every chunk is spare again.
-6. A task that needs more gets more at the next meeting, if there's any to spare.
+6. A task that needs more gets more at the next meeting, if there's any to spare:
+   - If the spare chunks cover all the demands, each task gets at least its own.
+   - If not, it gets at least its demand or an even part, whichever is less. That's a part of the
+     spare chunks less each task's largest refused block, rounded down, so it may be none.
+   - The task whose turn it is gets a run for its largest refused block, if there's one that long.
+     So a task that keeps asking for one block that would fit waits at most a meeting for each task.
 7. Two runs that did the same have the same fingerprints, and two that didn't differ at the first
    meeting after they parted.
 

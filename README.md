@@ -1,7 +1,12 @@
 # sameplace
 
-A threaded allocator whose offsets depend only on each task's own calls, so a memory bug comes back
-at the same place under any thread timing.
+A threaded allocator whose offsets never depend on thread timing, so a memory bug comes back at the
+same place on every run.
+
+If every task makes the same calls between the same meetings, each gets the same offsets and
+refusals. Within a round, a task's answers depend only on its own calls and on what the last meeting
+left it. Meetings share out chunks by demand, so a change to one task's calls can move the other
+tasks' blocks in later rounds.
 
 It hands out offsets into an arena that you own, such as a buffer or a file, and never touches the
 bytes. The arena is cut into chunks of 64 KiB, and work goes in rounds:
@@ -57,29 +62,52 @@ demo/main.stet traces a double free to its task and meeting:
 
 ## What's proved
 
-- Two calls by different tasks give the same offsets and refusals, and leave the same state,
-  whichever comes first (proved.stet).
-- Freeing an offset in another task's chunk succeeds, adds it to the held frees, and changes none of
-  the caller's blocks or spare chunks.
-- The shares that are worked out from demands add up to no more than there is, and meet every demand
-  if there's enough. If not, nothing is left over, and a task that goes short is at most one chunk
-  behind any other. Measuring demand, serving refused blocks first and handing over the chunks are
-  only tested.
+These hold for every program, including one with bad frees. `stet prove --list-claims` lists the
+claims, and those about several calls are in proved.stet.
+
+- **Timing changes nothing.** Any two schedules of a round in which each task makes the same calls
+  give the same offsets and refusals, the same fingerprint and bad frees at the meeting, and the
+  same state for the next round. `run` gives those too, even if some tasks end by failing.
+- **Live blocks never overlap.** Each is as large as was asked, and lies inside the arena, in its own
+  task's chunks. A call adds or removes one block at most, and a refused one changes none.
+- **A block that another task frees isn't reused before the next meeting,** unless its owner frees it
+  too, which is a double free.
+- **A meeting never takes a chunk that holds a live block.** It frees exactly the blocks whose frees
+  were held, and every other block keeps its task, offset and size.
+- **No chunk is lost.** After a meeting, each chunk belongs to one task, and either holds a live
+  block or is spare.
+- **A request is only refused for lack of room:** if it's larger than the arena, or the task has no
+  run of spare chunks that would hold it. Freeing a live block always succeeds.
+- **Given the tasks' demands, each is dealt what rule 6 in NOTES.md promises.** The shares that
+  follow the refused blocks are fair: a task that goes short is at most one chunk behind any other.
 - A request of up to one chunk gets the smallest size class that holds it, and a class's slots fit
   in a chunk.
 - `first_difference` finds a difference exactly when the lists differ, and its meeting is the first.
 
+The proofs stop here:
+
+- They're about calls that return, and don't rule out a panic. The allocator's few checks of its own
+  tables, such as that no chunk is spare twice, still run.
+- They don't cover a caller who swaps two tasks, or moves one to another allocator.
+- They take a parallel loop to give the results of a plain one, which is the compiler's promise. The
+  one about `run` is for work that makes a given list of calls.
+
 ## What's only tested
 
-These are checked on generated programs, both directly and against a slow, plain allocator:
+Generated programs check these, directly or against a slow, plain allocator. Some are short and
+crowded, some fill slabs of tiny blocks and reuse the holes, and some have over 1,024 slabs.
 
-- Live blocks never overlap, and no memory is lost.
-- A block that another task frees isn't reused before the next meeting.
-- A meeting never takes a chunk that holds a live block.
+- Which offset a block gets, and that a slab's holes are used before a request is refused.
+- Measuring demand and taking turns, and so rule 6 as a user sees it (tests/supply.tests).
+- The order of held frees, which of them a meeting reports as bad, and the counts from `used_chunks`
+  and `spare_chunks`.
+- That one changed call shows in the next fingerprint and names its task, and that two layouts have
+  the same hash just if they're the same. They're 64-bit hashes, so two different runs could match
+  by chance.
 
-test/threads.stet checks that whole runs, meetings included, come out the same on real threads with
-different counts and timings. Examples check that fingerprints notice a difference and name the
-right task. They're 64-bit hashes, so two different runs could match by chance.
+Examples check alignment. test/threads.stet checks that whole runs, with bad frees and failing
+tasks, come out the same on real threads with different counts and timings, and that `run` fails as
+the lowest task did. test/large.stet runs arenas of up to 1 TiB, and up to 16,384 tasks.
 
 ## Speed
 

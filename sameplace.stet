@@ -1,5 +1,5 @@
-// A threaded allocator whose offsets depend only on each task's own calls, so that a memory bug
-// shows up at the same place under any thread timing.
+// A threaded allocator whose offsets never depend on thread timing, so that a memory bug shows up
+// at the same place on every run.
 
 pub module
 
