@@ -68,18 +68,19 @@ claims, and those about several calls are in proved.stet.
 - **Timing changes nothing.** Any two schedules of a round in which each task makes the same calls
   give the same offsets and refusals, the same fingerprint and bad frees at the meeting, and the
   same state for the next round. `run` gives those too, even if some tasks end by failing.
-- **Live blocks never overlap.** Each is as large as was asked, and lies inside the arena, in its own
-  task's chunks. A call adds or removes one block at most, and a refused one changes none.
-- **A block that another task frees isn't reused before the next meeting,** unless its owner frees it
-  too, which is a double free.
+- **Live blocks never overlap.** Each is as large as was asked, and lies inside the arena, in its
+  own task's chunks. A call adds or removes one block at most, and a refused one changes none.
+- **A block that another task frees isn't reused before the next meeting,** unless its owner frees
+  it too, which is a double free.
 - **A meeting never takes a chunk that holds a live block.** It frees exactly the blocks whose frees
   were held, and every other block keeps its task, offset and size.
 - **No chunk is lost.** After a meeting, each chunk belongs to one task, and either holds a live
   block or is spare.
 - **A request is only refused for lack of room:** if it's larger than the arena, or the task has no
   run of spare chunks that would hold it. Freeing a live block always succeeds.
-- **Given the tasks' demands, each is dealt what rule 6 in NOTES.md promises.** The shares that
-  follow the refused blocks are fair: a task that goes short is at most one chunk behind any other.
+- **Each task is dealt the least that rule 6 in NOTES.md promises,** given whose turn it is and
+  demands that count the refused blocks. The shares that follow those blocks are fair: a task that
+  goes short is at most one chunk behind any other. Working out the turn and demands is only tested.
 - A request of up to one chunk gets the smallest size class that holds it, and a class's slots fit
   in a chunk.
 - `first_difference` finds a difference exactly when the lists differ, and its meeting is the first.
