@@ -1,7 +1,7 @@
 // Rule 6 in NOTES.md: what a task is sure to get at a meeting. These tests only watch from outside.
 
 import random
-import sameplace { Allocator, chunk_size }
+import sameplace { Allocator, Task, chunk_size }
 
 import ./programs {
   ChunkCount, Program, TaskCount, Turn, crowded_program, dense_program, make_call, meet,
@@ -130,4 +130,23 @@ fn longest_spare_run(allocator: Allocator, chunk_count: Int) -> Int {
   }
 
   longest
+}
+
+// A job needs all of its blocks at once. It stops at the first refusal, and frees what it got.
+fn try_job(edit task: Task, sizes: [Size]) -> Bool {
+  var blocks = List<Int>()
+  for size in sizes {
+    blocks.push(task.allocate(size) catch _ { break })
+  }
+
+  for block in blocks { task.free(block) }
+  blocks.size == sizes.size
+}
+
+test "two jobs of 10 chunks both get done in an empty arena of 24" {
+  job: List<Size> = [3 * chunk_size, 3 * chunk_size, 4 * chunk_size]
+  var allocator = Allocator.new(24, 3)
+  for id in [0, 1] { expect not try_job(edit allocator.task(id), job) }
+  _ = allocator.meet()
+  for id in [0, 1] { expect try_job(edit allocator.task(id), job) }
 }
