@@ -150,3 +150,34 @@ test "two jobs of 10 chunks both get done in an empty arena of 24" {
   _ = allocator.meet()
   for id in [0, 1] { expect try_job(edit allocator.task(id), job) }
 }
+
+// Up to five blocks, some small and some of up to eight chunks.
+fn random_job(edit rng: random.Rng) -> List<Size> {
+  count = rng.below(6)
+  List.filled_by(count, _ => rng.below(if rng.below(4) == 0 { chunk_size } else { 8 * chunk_size }))
+}
+
+fn chunks_for(job: [Size]) -> Int {
+  var roomy = Allocator.new(8 * job.size + 1, 1)
+  for size in job {
+    _ = roomy.task(0).allocate(size) catch _ { panic("it has room for each") }
+  }
+
+  roomy.task(0).used_chunks()
+}
+
+test "if the arena holds every task's job at once, each is done after a meeting for each block" (
+  seed: Int,
+  tasks: TaskCount,
+) {
+  var rng = random.new(seed)
+  jobs = List.filled_by(tasks, _ => random_job(edit rng))
+  var allocator = Allocator.new(max(jobs.sum(job => chunks_for(job)), 1) + each(0, 1, 5), tasks)
+  for meetings in 0..12 {
+    for id, job in jobs {
+      expect try_job(edit allocator.task(id), job) or meetings < job.size
+    }
+
+    _ = allocator.meet()
+  }
+}
