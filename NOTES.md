@@ -24,6 +24,8 @@
      spare chunks less each task's largest refused block, rounded down, so it may be none.
    - The task whose turn it is gets a run for its largest refused block, if there's one that long.
      So a task that keeps asking for one block that would fit waits at most a meeting for each task.
+   - If that block is larger than a chunk, and the spare chunks cover all the demands, that task gets
+     its whole demand in one run, if there's one that long.
 7. Two runs that did the same have the same fingerprints, and two that didn't differ at the first
    meeting after they parted.
 
@@ -35,9 +37,11 @@
 - A round's demand is how far the task's used chunks rose, plus the chunks that its refused requests
   would have filled. Each retry counts again, and a `:too_large` request doesn't count. A meeting
   goes by the highest demand of the last four rounds.
-- A meeting first gives each task that was just refused one run for its largest refused block, if
-  there's one left. Which task goes first moves on by one at each meeting. Then it meets demands,
-  the smallest in full if it can't meet all, and then it splits what's left evenly.
+- A meeting first counts out each task's largest refused block, while there's a run left for it.
+  Which task goes first moves on by one at each meeting. Then it meets demands, the smallest in full
+  if it can't meet all. That makes a task's share, and what's left is split evenly.
+- A task that was refused a block larger than a chunk gets its whole share in one run if it can. That
+  may take the run that a later task's block needed, and that task then waits for its own turn.
 - Each owner gets its held frees by the id of the task that made them, and then in the order of that
   task's calls. `BadFrees` lists the bad ones by owner, and then in that order.
 - A stale free of an offset that has been handed out again frees the new block, as in C.

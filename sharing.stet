@@ -23,17 +23,20 @@ pub fn deal(take pool: Runs, needs: [Need], first_in_turn: Int) -> List<List<Run
   }
 
   // The task whose turn it is gets a whole run for its refused block, if the pool has one.
-  claim is_served(needs[first_in_turn], pool, result[first_in_turn])
+  claim gets_run_of(needs[first_in_turn].longest_refused, pool, result[first_in_turn])
+
+  // If that block is large and there's enough for all, one run holds all that the task asked for.
+  claim if include_refusals(needs) and needs.sum(need => need.demand) <= pool.chunk_count {
+    need = needs[first_in_turn]
+    if need.longest_refused > 1 { gets_run_of(need.demand, pool, result[first_in_turn]) }
+  }
 
   spec whole = pool
+  blocks = choose_blocks(pool, needs, first_in_turn)
+  var shares = shares_with(blocks, pool.chunk_count, needs)
   var supplies = List.filled(needs.size, List<Run>())
-  demands = serve_refused(edit pool, needs, first_in_turn, edit supplies)
-  proof dividing_keeps_order(
-    whole.chunk_count - needs.sum(need => need.longest_refused),
-    pool.chunk_count,
-    needs.size,
-  )
-  hand_out(edit pool, fair_shares(pool.chunk_count, demands), edit supplies, proof_only(whole))
+  serve_refused(edit pool, blocks, first_in_turn, edit shares, edit supplies)
+  hand_out(edit pool, shares, edit supplies, proof_only(whole))
 
   // The surplus is split evenly, since nothing says which task will be the next to grow.
   hand_out(edit pool, even_shares(pool.chunk_count, needs.size), edit supplies, proof_only(whole))
@@ -42,59 +45,96 @@ pub fn deal(take pool: Runs, needs: [Need], first_in_turn: Int) -> List<List<Run
 }
 
 // Refused blocks come first, whole and in turn. If they only got fair shares, two tasks that each
-// need over half of the pool would be refused forever. Returns the demands that are left.
-fn serve_refused(
-  edit pool: Runs,
-  needs: [Need],
-  first_in_turn: Int,
-  edit supplies: [List<Run>],
-) -> List<Size> {
+// need over half of the pool would be refused forever. Returns the length of each task's block, or
+// 0 if there's no run left for it.
+fn choose_blocks(pool: Runs, needs: [Need], first_in_turn: Int) -> List<Size> {
   proved require 0 <= first_in_turn < needs.size
-  proved require supplies.size == needs.size and every supply in supplies { supply.is_empty() }
-  claim is_partly_dealt(old pool, pool, supplies) and result.size == needs.size
-  claim is_served(needs[first_in_turn], old pool, supplies[first_in_turn])
-  claim every id, need in needs {
-    total_length(supplies[id]) >= 0
-      and result[id] == max(need.demand - total_length(supplies[id]), 0)
+  claim result.size == needs.size
+  claim every id, need in needs { result[id] <= need.longest_refused }
+  claim if pool.has_run_of(needs[first_in_turn].longest_refused) {
+    result[first_in_turn] == needs[first_in_turn].longest_refused
   }
 
-  claim old pool.chunk_count - pool.chunk_count <= needs.sum(need => need.longest_refused)
-  claim if include_refusals(needs) {
-    old pool.chunk_count - pool.chunk_count == needs.sum(need => need.demand) - result.sum()
-  }
-
-  var demands = needs.map(need => need.demand)
+  var blocks = List<Size>.filled(needs.size, 0), rest = copy pool
   for turn in 0..needs.size {
-    invariant demands.size == needs.size and is_partly_dealt(old pool, pool, supplies)
+    invariant blocks.size == needs.size
     invariant if turn == 0 {
-      identical(pool, old pool) and supplies[first_in_turn].is_empty()
-    } else {
-      is_served(needs[first_in_turn], old pool, supplies[first_in_turn])
-    }
-
-    invariant every id, need in needs {
-      given = total_length(supplies[id])
-      has_had_turn = (if id < first_in_turn { id + needs.size } else { id }) < first_in_turn + turn
-      (given == 0 or (has_had_turn and given == need.longest_refused))
-        and demands[id] == max(need.demand - given, 0)
-    }
-
-    invariant old pool.chunk_count - pool.chunk_count
-      == supplies.sum(supply => total_length(supply))
-    invariant if include_refusals(needs) {
-      old pool.chunk_count - pool.chunk_count == needs.sum(need => need.demand) - demands.sum()
+      identical(rest, pool)
+    } else if pool.has_run_of(needs[first_in_turn].longest_refused) {
+      blocks[first_in_turn] == needs[first_in_turn].longest_refused
     }
 
     id = (first_in_turn + turn) % needs.size
-    prove id == first_in_turn + turn or id == first_in_turn + turn - needs.size
     length = needs[id].longest_refused
-    if length > 0 and pool.take_best_fit(length) is some(run) {
-      supplies[id].push(run)
-      demands[id] = max(demands[id] - length, 0)
-    }
+    if length > 0 and rest.take_best_fit(length) is not none { blocks[id] = length }
   }
 
-  demands
+  blocks
+}
+
+// A task's share is its block, and a fair part of what the blocks leave for the rest of its demand.
+fn shares_with(blocks: [Size], available: Size, needs: [Need]) -> List<Size> {
+  proved require blocks.size == needs.size > 0
+  proved require every id, need in needs { blocks[id] <= need.longest_refused }
+  claim result.size == needs.size and every id, block in blocks { result[id] >= block }
+  claim if include_refusals(needs) and needs.sum(need => need.demand) <= available {
+    every id, need in needs { result[id] == need.demand }
+  }
+
+  claim every id, need in needs {
+    left = available - needs.sum(other => other.longest_refused)
+    result[id] >= min(need.demand, left / needs.size)
+  }
+
+  demands = List<Size>.filled_by(needs.size, id => max(needs[id].demand - blocks[id], 0))
+  fair = fair_shares(available - blocks.sum(), demands)
+  proof dividing_keeps_order(
+    available - needs.sum(need => need.longest_refused),
+    available - blocks.sum(),
+    needs.size,
+  )
+  List.filled_by(needs.size, id => blocks[id] + fair[id])
+}
+
+// Gives each task a run for its block, in turn, and takes that off its share. For a large block the
+// run is the whole share if it can be. In a run of just the block's length, the task's earlier
+// requests could take the block's place, and it would be refused again after every meeting.
+fn serve_refused(
+  edit pool: Runs,
+  blocks: [Size],
+  first_in_turn: Int,
+  edit shares: [Size],
+  edit supplies: [List<Run>],
+) {
+  proved require 0 <= first_in_turn < blocks.size
+  proved require shares.size == blocks.size and shares[first_in_turn] >= blocks[first_in_turn]
+  proved require supplies.size == blocks.size and every supply in supplies { supply.is_empty() }
+  claim is_partly_dealt(old pool, pool, supplies)
+  claim every id, share in old shares { total_length(supplies[id]) + shares[id] == share }
+  claim gets_run_of(blocks[first_in_turn], old pool, supplies[first_in_turn])
+  claim if blocks[first_in_turn] > 1 {
+    gets_run_of((old shares)[first_in_turn], old pool, supplies[first_in_turn])
+  }
+
+  for turn in 0..blocks.size {
+    invariant is_partly_dealt(old pool, pool, supplies)
+    invariant every id, share in old shares { total_length(supplies[id]) + shares[id] == share }
+    invariant if turn == 0 {
+      identical(pool, old pool) and supplies[first_in_turn].is_empty()
+    } else {
+      gets_run_of(blocks[first_in_turn], old pool, supplies[first_in_turn])
+        and if blocks[first_in_turn] > 1 {
+          gets_run_of((old shares)[first_in_turn], old pool, supplies[first_in_turn])
+        }
+    }
+
+    id = (first_in_turn + turn) % blocks.size
+    if blocks[id] == 0 { continue }
+    wanted = if blocks[id] > 1 { shares[id] } else { 1 }
+    run = pool.take_best_fit(wanted) else pool.take_best_fit(blocks[id]) else continue
+    supplies[id].push(run)
+    shares[id] -= run.length()
+  }
 }
 
 // Gives each task its share in as few runs as it can.
@@ -224,8 +264,9 @@ spec fn include_refusals(needs: [Need]) -> Bool {
   every need in needs { need.longest_refused <= need.demand }
 }
 
-spec fn is_served(need: Need, pool: Runs, supply: [Run]) -> Bool {
-  if need.longest_refused > 0 and pool.has_run_of(need.longest_refused) {
-    supply.size > 0 and supply[0].end - supply[0].start == need.longest_refused
+// If the pool has a run of this length, the supply starts with one that's at least as long.
+spec fn gets_run_of(length: Int, pool: Runs, supply: [Run]) -> Bool {
+  if length > 0 and pool.has_run_of(length) {
+    supply.size > 0 and supply[0].end - supply[0].start >= length
   }
 }

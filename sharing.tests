@@ -35,6 +35,19 @@ test "a refused block gets a whole run, and not scraps" {
   expect supplies[1] == [Run { start: 6, end: 9 }]
 }
 
+test "a refused large block gets its task's whole share in one run, if there's one that long" {
+  need = Need { demand: 6, longest_refused: 2 }
+  supplies = deal(pool_of([(0, 2), (3, 9), (10, 14)]), [need, need], 0)
+  expect supplies[0] == [Run { start: 3, end: 9 }]
+  expect supplies[1] == [Run { start: 0, end: 2 }, Run { start: 10, end: 14 }]
+}
+
+test "a refused small block leaves the long run for a large one" {
+  needs = [Need { demand: 2, longest_refused: 1 }, Need { demand: 3, longest_refused: 3 }]
+  supplies = deal(pool_of([(0, 1), (2, 3), (4, 7)]), needs, 0)
+  expect supplies[1] == [Run { start: 4, end: 7 }]
+}
+
 type Small = Int where 0 <= it < 16
 
 test "each chunk of the pool is dealt exactly once" (

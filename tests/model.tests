@@ -73,6 +73,8 @@ fn Model.spare_runs(self, id: Int) -> List<(Int, Int)> {
   runs
 }
 
+fn Model.spare_chunks(self, id: Int) -> Int { @spare_runs(id).sum(run => run.1) }
+
 fn Model.best_fit(self, id: Int, length: Int) -> Int? {
   fitting = @spare_runs(id).filter(run => run.1 >= length)
   (try fitting.min_by(run => (run.1, run.0))).0
@@ -147,13 +149,26 @@ fn Model.meet(edit self) -> List<BadFree> {
 
   for edit task in @tasks { task.demands.push(task.demand(@owners.size)) }
   var wanted = @tasks.map(task => task.demands.last_items(4).max() else 0)
-  for turn in 0..count {
-    id = (@meetings + turn) % count
+  turns = List.filled_by(count, turn => (@meetings + turn) % count)
+
+  // A rehearsal shows which refused blocks there's room for, and what each task's share comes to.
+  var rehearsal = copy self, blocks = List.filled(count, 0)
+  for id in turns {
     length = (@tasks[id].refused.max() else continue).ceil_div(chunk_size)
-    if @give_run(id, length) { wanted[id] -= length }
+    if rehearsal.give_run(id, length) {
+      blocks[id] = length
+      wanted[id] -= length
+    }
   }
 
-  @give_in_turns(wanted)
+  rehearsal.give_in_turns(wanted)
+  for id in turns {
+    share = rehearsal.spare_chunks(id)
+    if blocks[id] > 1 and @give_run(id, share) { continue }
+    if blocks[id] > 0 { _ = @give_run(id, blocks[id]) }
+  }
+
+  @give_in_turns(List.filled_by(count, id => rehearsal.spare_chunks(id) - @spare_chunks(id)))
   @give_in_turns(List.filled(count, @owners.size))
 
   for id in 0..count {
