@@ -181,3 +181,31 @@ test "if the arena holds every task's job at once, each is done after a meeting 
     _ = allocator.meet()
   }
 }
+
+test "a task that falls back to a smaller block gets it, though its first choice can never fit" {
+  var allocator = Allocator.new(1000, 3), is_served = false
+  _ = allocator.task(0).allocate(1)
+  for _ in 0..=3 {
+    for id in [0, 1] { _ = try_job(edit allocator.task(id), [900 * chunk_size]) }
+
+    edit task = allocator.task(2)
+    expect not try_job(edit task, [1000 * chunk_size])
+    if try_job(edit task, [500 * chunk_size]) { is_served = true }
+    _ = allocator.meet()
+  }
+
+  expect is_served
+}
+
+test "a task gets the last spare chunk on its turn, though it also asks for what can't fit" {
+  var allocator = Allocator.new(2, 2), is_served = false
+  _ = allocator.task(1).allocate(chunk_size)
+  for _ in 0..=2 {
+    _ = try_job(edit allocator.task(0), [16])
+    expect not try_job(edit allocator.task(1), [2 * chunk_size])
+    if try_job(edit allocator.task(1), [16]) { is_served = true }
+    _ = allocator.meet()
+  }
+
+  expect is_served
+}
