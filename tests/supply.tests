@@ -113,6 +113,34 @@ test "after any program, tasks that keep asking for a block that would fit all g
   expect served.size == tasks
 }
 
+test "each block that would fit is served on its task's turn, whatever else the task tries" (
+  seed: Int,
+  chunks: ChunkCount,
+  tasks: TaskCount,
+) {
+  program = crowded_program(seed, chunks, tasks, has_bugs: true)
+  var allocator = program.new_allocator(), rng = random.new(seed)
+  for turns in program.rounds[..rng.below(6)] { _ = watch_round(edit allocator, turns) }
+
+  room = longest_spare_run(allocator, chunks) * chunk_size
+  var tries = List<(Int, Size)>()
+  for _ in 0..4 * tasks {
+    limit = rng.choice([chunk_size, room + 1, (chunks + 1) * chunk_size]) else 0
+    tries.push((rng.below(tasks), rng.below(limit) + 1))
+  }
+
+  var served = Set<(Int, Size)>()
+  for _ in 0..=tasks {
+    for (id, size) in tries {
+      if try_job(edit allocator.task(id), [size]) { _ = served.add((id, size)) }
+    }
+
+    _ = allocator.meet()
+  }
+
+  for (id, size) in tries { expect served.has((id, size)) or size > room }
+}
+
 // The most neighboring chunks that hold no live block, whoever has them.
 fn longest_spare_run(allocator: Allocator, chunk_count: Int) -> Int {
   var longest = 0, run = 0, used_up_to = 0
