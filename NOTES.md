@@ -18,12 +18,13 @@
 3. A block that another task frees isn't reused before the next meeting.
 4. A meeting never takes away a chunk that holds a live block.
 5. No memory is lost: once I've freed everything and met, every chunk is spare again.
-6. A task that needs more gets more at the next meeting, if there's any to spare:
+6. A task that needs more gets more at the next meeting, if there's any to spare. Its "refused
+   block" is the largest that it was just refused and that some spare run would hold.
    - If the spare chunks cover all the demands, each task gets at least its own.
    - If not, it gets at least its demand or an even part, whichever is less. That's a part of the
-     spare chunks less each task's largest refused block, rounded down, so it may be none.
-   - The task whose turn it is gets a run for its largest refused block, if there's one that long.
-     So a task that keeps asking for one block that would fit waits at most a meeting for each task.
+     spare chunks less each task's refused block, rounded down, so it may be none.
+   - The task whose turn it is gets a run for its refused block. So a task that keeps asking for a
+     block that would fit waits at most a meeting for each task, if it takes no other chunks first.
    - If that block is larger than a chunk, and the spare chunks cover all the demands, that task gets
      its whole demand in one run, if there's one that long.
 7. Two runs that did the same have the same fingerprints, and two that didn't differ at the first
@@ -37,7 +38,7 @@
 - A round's demand is how far the task's used chunks rose, plus the chunks that its refused requests
   would have filled. Each retry counts again, and a `:too_large` request doesn't count. A meeting
   goes by the highest demand of the last four rounds.
-- A meeting first counts out each task's largest refused block, while there's a run left for it.
+- A meeting first counts out each task's refused block, while there's a run left for it.
   Which task goes first moves on by one at each meeting. Then it meets demands, the smallest in full
   if it can't meet all. That makes a task's share, and what's left is split evenly.
 - A task that was refused a block larger than a chunk gets its whole share in one run if it can. That

@@ -70,6 +70,15 @@ pub fn Runs.list(self) -> List<Run> {
   @starts_by_end.iter().map((end, start) => Run { start, end })
 }
 
+// Returns the length of the longest run, or 0 if there's none.
+pub fn Runs.longest(self) -> Int {
+  claim result >= 0 and every length: Int {
+    if length > 0 { @has_run_of(length) == (length <= result) }
+  }
+
+  (@by_length.last() else return 0).key.0
+}
+
 // Adds chunks, none of which may be in the set already.
 pub fn Runs.add(edit self, run: Run) {
   require 0 <= run.start < run.end
@@ -120,7 +129,8 @@ pub fn Runs.take_up_to(edit self, length: Int) -> Run? {
     identical(self, old self)
   }
 
-  longest = (try @by_length.last()).key.0
+  longest = @longest()
+  if longest == 0 { return none }
   @take_best_fit(min(length, longest))
 }
 

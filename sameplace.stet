@@ -226,7 +226,7 @@ fn Allocator.end_rounds(edit self) -> (Runs, List<Need>) {
     and result.1.size == @tasks.size
   claim if (old self).is_valid() { @is_ready_for(result.0) and @has_no_idle_chunk() }
 
-  var pool = Runs.new(), needs = List<Need>()
+  var pool = Runs.new()
   for at, edit task in @tasks {
     // The pool has the chunks that the tasks so far have given up, and no others.
     invariant if (old self).is_valid() {
@@ -236,9 +236,10 @@ fn Allocator.end_rounds(edit self) -> (Runs, List<Need>) {
       }
     }
 
-    needs.push(task.end_round(edit pool))
+    task.end_round(edit pool)
   }
 
+  needs = @tasks.map(task => task.need(pool))
   (pool, needs)
 }
 

@@ -3,6 +3,7 @@
 import ./runs { Run, Runs, covers, total_length }
 
 // What a task's past calls say about its next round. Both are numbers of chunks.
+// `longest_refused` is of the refused blocks that would fit in the pool.
 pub data Need { demand: Size = 0, longest_refused: Size = 0 }
 
 // Deals out all of the pool, and returns each task's runs.

@@ -221,8 +221,8 @@ internal fn Task.apply_held_frees(edit self, inbox: [HeldFree]) -> List<BadFree>
   bad
 }
 
-// Moves every chunk that holds no live block to the pool, and returns what the task needs next.
-internal fn Task.end_round(edit self, edit pool: Runs) -> Need {
+// Moves every chunk that holds no live block to the pool.
+internal fn Task.end_round(edit self, edit pool: Runs) {
   claim @has_ended(old self)
   claim if (old self).is_valid() {
     every chunk: Int {
@@ -243,16 +243,16 @@ internal fn Task.end_round(edit self, edit pool: Runs) -> Need {
   // With no task holding the table, the meeting can change it without making a copy.
   @owners = no_owners()
 
-  need = @demand.end_round()
-  @slabs.trim(need.demand)
+  @demand.end_round()
+  @slabs.trim(@demand.expected())
   prove every chunk: Int {
     if @is_valid() { @holds(chunk) == @has_live_block_in(chunk) }
   } by {
     used_chunks_have_blocks(self, chunk)
   }
-
-  need
 }
+
+internal fn Task.need(self, pool: Runs) -> Need { @demand.need(pool) }
 
 internal fn Task.begin_round(edit self, supply: [Run], take owners: Owners) {
   claim @has_begun(old self, supply, owners)

@@ -154,7 +154,8 @@ fn Model.meet(edit self) -> List<BadFree> {
   // A rehearsal shows which refused blocks there's room for, and what each task's share comes to.
   var rehearsal = copy self, blocks = List.filled(count, 0)
   for id in turns {
-    length = (@tasks[id].refused.max() else continue).ceil_div(chunk_size)
+    lengths = @tasks[id].refused.map(size => size.ceil_div(chunk_size))
+    length = lengths.filter(wish => @best_fit(nobody, wish) is not none).max() else continue
     if rehearsal.give_run(id, length) {
       blocks[id] = length
       wanted[id] -= length

@@ -41,8 +41,9 @@ fn Round.demand(self, chunk_count: Int) -> Int {
   @peak - @used_at_start + roomy.task(0).used_chunks() + min(large, chunk_count)
 }
 
-fn Round.longest_refused(self) -> Int {
-  @refused.map(size => max(size, 1).ceil_div(chunk_size)).max() else 0
+fn Round.longest_refused(self, room: Int) -> Int {
+  lengths = @refused.map(size => max(size, 1).ceil_div(chunk_size))
+  lengths.filter(length => length <= room).max() else 0
 }
 
 fn expect_sure_shares(program: Program) {
@@ -53,7 +54,9 @@ fn expect_sure_shares(program: Program) {
 
     demands = history.map(past => past.last_items(4).max() else 0)
     spares = List.filled_by(program.task_count, id => allocator.task(id).spare_chunks())
-    even_part = (spares.sum() - rounds.sum(round => round.longest_refused())) / program.task_count
+    room = longest_spare_run(allocator, program.chunk_count)
+    blocks = rounds.sum(round => round.longest_refused(room))
+    even_part = (spares.sum() - blocks) / program.task_count
     for id, demand in demands {
       expect spares[id]
         >= if demands.sum() <= spares.sum() { demand } else { min(demand, even_part) }
