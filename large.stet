@@ -5,6 +5,7 @@ import ./sizes { chunk_bits, chunk_size }
 
 pub type LargeBlocks {
   lengths: Map<Int, Int> = Map(),  // The number of chunks in each block, by its offset.
+  most_blocks: Int = 0,            // The map's largest size since it was last trimmed.
   pub readonly chunk_count: Int = 0,
 }
   claim every offset, length in @lengths { offset >= 0 and offset % chunk_size == 0 and length > 0 }
@@ -61,6 +62,7 @@ pub fn LargeBlocks.add(edit self, run: Run) -> Int {
 
   offset = run.start << chunk_bits
   @lengths[offset] = run.length()
+  @most_blocks = max(@most_blocks, @lengths.size)
   @chunk_count += run.length()
   offset
 }
@@ -78,6 +80,16 @@ pub fn LargeBlocks.remove(edit self, offset: Size) -> Run? {
   @chunk_count -= length
   start = offset >> chunk_bits
   Run { start, end: start + length }
+}
+
+// Gives back the map's memory once it's far larger than the task needs, as `Slabs.trim` does. The
+// growth is in chunks, and a block has at least two.
+pub fn LargeBlocks.trim(edit self, expected_growth: Int) {
+  claim @lengths == old @lengths and @chunk_count == old @chunk_count
+
+  if @most_blocks <= 4 * (@lengths.size + expected_growth / 2) { return }
+  @lengths.shrink_to_fit()
+  @most_blocks = @lengths.size
 }
 
 pub fn LargeBlocks.size_at(self, offset: Int) -> Int? {

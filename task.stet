@@ -244,7 +244,6 @@ internal fn Task.end_round(edit self, edit pool: Runs) {
   @owners = no_owners()
 
   @demand.end_round()
-  @slabs.trim(@demand.expected())
   prove every chunk: Int {
     if @is_valid() { @holds(chunk) == @has_live_block_in(chunk) }
   } by {
@@ -269,6 +268,11 @@ internal fn Task.begin_round(edit self, supply: [Run], take owners: Owners) {
 
   @owners = owners
   @demand.begin_round(@used_chunks())
+
+  // However much it wants, it can only grow into the chunks that it has.
+  growth = min(@demand.expected(), @spare.chunk_count)
+  @slabs.trim(growth)
+  @large.trim(growth)
 }
 
 internal fn Task.take_calls_hash(edit self) -> u64 { @recorder.take_calls() }
