@@ -70,6 +70,19 @@ test "a run that ends early differs at the meeting that it missed" {
   expect first_difference([], []) is none
 }
 
+test "the ends of two logs give the meeting's own number" {
+  expect first_difference(run_with(:nothing)[1..], run_with(:extra_block)[1..])
+    == Difference { meeting: 2, tasks: [1] }
+}
+
+test "a log that lacks a meeting differs there, and no task is blamed" {
+  whole = run_with(:nothing)
+  expect first_difference(whole, whole[1..]) == Difference { meeting: 0, tasks: [] }
+  expect first_difference(whole[1..2] + whole[3..], whole[1..])
+    == Difference { meeting: 2, tasks: [] }
+  expect first_difference(whole[2..], whole[2..3]) == Difference { meeting: 3, tasks: [] }
+}
+
 test "a fingerprint is the same in every process, and can be compared with an old log" {
   expect "{run_with(:held_free)[2]}"
     == "meeting 2: layout 340fd40d03d3439e, calls ff1dd51265347c0c 216d5e5676dd360b a0269336b6648d94"
