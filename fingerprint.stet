@@ -27,6 +27,15 @@ pub fn first_difference(first: [Fingerprint], second: [Fingerprint]) -> Differen
       and first.get(found.meeting) != second.get(found.meeting)
   }
 
+  // It names a meeting by the number that the logs give it, where they first part.
+  claim if result is some(found) {
+    any at in 0..=min(first.size, second.size) {
+      first[..at] == second[..at]
+        and first.get(at) != second.get(at)
+        and (first.get(at)?.meeting == found.meeting or second.get(at)?.meeting == found.meeting)
+    }
+  }
+
   shared = min(first.size, second.size)
   for meeting in 0..shared {
     if first[meeting] != second[meeting] {
