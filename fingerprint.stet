@@ -16,16 +16,12 @@ Fingerprint is Shown {
 }
 
 // `tasks` has those whose calls or answers differed in the round before the meeting. It's empty if
-// one run had already ended, or if only the arenas' sizes differed.
+// only one of the logs has that meeting, or if only the arenas' sizes differed.
 pub data Difference { meeting: Size, tasks: List<Int> }
 
-// Compares two runs' fingerprints, each listed from its first meeting on.
+// Compares two runs' fingerprints, each listed in order.
 pub fn first_difference(first: [Fingerprint], second: [Fingerprint]) -> Difference? {
   claim (result is none) == (first == second)
-  claim if result is some(found) {
-    first[..found.meeting] == second[..found.meeting]
-      and first.get(found.meeting) != second.get(found.meeting)
-  }
 
   // It names a meeting by the number that the logs give it, where they first part.
   claim if result is some(found) {
@@ -37,16 +33,23 @@ pub fn first_difference(first: [Fingerprint], second: [Fingerprint]) -> Differen
   }
 
   shared = min(first.size, second.size)
-  for meeting in 0..shared {
-    if first[meeting] != second[meeting] {
-      return Difference {
-        meeting,
-        tasks: differing_tasks(first[meeting].calls, second[meeting].calls),
-      }
-    }
+  for at in 0..shared {
+    if first[at] != second[at] { return difference_of(first[at], second[at]) }
   }
 
-  if first.size == second.size { none } else { Difference { meeting: shared, tasks: [] } }
+  meeting = try (first.get(shared)?.meeting else second.get(shared)?.meeting)
+  Difference { meeting, tasks: [] }
+}
+
+fn difference_of(first: Fingerprint, second: Fingerprint) -> Difference {
+  Difference {
+    meeting: min(first.meeting, second.meeting),
+    tasks: if first.meeting == second.meeting {
+      differing_tasks(first.calls, second.calls)
+    } else {
+      []
+    },
+  }
 }
 
 fn differing_tasks(first: [u64], second: [u64]) -> List<Int> {
