@@ -87,6 +87,13 @@ fn shares_with(blocks: [Size], available: Size, needs: [Need]) -> List<Size> {
     result[id] >= min(need.demand, left / needs.size)
   }
 
+  // Blocks apart, a task that goes short is at most one chunk behind any other.
+  claim every id, need in needs {
+    if result[id] < need.demand {
+      every other, block in blocks { result[other] - block <= result[id] - blocks[id] + 1 }
+    }
+  }
+
   demands = List<Size>.filled_by(needs.size, id => max(needs[id].demand - blocks[id], 0))
   fair = fair_shares(available - blocks.sum(), demands)
   proof dividing_keeps_order(
