@@ -1,15 +1,25 @@
 # Notes
 
 ## Open questions
+- **Should tasks that don't fit side by side take turns?** Two tasks that each need 6 chunks at once,
+  in several blocks, get 5 each of an arena of 10. If both free what they got and try again, neither
+  ever finishes. Giving the task whose turn it is its whole demand would end that, but would let a
+  greedy task empty a modest one's supply on its turn. Today shares stay fair (rule 6).
 - **May one task's calls move another's blocks?** SPEC.md opens by saying that offsets depend only on
   each task's own calls, but it also asks that chunks be shared out by demand. So the first holds
   within a round. After a meeting, a task's offsets also depend on the other tasks' earlier rounds.
 - **Should the package own the memory too?** SPEC.md speaks only of offsets, so it hands out offsets
   into a space that the caller owns, such as a buffer or a file, and never touches the bytes.
+  But the tasks in `run` can't write to one shared buffer, so they can't fill their blocks there.
+  That would take an arena that the package owns, and lends to each task.
+- **Should a caller be able to swap two allocators' tasks?** `task` and `run` lend a whole `Task`, so
+  `swap` compiles. Two tasks can then get the same offset with no warning, and a later meeting may
+  panic. Ruling it out means never lending a `Task`, which changes how every caller makes its calls.
 - **What if a block's owner frees it in the same round as another task does?** That's a double free.
   The owner's offsets may depend only on its own calls, so it can't know of the other free, and may
   reuse the block. The meeting then frees whatever is live at that offset, or reports that nothing
-  is. Either happens the same way on every run.
+  is. In the first case nothing is reported, and the new block's offset is handed out again. Either
+  happens the same way on every run.
 
 ## Rules that must always hold
 1. If each of my tasks makes the same calls in each round, I get the same offsets and the same

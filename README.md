@@ -45,16 +45,20 @@ differ, and the task that caused it.
 | Call | What it does |
 |-|-|
 | `Allocator.new(chunk_count, task_count)` | Divides `chunk_count * chunk_size` bytes evenly among the tasks. |
-| `allocator.run(edit states, work)` | Calls `work` for every task, in parallel. All run, even if some fail. `work` can't do I/O. |
-| `allocator.task(id)` | Returns one task, to call from the current thread. |
+| `allocator.run(edit states, work)` | Calls `work` for every task, in parallel. All run, even if some fail. `work` can't do I/O, or write to anything but its task and its item. |
+| `allocator.task(id)` | Returns one task, to call from the current thread. Never swap it with another. |
 | `allocator.meet()` | Ends the round, and returns a `Fingerprint`. If a held free matched no live block, it finishes the meeting and then fails with `BadFrees`, which has the fingerprint. |
 | `task.allocate(size)` | Returns an offset. It fails with `:out_of_chunks` if this task has no room, so meet and try again, or with `:too_large` if the whole arena is too small. |
 | `task.free(offset)` | Frees any task's block. It fails with `BadFree` if the offset is outside the arena, or is in this task's chunks and isn't a live block's start. |
-| `first_difference(a, b)` | Compares two lists of fingerprints, and returns the meeting and the tasks. |
+| `first_difference(a, b)` | Compares two lists of fingerprints, and returns the first meeting at which they differ, and the tasks. |
 | `task.size_at(offset)`, `task.used_chunks()`, `task.spare_chunks()`, `allocator.owner_of(offset)` | Show the layout. |
 
 An offset is a multiple of 16, and of any power of two up to 64 KiB that divides a nonzero size. So
 to align a block, round its size up. NOTES.md has the rules for sizes and sharing.
+
+Meeting and trying again may never work if the tasks together need more than is spare, since each
+then gets only a part. And have `work` fail where it finds a bug, and not panic: if two tasks panic
+in one round, timing decides which is reported.
 
 demo/main.stet traces a double free to its task and meeting:
 
@@ -62,8 +66,9 @@ demo/main.stet traces a double free to its task and meeting:
 
 ## What's proved
 
-These hold for every program, including one with bad frees. `stet prove --list-claims` lists the
-claims, and those about several calls are in proved.stet.
+These hold for every program, including one with bad frees. A stale free still frees whichever block
+is at its offset now, which is then no longer live. `stet prove --list-claims` lists the claims, and
+those about several calls are in proved.stet.
 
 - **Timing changes nothing.** Any two schedules of a round in which each task makes the same calls
   give the same offsets and refusals, the same fingerprint and bad frees at the meeting, and the
@@ -78,12 +83,14 @@ claims, and those about several calls are in proved.stet.
   block or is spare.
 - **A request is only refused for lack of room:** if it's larger than the arena, or the task has no
   run of spare chunks that would hold it. Freeing a live block always succeeds.
-- **Each task is dealt the least that rule 6 in NOTES.md promises,** given whose turn it is and
-  demands that count the refused blocks. The shares that follow those blocks are fair: a task that
-  goes short is at most one chunk behind any other. Working out the turn and demands is only tested.
+- **Each task is dealt the least that rule 6 in NOTES.md promises,** and the task whose turn it is
+  gets the run that it promises. Leaving refused blocks aside, a task that goes short has a share at
+  most one chunk less than any other's. Recording demands and refusals, and whose turn it is, are
+  only tested.
 - A request of up to one chunk gets the smallest size class that holds it, and a class's slots fit
   in a chunk.
-- `first_difference` finds a difference exactly when the lists differ, and its meeting is the first.
+- `first_difference` finds a difference exactly when the lists differ, and names a meeting from the
+  first place where they do.
 
 The proofs stop here:
 
@@ -99,16 +106,18 @@ Generated programs check these, directly or against a slow, plain allocator. Som
 crowded, some fill slabs of tiny blocks and reuse the holes, and some have over 1,024 slabs.
 
 - Which offset a block gets, and that a slab's holes are used before a request is refused.
-- Measuring demand and taking turns, and so rule 6 as a user sees it (tests/supply.tests).
+- Measuring demand and taking turns, and so rule 6 as a user sees it (tests/supply.tests). That
+  includes that jobs of several blocks all get done, if an empty arena holds them side by side.
 - The order of held frees, which of them a meeting reports as bad, and the counts from `used_chunks`
   and `spare_chunks`.
 - That one changed call shows in the next fingerprint and names its task, and that two layouts have
-  the same hash just if they're the same. They're 64-bit hashes, so two different runs could match
-  by chance.
+  the same hash just if they're the same. They're quick 64-bit hashes, so two different runs could
+  match by chance, and it's easy to pick two wild frees that hash like two others.
 
-Examples check alignment. test/threads.stet checks that whole runs, with bad frees and failing
-tasks, come out the same on real threads with different counts and timings, and that `run` fails as
-the lowest task did. test/large.stet runs arenas of up to 1 TiB, and up to 16,384 tasks.
+Examples check alignment, and that a task gives back its tables' memory when its chunks move on.
+test/threads.stet checks that whole runs, with bad frees and failing tasks, come out the same on real
+threads with different counts and timings, and that `run` fails as the lowest task did.
+test/large.stet runs arenas of up to 1 TiB, and up to 16,384 tasks.
 
 ## Speed
 
@@ -123,5 +132,6 @@ On a virtual machine with four cores, where timings vary by about a third:
 | A call, with random sizes up to 1 MiB | 180 ns | 210 ns |
 
 A meeting of four tasks takes about 4 µs for each GiB of arena, and 8 ns for each held free.
-Bookkeeping takes 4 bytes for each chunk, about 640 more for one that holds small blocks, and about
-5 KB for each task. It's on the program's ordinary heap, which a call uses when a table has to grow.
+Bookkeeping takes 4 bytes for each chunk, about 640 more for one that holds small blocks, about 32
+for each large block, and about 5 KB for each task. It's on the program's ordinary heap, which a call
+uses when a table has to grow.

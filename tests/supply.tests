@@ -182,6 +182,19 @@ test "two jobs of 10 chunks both get done in an empty arena of 24" {
   for id in [0, 1] { expect try_job(edit allocator.task(id), job) }
 }
 
+// NOTES.md has this as an open question.
+test "two jobs that each fit, but not side by side, get half each and neither is done" {
+  job: List<Size> = [16, 5 * chunk_size]
+  var allocator = Allocator.new(10, 2)
+  for _ in 0..8 {
+    for id in [0, 1] {
+      expect allocator.task(id).spare_chunks() == 5 and not try_job(edit allocator.task(id), job)
+    }
+
+    _ = allocator.meet()
+  }
+}
+
 // Up to five blocks, some small and some of up to eight chunks.
 fn random_job(edit rng: random.Rng) -> List<Size> {
   count = rng.below(6)
