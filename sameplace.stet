@@ -201,7 +201,6 @@ fn Allocator.post_held_frees(edit self) -> List<List<HeldFree>> {
 
   var inboxes = List.filled(@tasks.size, List<HeldFree>())
   for at, edit task in @tasks {
-    invariant inboxes.size == @tasks.size
     invariant if (old self).is_valid() {
       every id, inbox in inboxes {
         every offset: Int {
@@ -255,6 +254,7 @@ fn Allocator.distribute(edit self, take pool: Runs, needs: [Need]) {
   @owners.edit_value(owners => note_owners(edit owners, supplies))
 
   for id, edit task in @tasks {
+    // Each task gets its own supply, which carries the claims of `deal` over to its spare chunks.
     invariant every later in id..@tasks.size { identical(@tasks[later], (old @tasks)[later]) }
     invariant every done in 0..id {
       @tasks[done].has_begun((old @tasks)[done], supplies[done], @owners)

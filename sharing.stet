@@ -2,8 +2,8 @@
 
 import ./runs { Run, Runs, covers, total_length }
 
-// What a task's past calls say about its next round. Both are numbers of chunks.
-// `longest_refused` is of the refused blocks that would fit in the pool.
+// What a task's past calls say about its next round. Both are numbers of chunks. `longest_refused`
+// leaves out the blocks that no run of the pool would hold.
 pub data Need { demand: Size = 0, longest_refused: Size = 0 }
 
 // Deals out all of the pool, and returns each task's runs.
@@ -58,7 +58,6 @@ fn choose_blocks(pool: Runs, needs: [Need], first_in_turn: Int) -> List<Size> {
 
   var blocks = List<Size>.filled(needs.size, 0), rest = copy pool
   for turn in 0..needs.size {
-    invariant blocks.size == needs.size
     invariant if turn == 0 {
       identical(rest, pool)
     } else if pool.has_run_of(needs[first_in_turn].longest_refused) {

@@ -70,8 +70,6 @@ pub proof fn block_is_in_its_slab(slabs: Slabs, offset: Int) {
 pub proof fn blocks_are_apart(slabs: Slabs, low: Int, high: Int) {
   require low < high and slabs.block_at(high) is not none
   claim if slabs.block_at(low) is some(size) { low + size <= high }
-
-  block_is_in_its_slab(slabs, low)
 }
 
 // Returns the offset of a live block in a slab, when no slab is empty.
