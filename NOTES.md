@@ -1,29 +1,12 @@
 # Notes
 
 ## Open questions
-- **Should tasks that don't fit side by side take turns?** Two tasks that each need 6 chunks at once,
-  in several blocks, get 5 each of an arena of 10. If both free what they got and try again, neither
-  ever finishes. Giving the task whose turn it is its whole demand would end that, but would let a
-  greedy task empty a modest one's supply on its turn. Today shares stay fair (rule 6).
-- **May one task's calls move another's blocks?** SPEC.md opens by saying that offsets depend only on
-  each task's own calls, but it also asks that chunks be shared out by demand. So the first holds
-  within a round. After a meeting, a task's offsets also depend on the other tasks' earlier rounds.
-- **Should the package own the memory too?** SPEC.md speaks only of offsets, so it hands out offsets
-  into a space that the caller owns, such as a buffer or a file, and never touches the bytes.
-  But the tasks in `run` can't write to one shared buffer, so they can't fill their blocks there.
-  That would take an arena that the package owns, and lends to each task.
-- **Should a caller be able to swap two allocators' tasks?** `task` and `run` lend a whole `Task`, so
-  `swap` compiles. Two tasks can then get the same offset with no warning, and a later meeting may
-  panic. Ruling it out means never lending a `Task`, which changes how every caller makes its calls.
-- **What if a block's owner frees it in the same round as another task does?** That's a double free.
-  The owner's offsets may depend only on its own calls, so it can't know of the other free, and may
-  reuse the block. The meeting then frees whatever is live at that offset, or reports that nothing
-  is. In the first case nothing is reported, and the new block's offset is handed out again. Either
-  happens the same way on every run.
+None.
 
 ## Rules that must always hold
 1. If each of my tasks makes the same calls in each round, I get the same offsets and the same
-   refusals, whatever the timing or the number of threads.
+   refusals, every read gives the same bytes and every access the same answer, whatever the timing
+   or the number of threads.
 2. No two of my live blocks overlap, and each is inside the arena and as large as I asked.
 3. A block that another task frees isn't reused before the next meeting.
 4. A meeting never takes away a chunk that holds a live block.
@@ -39,6 +22,9 @@
      its whole demand in one run, if there's one that long.
 7. Two runs that did the same have the same fingerprints, and two that didn't differ at the first
    meeting after they parted.
+8. A byte of my block is zero or the last thing written there, in the order below. No write to another
+   block, earlier ones at the same offset included, and no sharing out of chunks ever changes it.
+9. Neither holding bytes nor any access changes an offset, a refused allocation or a bad free.
 
 ## Other rules
 - Sizes are rounded up to a multiple of 16 up to 128 bytes, then to one of four steps in each
@@ -56,7 +42,33 @@
 - Each owner gets its held frees by the id of the task that made them, and then in the order of that
   task's calls. `BadFrees` lists the bad ones by owner, and then in that order.
 - A stale free of an offset that has been handed out again frees the new block, as in C.
+- A held free frees whichever block is at its offset at the meeting. So if the owner frees that block
+  too, and reuses the offset, the new block is freed and nothing is reported.
+- Shares stay fair, even if jobs that don't fit side by side then never finish.
+- A task's offsets depend only on its own calls within a round. One task's calls may move another's
+  blocks after a meeting.
+- Swapping two tasks is the caller's bug. It can give one offset twice, or a panic at a meeting.
 - A fingerprint's `calls` cover one round, and differ even if the layout comes out the same, as when
   a block is allocated and freed again.
 - There are from 1 to 2^32 - 1 chunks, and likewise tasks. A count outside that range, a size outside
   0 to 2^56, an unknown task id or the wrong number of states is the caller's bug, and panics.
+
+### Bytes
+- An allocator holds the arena's bytes only if it's made with that option. Without it, every access
+  is refused, for a reason of its own.
+- A new block holds zeros. A task sees its writes to its own blocks at once, and another task's free
+  changes nothing for it until the meeting.
+- A task sees another's blocks as the last meeting left them. One that it has freed itself is gone
+  for it at once.
+- Writes to another task's block are held, and unseen even by the writer. The meeting applies them
+  over the owner's writes, by the writer's id and then in the order of its calls, before any held free.
+- A held write is dropped if the owner freed the block in that round, even if a new block has its
+  offset. The meeting finishes, and then reports each one, even an empty one, in the order of bad
+  frees, along with any bad frees and the fingerprint.
+- An access is refused, and writes nothing, if no block that the task can see starts at the offset,
+  or else if it isn't within the block's usable size. An empty one may be at any position from 0 to
+  that size. A read of a negative length is refused as outside the block.
+- Every access, refused or not, is in its task's `calls` hash, with its offset, position, length and
+  any bytes to write. The `layout` hash doesn't cover bytes.
+- A chunk takes memory for bytes only once it's written to, and gives it back by the meeting at which
+  it holds no live block. A meeting doesn't copy a chunk that nobody changed.
