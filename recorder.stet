@@ -23,6 +23,19 @@ pub inline fn Recorder.note_refused(edit self, requested: Int) {
 
 pub inline fn Recorder.note_free_call(edit self, offset: Int) { @note_call(~u64.wrap(offset)) }
 
+pub fn Recorder.note_read(edit self, offset: Int, position: Int, length: Int) {
+  @note_call(hash_pair(-2, offset))
+  @note_call(hash_pair(position, length))
+}
+
+pub fn Recorder.note_write(edit self, offset: Int, position: Int, bytes: [u8]) {
+  @note_call(hash_pair(-3, offset))
+  @note_call(hash_pair(position, bytes.size))
+
+  // Unscrambled, a changed bit in one word could cancel one in the next.
+  for word in bytes.chunks(8) { @note_call(scramble(word.load_le64_padded())) }
+}
+
 pub inline fn Recorder.note_released(edit self, offset: Int, block_size: Int) {
   @live_blocks = @live_blocks -% hash_pair(offset, block_size)
 }

@@ -11,6 +11,7 @@ import ./runs { Run, Runs, covers }
 import ./sharing { Need }
 import ./sizes
 import ./task as tasks { HeldFree, Owners, is_in, is_owner }
+import ./view { Changes, Snapshot }
 
 // The arena is divided into chunks of this many bytes, and each chunk belongs to one task.
 pub const chunk_size = sizes.chunk_size
@@ -18,6 +19,8 @@ pub const chunk_size = sizes.chunk_size
 pub type Task = tasks.Task
 pub type Refusal = tasks.Refusal
 pub type BadFree = tasks.BadFree
+pub type BadAccess = tasks.BadAccess
+pub type AccessRefusal = tasks.AccessRefusal
 
 // Chunks and tasks are numbered in 32 bits.
 pub type Count = Int where 1 <= it <= 0xffff_ffff
@@ -29,10 +32,12 @@ BadFrees is Shown {
   fn text(self) -> Text { @frees.map(free => "{free}").join("; ") }
 }
 
-// Hands out offsets into an arena that the caller owns, such as a buffer or a file.
+// Hands out offsets into an arena. The caller owns that, as a buffer or a file, unless the
+// allocator was made to hold its bytes.
 pub unique type Allocator {
   tasks: List<Task>,
   owners: Owners,
+  snapshot: Frozen<Snapshot>?,  // It has one if it holds the arena's bytes.
   pub readonly meeting_count: Size = 0,
 }
 
@@ -52,6 +57,7 @@ internal spec fn Allocator.all_tasks(self) -> [Task] { @tasks }
 internal spec fn Allocator.differs_only_in_tasks(self, other: Allocator) -> Bool {
   @tasks.size == other.tasks.size
     and identical(@owners, other.owners)
+    and identical(@snapshot, other.snapshot)
     and @meeting_count == other.meeting_count
 }
 
@@ -72,7 +78,12 @@ pub spec fn Allocator.is_in_block(self, id: Int, offset: Int, byte: Int) -> Bool
 }
 
 // Makes an allocator for `chunk_count * chunk_size` bytes, and divides them evenly among the tasks.
-pub fn Allocator.new(chunk_count: Count, task_count: Count) -> Allocator {
+// With `holds_bytes`, tasks can read and write their blocks.
+pub fn Allocator.new(
+  chunk_count: Count,
+  task_count: Count,
+  holds_bytes: Bool = false,
+) -> Allocator {
   claim result.is_valid()
     and result.task_count() == task_count
     and result.chunk_count() == chunk_count
@@ -83,11 +94,13 @@ pub fn Allocator.new(chunk_count: Count, task_count: Count) -> Allocator {
   var allocator = Allocator {
     tasks: List.filled_by(task_count, id => Task.new(id)),
     owners: Frozen.of(List.filled(chunk_count, u32(0))),
+    snapshot: if holds_bytes { Frozen.of(Snapshot.new()) } else { none },
   }
 
   var pool = Runs.new()
   pool.add(Run { start: 0, end: chunk_count })
   allocator.distribute(pool, List.filled(task_count, Need {}))
+  allocator.begin_views()
   allocator
 }
 
@@ -155,6 +168,7 @@ pub fn Allocator.meet(edit self) -> Fingerprint fails BadFrees {
   frees = @return_held_frees()
 
   (pool, needs) = @end_rounds()
+  @update_snapshot(pool)
   @distribute(pool, needs)
 
   fingerprint = @take_fingerprint()
@@ -240,6 +254,19 @@ fn Allocator.end_rounds(edit self) -> (Runs, List<Need>) {
 
   needs = @tasks.map(task => task.need(pool))
   (pool, needs)
+}
+
+fn Allocator.update_snapshot(edit self, spare: Runs) {
+  edit snapshot = @snapshot else return
+  var changes = List<Changes>()
+  for edit task in @tasks { changes.push(task.end_view()) }
+  snapshot.edit_value(latest => latest.update(replace(edit changes, []), spare))
+  @begin_views()
+}
+
+fn Allocator.begin_views(edit self) {
+  snapshot = @snapshot else return
+  for edit task in @tasks { task.begin_view(snapshot) }
 }
 
 fn Allocator.distribute(edit self, take pool: Runs, needs: [Need]) {

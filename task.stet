@@ -1,7 +1,7 @@
 // One task's part of the arena. Its calls touch nothing but its own fields, which is why they need
 // no lock, and why nothing that another task does can change their answers.
 
-part proofs/task
+part access, proofs/task
 
 import ./demand { Demand }
 import ./large { LargeBlocks }
@@ -10,6 +10,7 @@ import ./runs { Run, Runs, covers, total_length }
 import ./sharing { Need }
 import ./sizes { Class, chunk_bits, chunk_size }
 import ./slabs { Slabs }
+import ./view { Changes, Snapshot, View }
 
 // The task that each chunk belongs to. It changes only at a meeting, so all tasks read one copy.
 pub type Owners = Frozen<List<u32>>
@@ -26,6 +27,8 @@ pub unique type Task {
 
   // The offsets in other tasks' chunks that this one has freed since the last meeting, in order.
   held: List<Size> = [],
+
+  view: Box<View>? = none,  // It has one if the allocator holds the arena's bytes.
 
   // Tasks lie side by side in a list. This keeps two of them from sharing a cache line.
   padding: [u64; 16] = [0; 16],
@@ -124,7 +127,7 @@ pub fn Task.allocate(edit self, size: Size) -> Int fails Refusal uses nothing {
 
   class = sizes.class_of(size)
   offset = @slabs.allocate(class) else @allocate_in_new_slab(class, size)
-  @recorder.note_allocated(offset, sizes.block_size(class), size)
+  @note_allocated(offset, sizes.block_size(class), size)
   offset
 }
 
@@ -336,8 +339,13 @@ fn Task.allocate_large(edit self, size: Size) -> Int fails Refusal {
 
   offset = @large.add(run)
   @demand.note_use(@used_chunks())
-  @recorder.note_allocated(offset, length * chunk_size, size)
+  @note_allocated(offset, length * chunk_size, size)
   offset
+}
+
+inline fn Task.note_allocated(edit self, offset: Int, size: Int, requested: Size) {
+  @recorder.note_allocated(offset, size, requested)
+  if edit @view is some(view) { view.note_allocated(offset, size) }
 }
 
 // Frees one of this task's own blocks, and returns false if none starts at `offset`.

@@ -113,6 +113,7 @@ internal fn Task.twin(self) -> Task {
     demand: @demand,
     recorder: @recorder,
     held: @held,
+    view: @view,
     padding: @padding,
   }
 }

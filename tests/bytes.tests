@@ -1,0 +1,134 @@
+// Examples of reading and writing blocks.
+
+import sameplace { Allocator, BadAccess, Difference, Fingerprint, chunk_size, first_difference }
+
+// The block is at offset 0, and has 112 usable bytes.
+fn with_block(task_count: Int = 2) -> Allocator {
+  var allocator = Allocator.new(16, task_count, holds_bytes: true)
+  expect allocator.task(0).allocate(100) == 0
+  allocator
+}
+
+fn zeros(count: Size) -> List<u8> { List.filled(count, 0) }
+
+test "a task reads what it wrote, and can't go outside the block" {
+  var allocator = with_block()
+  edit task = allocator.task(0)
+  task.write(0, 3, "hello")
+  expect task.read(0, 0, 9) == "\0\0\0hello\0".bytes
+
+  outside = BadAccess { task: 0, offset: 0, reason: :outside_block }
+  task.write(0, 110, "ab")
+  expect task.write(0, 111, "yz") fails outside
+  expect task.write(0, -1, "yz") fails outside
+  expect task.read(0, 111, 1) == "b".bytes and task.read(0, 0, 1) == [0]
+  expect task.read(0, 112, 0) == []
+  expect task.read(0, 113, 0) fails outside
+
+  for offset in [16, -16, 1_048_576] {
+    expect task.read(offset, 0, 1) fails BadAccess { task: 0, offset, reason: :no_block }
+  }
+}
+
+test "wild numbers are refused, and a missing block is the first reason" {
+  var allocator = with_block()
+  edit task = allocator.task(0)
+  wild = each(-1, 113, 1 << 56, Int.max_value(), Int.min_value())
+  expect task.read(0, each(0, 112, wild), wild) fails BadAccess { reason: :outside_block, .. }
+  expect task.read(0, wild, 1) fails BadAccess { reason: :outside_block, .. }
+  expect task.write(0, wild, "") fails BadAccess { reason: :outside_block, .. }
+  expect task.read(wild, wild, wild) fails BadAccess { reason: :no_block, .. }
+  expect task.write(wild, wild, "x") fails BadAccess { reason: :no_block, .. }
+}
+
+test "a new block holds zeros, and its neighbor keeps its bytes" {
+  var allocator = with_block()
+  expect allocator.task(0).allocate(100) == 112
+  full = List.filled(112, u8(255))
+  for offset in [0, 112] { allocator.task(0).write(offset, 0, full) }
+  if each(false, true) { _ = allocator.meet() }
+
+  edit task = allocator.task(0)
+  task.free(0)
+  expect task.read(0, 0, 1) fails BadAccess { task: 0, offset: 0, reason: :no_block }
+  expect task.allocate(100) == 0
+  expect task.read(0, 0, 112) == zeros(112) and task.read(112, 0, 112) == full
+}
+
+test "a block of any size holds zeros where one of any other was" {
+  sizes = [16, chunk_size / 2, chunk_size, 3 * chunk_size]
+  var allocator = Allocator.new(3, 1, holds_bytes: true)
+  size = each(sizes)
+  expect allocator.task(0).allocate(size) == 0
+  allocator.task(0).write(0, 0, List.filled(size, 255))
+  if each(false, true) { _ = allocator.meet() }
+
+  allocator.task(0).free(0)
+  later_size = each(sizes)
+  expect allocator.task(0).allocate(later_size) == 0
+  for _ in 0..2 {
+    expect allocator.task(0).read(0, 0, later_size) == zeros(later_size)
+    _ = allocator.meet()
+  }
+}
+
+test "without the option, nothing can be read or written" {
+  var allocator = Allocator.new(16, 2)
+  expect allocator.task(0).allocate(100) == 0
+  task = each(0, 1)
+  for _ in 0..2 {
+    refusal = BadAccess { task, offset: 0, reason: :no_bytes }
+    expect allocator.task(task).write(0, 0, "x") fails refusal
+    expect allocator.task(task).read(0, 0, 0) fails refusal
+    _ = allocator.meet()
+  }
+}
+
+fn run_writing(message: Str) -> List<Fingerprint> {
+  var allocator = with_block()
+  block = allocator.task(1).allocate(100)
+  List.filled_by(4, meeting => {
+    if meeting == 2 { allocator.task(1).write(block, 0, message) }
+    allocator.meet()
+  })
+}
+
+test "one different byte shows at the next meeting, and names its writer" {
+  expect first_difference(run_writing("hello"), run_writing("hallo"))
+    == Difference { meeting: 2, tasks: [1] }
+}
+
+test "every access has its own fingerprint, refused or not" {
+  var messages: List<List<u8>> = [[], [0], [0, 0], zeros(8), zeros(17)]
+  for bit in 0..17 * 8 {
+    var message = zeros(17)
+    message[bit / 8] = 1 << (bit % 8)
+    messages.push(message)
+  }
+
+  var hashes = Set.of([with_block().meet().calls[0]])
+  for offset in [0, 1, -1] {
+    for position in [0, 1, 200] {
+      for message in messages {
+        var allocator = with_block()
+        allocator.task(0).write(offset, position, message) catch _ {}
+        expect hashes.add(allocator.meet().calls[0])
+      }
+
+      for length in [-1, 0, 1, 200] {
+        var allocator = with_block()
+        _ = allocator.task(0).read(offset, position, length) catch _ {}
+        expect hashes.add(allocator.meet().calls[0])
+      }
+    }
+  }
+}
+
+test "a refused access says what went wrong" {
+  expect "{BadAccess { task: 1, offset: 16, reason: :no_block }}"
+    == "task 1 accessed offset 16, where no block that it can see starts"
+  expect "{BadAccess { task: 0, offset: 0, reason: :outside_block }}"
+    == "task 0 accessed offset 0, but went outside the block"
+  expect "{BadAccess { task: 0, offset: 0, reason: :no_bytes }}"
+    == "task 0 accessed offset 0, but the allocator holds no bytes"
+}
