@@ -23,7 +23,8 @@ BadAccess is Shown {
   }
 }
 
-// Returns `length` bytes from `position` in the block that starts at `offset`.
+// Returns `length` bytes from `position` in the block that starts at `offset`. Another task's
+// block is as the last meeting left it.
 pub fn Task.read(edit self, offset: Int, position: Int, length: Int) -> List<u8> fails BadAccess
     uses nothing {
   @recorder.note_read(offset, position, length)
@@ -36,6 +37,7 @@ pub fn Task.read(edit self, offset: Int, position: Int, length: Int) -> List<u8>
 pub fn Task.write(edit self, offset: Int, position: Int, bytes: [u8]) fails BadAccess uses nothing {
   @recorder.note_write(offset, position, bytes)
   @check_access(offset, position, bytes.size)
+  if not @owns(offset) { fail BadAccess { task: @id, offset, reason: :no_block } }
   edit view = @view else panic("an allowed access has a view")
   view.write(offset + position, bytes)
 }
@@ -43,16 +45,27 @@ pub fn Task.write(edit self, offset: Int, position: Int, bytes: [u8]) fails BadA
 // Gives up the snapshot, so that the meeting can change it without making a copy.
 internal fn Task.end_view(edit self) -> Changes {
   view = @view.take() else panic("every task has a view if one does")
-  view.into_changes()
+  blocks = view.changed_chunks.map(chunk => (chunk, @blocks_in(chunk)))
+  Changes { blocks, draft: view.into_draft() }
 }
 
 internal fn Task.begin_view(edit self, take snapshot: Frozen<Snapshot>) {
   @view = Box.of(View.new(snapshot))
 }
 
+fn Task.blocks_in(self, chunk: Int) -> Blocks? {
+  if @slabs.blocks_in(chunk) is some(slab) { return :slab(Frozen.of(slab)) }
+  :large(try @large.size_at(chunk * chunk_size))
+}
+
+fn Task.owns(self, offset: Int) -> Bool {
+  @owners.value.get(offset >> chunk_bits) is some(owner) and owner == @id
+}
+
 fn Task.check_access(self, offset: Int, position: Int, length: Int) fails BadAccess {
-  if @view is none { fail BadAccess { task: @id, offset, reason: :no_bytes } }
-  size = @size_at(offset) else fail BadAccess { task: @id, offset, reason: :no_block }
+  view = @view else fail BadAccess { task: @id, offset, reason: :no_bytes }
+  seen = if @owns(offset) { @size_at(offset) } else { view.size_at(offset) }
+  size = seen else fail BadAccess { task: @id, offset, reason: :no_block }
   if not (0 <= position <= size and 0 <= length <= size - position) {
     fail BadAccess { task: @id, offset, reason: :outside_block }
   }

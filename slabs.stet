@@ -181,8 +181,22 @@ pub fn Slabs.size_at(self, offset: Int) -> Int? {
 
   if offset < 0 { return none }
   slab = try @by_chunk.get(offset >> chunk_bits)
-  slot = try sizes.slot_at(slab.class, offset % chunk_size)
-  if slab.live.contains(slot) { sizes.block_size(slab.class) } else { none }
+  size_in(slab.class, slab.live, offset % chunk_size)
+}
+
+// A copy of which blocks a slab has, for other tasks to look at.
+pub type SlabBlocks { class: Class, live: Slots }
+
+pub fn Slabs.blocks_in(self, chunk: Int) -> SlabBlocks? {
+  slab = try @by_chunk.get(chunk)
+  SlabBlocks { class: slab.class, live: slab.live }
+}
+
+pub fn SlabBlocks.size_at(self, byte: InChunk) -> Int? { size_in(@class, @live, byte) }
+
+fn size_in(class: Class, live: Slots, byte: InChunk) -> Int? {
+  slot = try sizes.slot_at(class, byte)
+  if live.contains(slot) { sizes.block_size(class) } else { none }
 }
 
 // Drops a slab that has no live block, and returns its chunk.

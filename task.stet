@@ -10,7 +10,7 @@ import ./runs { Run, Runs, covers, total_length }
 import ./sharing { Need }
 import ./sizes { Class, chunk_bits, chunk_size }
 import ./slabs { Slabs }
-import ./view { Changes, Snapshot, View }
+import ./view { Blocks, Changes, Snapshot, View }
 
 // The task that each chunk belongs to. It changes only at a meeting, so all tasks read one copy.
 pub type Owners = Frozen<List<u32>>
@@ -156,6 +156,7 @@ pub fn Task.free(edit self, offset: Int) fails BadFree uses nothing {
 
   @recorder.note_free_call(offset)
   if not 0 <= offset < @arena_size() { fail BadFree { task: @id, offset } }
+  if edit @view is some(view) { view.note_free_call(offset) }
 
   if @owners.value[offset >> chunk_bits] != @id {
     @held.push(offset)
@@ -356,6 +357,7 @@ inline fn Task.release(edit self, offset: Size) -> Bool {
 
   size = @slabs.free(offset) else @release_large(offset) else return false
   @recorder.note_released(offset, size)
+  if edit @view is some(view) { view.note_released(offset) }
   true
 }
 

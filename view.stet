@@ -2,24 +2,58 @@
 
 import ./pages { Draft, Pages }
 import ./runs { Runs }
+import ./sizes { chunk_size }
+import ./slabs { SlabBlocks }
+
+// The live blocks that start in one chunk: a slab's, or a large block of this size.
+pub type Blocks = slab(Frozen<SlabBlocks>) | large(Int)
 
 // The arena as the last meeting left it. It changes only at a meeting, so all tasks read one copy.
-pub type Snapshot { pages: Pages = Pages.new() }
+pub type Snapshot { blocks: Map<Int, Blocks> = Map(), pages: Pages = Pages.new() }
 
 // What one task has changed in its own chunks in a round.
-pub data Changes { draft: Draft }
+pub data Changes { blocks: List<(Int, Blocks?)>, draft: Draft }
 
-pub type View { snapshot: Frozen<Snapshot>, draft: Draft = Draft.new() }
+pub type View {
+  snapshot: Frozen<Snapshot>,
+  draft: Draft = Draft.new(),
+
+  // The task's chunks that have gained or lost a block, which are all that a meeting has to visit.
+  pub readonly changed_chunks: Set<Int> = Set(),
+
+  // The snapshot's blocks that this task has freed, whoever owns them.
+  freed: Set<Int> = Set(),
+}
 
 pub fn Snapshot.new() -> Snapshot { Snapshot {} }
 
 // Takes in each task's changes, and forgets the bytes of the chunks that hold no live block.
 pub fn Snapshot.update(edit self, take by_task: List<Changes>, spare: Runs) {
-  for changes in take by_task { @pages.merge(take changes.draft) }
+  for changes in take by_task {
+    for (chunk, blocks) in changes.blocks {
+      if blocks is some(live) { @blocks[chunk] = live } else { @blocks.swap_remove(chunk) }
+    }
+
+    @pages.merge(take changes.draft)
+  }
+
   for run in spare.list() { @pages.discard(run) }
 }
 
+fn Snapshot.size_at(self, offset: Int) -> Int? {
+  if offset < 0 { return none }
+  match try @blocks.get(offset / chunk_size) {
+    :slab(slab) => slab.size_at(offset % chunk_size)
+    :large(size) => if offset % chunk_size == 0 { size } else { none }
+  }
+}
+
 pub fn View.new(take snapshot: Frozen<Snapshot>) -> View { View { snapshot } }
+
+// The size of the block that the last meeting left at `offset`, unless this task has freed it.
+pub fn View.size_at(self, offset: Int) -> Int? {
+  if @freed.has(offset) { none } else { @snapshot.size_at(offset) }
+}
 
 pub fn View.read(self, start: Size, length: Size) -> List<u8> {
   @draft.read(@snapshot.pages, start, length)
@@ -32,6 +66,13 @@ pub fn View.write(edit self, start: Size, bytes: [u8]) {
 // A block is cleared when it's made and not when it's freed, so a free never copies a page.
 pub fn View.note_allocated(edit self, offset: Size, size: Size) {
   @draft.clear(@snapshot.pages, offset, size)
+  _ = @changed_chunks.add(offset / chunk_size)
 }
 
-pub fn View.into_changes(take self) -> Changes { Changes { draft: take @draft } }
+pub fn View.note_free_call(edit self, offset: Int) {
+  if @snapshot.size_at(offset) is not none { _ = @freed.add(offset) }
+}
+
+pub fn View.note_released(edit self, offset: Size) { _ = @changed_chunks.add(offset / chunk_size) }
+
+pub fn View.into_draft(take self) -> Draft { take @draft }

@@ -1,6 +1,7 @@
 // Examples of reading and writing blocks.
 
 import sameplace { Allocator, BadAccess, Difference, Fingerprint, chunk_size, first_difference }
+import tasks { Limits }
 
 // The block is at offset 0, and has 112 usable bytes.
 fn with_block(task_count: Int = 2) -> Allocator {
@@ -70,6 +71,64 @@ test "a block of any size holds zeros where one of any other was" {
     expect allocator.task(0).read(0, 0, later_size) == zeros(later_size)
     _ = allocator.meet()
   }
+}
+
+test "a task sees another's block as the last meeting left it" {
+  var allocator = with_block()
+  allocator.task(0).write(0, 0, "old")
+  expect allocator.task(1).read(0, 0, 3) fails BadAccess { task: 1, offset: 0, reason: :no_block }
+
+  _ = allocator.meet()
+  allocator.task(0).write(0, 0, "new")
+  expect allocator.task(0).read(0, 0, 3) == "new".bytes
+  expect allocator.task(1).read(0, 0, 3) == "old".bytes
+  allocator.task(0).free(0)
+  expect allocator.task(1).read(0, 0, 3) == "old".bytes
+
+  _ = allocator.meet()
+  task = each(0, 1)
+  expect allocator.task(task).read(0, 0, 3) fails BadAccess { task, offset: 0, reason: :no_block }
+}
+
+test "another's block keeps its size and bytes, though its chunk has been cut up anew" {
+  var allocator = with_block()
+  allocator.task(0).write(0, 109, "old")
+  _ = allocator.meet()
+
+  allocator.task(0).free(0)
+  expect allocator.task(0).allocate(each(16, 2 * chunk_size)) == 0
+  expect allocator.task(1).read(0, 109, 3) == "old".bytes
+  expect allocator.task(1).read(0, 109, 4) fails BadAccess { reason: :outside_block, .. }
+}
+
+test "a block is gone at once for the task that frees it, and only for that one" {
+  var allocator = with_block(task_count: 3)
+  allocator.task(0).write(0, 0, "msg")
+  _ = allocator.meet()
+
+  allocator.task(1).free(0)
+  expect allocator.task(1).read(0, 0, 3) fails BadAccess { task: 1, offset: 0, reason: :no_block }
+  expect allocator.task(each(0, 2)).read(0, 0, 3) == "msg".bytes
+}
+
+test "tasks share blocks that span chunks, in an arena of 1 TiB" {
+  set_time_limit(120s)
+  tasks.isolated(limits: Limits { memory: 256 << 20 }, () => {
+    var allocator = Allocator.new(1 << 24, 4, holds_bytes: true), blocks = [0; 4]
+    allocator.run(edit blocks, (edit task, edit block) => {
+      block = task.allocate(200_000)
+      task.write(block, 65_534, [u8(task.id + 1); 4])
+    })
+
+    _ = allocator.meet()
+    for reader in 0..4 {
+      for id, block in blocks {
+        expect allocator.task(id).size_at(block) == 262_144
+        expect allocator.task(reader).read(block, 65_534, 4) == List.filled(4, u8(id + 1))
+        expect allocator.task(reader).read(block, 262_143, 1) == [0]
+      }
+    }
+  })
 }
 
 test "without the option, nothing can be read or written" {
