@@ -23,6 +23,15 @@ BadAccess is Shown {
   }
 }
 
+// A task wrote to another's block, which its owner freed in the same round.
+pub data DroppedWrite { task: Int, offset: Int }
+
+DroppedWrite is Shown {
+  fn text(self) -> Text {
+    "task {@task} wrote to the block at offset {@offset}, which its owner freed"
+  }
+}
+
 // Returns `length` bytes from `position` in the block that starts at `offset`. Another task's
 // block is as the last meeting left it.
 pub fn Task.read(edit self, offset: Int, position: Int, length: Int) -> List<u8> fails BadAccess
@@ -33,13 +42,41 @@ pub fn Task.read(edit self, offset: Int, position: Int, length: Int) -> List<u8>
   view.read(offset + position, length)
 }
 
-// Writes `bytes` at `position` in the block that starts at `offset`.
+// Writes `bytes` at `position` in the block that starts at `offset`. A write to another task's
+// block is held until the next meeting, and until then nobody sees it.
 pub fn Task.write(edit self, offset: Int, position: Int, bytes: [u8]) fails BadAccess uses nothing {
   @recorder.note_write(offset, position, bytes)
   @check_access(offset, position, bytes.size)
-  if not @owns(offset) { fail BadAccess { task: @id, offset, reason: :no_block } }
+  is_own = @owns(offset)
   edit view = @view else panic("an allowed access has a view")
-  view.write(offset + position, bytes)
+  if is_own {
+    view.write(offset + position, bytes)
+  } else {
+    view.hold(HeldWrite { task: @id, offset, position, bytes })
+  }
+}
+
+// Moves each held write to the inbox of the task that owns its block.
+internal fn Task.post_held_writes(edit self, edit inboxes: [List<HeldWrite>]) {
+  edit view = @view else panic("every task has a view if one does")
+  for write in take view.take_held_writes() {
+    inboxes[@owners.value[write.offset >> chunk_bits]].push(write)
+  }
+}
+
+// Makes other tasks' writes to this one's blocks, and returns those whose blocks it has freed.
+internal fn Task.apply_held_writes(edit self, inbox: [HeldWrite]) -> List<DroppedWrite> {
+  edit view = @view else panic("every task has a view if one does")
+  var dropped = List<DroppedWrite>()
+  for write in inbox {
+    if view.size_at(write.offset) is none {
+      dropped.push(DroppedWrite { task: write.task, offset: write.offset })
+    } else {
+      view.write(write.offset + write.position, write.bytes)
+    }
+  }
+
+  dropped
 }
 
 // Gives up the snapshot, so that the meeting can change it without making a copy.

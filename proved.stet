@@ -1,6 +1,8 @@
 // Laws about several calls. This file is only here for its proofs, and users can't import it.
 
-import ./sameplace { Allocator, BadFree, BadFrees, Count, Fingerprint, Refusal, Task }
+import ./sameplace {
+  Allocator, BadFree, BadFrees, Count, DroppedWrite, DroppedWrites, Fingerprint, Refusal, Task,
+}
 
 pub type Call = allocate(Size) | free(Int)
 pub type Answer = block(Int) | refused(Refusal) | freed | bad_free
@@ -123,12 +125,15 @@ pub fn run_is_like_any_schedule(
   scripts.map(script => script.answers) == answers and meet(edit one) == meet(edit other)
 }
 
-fn meet(edit allocator: Allocator) -> (Fingerprint, List<BadFree>) {
-  fingerprint = allocator.meet() catch BadFrees { frees, fingerprint: completed } {
-    return (completed, frees)
+fn meet(edit allocator: Allocator) -> (Fingerprint, List<BadFree>, List<DroppedWrite>) {
+  fingerprint = allocator.meet() catch report {
+    return match report {
+      BadFrees { frees, fingerprint: completed } => (completed, frees, [])
+      DroppedWrites { writes, frees, fingerprint: completed } => (completed, frees, writes)
+    }
   }
 
-  (fingerprint, [])
+  (fingerprint, [], [])
 }
 
 fn take_turn(edit allocator: Allocator, turn: Turn) -> Answer {

@@ -11,7 +11,7 @@ import ./runs { Run, Runs, covers }
 import ./sharing { Need }
 import ./sizes
 import ./task as tasks { HeldFree, Owners, is_in, is_owner }
-import ./view { Changes, Snapshot }
+import ./view { Changes, HeldWrite, Snapshot }
 
 // The arena is divided into chunks of this many bytes, and each chunk belongs to one task.
 pub const chunk_size = sizes.chunk_size
@@ -21,6 +21,7 @@ pub type Refusal = tasks.Refusal
 pub type BadFree = tasks.BadFree
 pub type BadAccess = tasks.BadAccess
 pub type AccessRefusal = tasks.AccessRefusal
+pub type DroppedWrite = tasks.DroppedWrite
 
 // Chunks and tasks are numbered in 32 bits.
 pub type Count = Int where 1 <= it <= 0xffff_ffff
@@ -30,6 +31,20 @@ pub data BadFrees { frees: List<BadFree>, fingerprint: Fingerprint } where not f
 
 BadFrees is Shown {
   fn text(self) -> Text { @frees.map(free => "{free}").join("; ") }
+}
+
+// Some writes to other tasks' blocks were dropped. The meeting was completed without them. It fails
+// with this in place of `BadFrees`, so any bad frees are here too.
+pub data DroppedWrites {
+  writes: List<DroppedWrite>,
+  frees: List<BadFree>,
+  fingerprint: Fingerprint,
+} where not writes.is_empty()
+
+DroppedWrites is Shown {
+  fn text(self) -> Text {
+    (@writes.map(write => "{write}") + @frees.map(free => "{free}")).join("; ")
+  }
 }
 
 // Hands out offsets into an arena. The caller owns that, as a buffer or a file, unless the
@@ -140,9 +155,10 @@ pub fn Allocator.run<State: Any, E: Owned>(
   }
 }
 
-// Ends a round. The blocks that tasks have freed for each other go back to their owners, and then
-// the chunks that hold no live block are shared out again, by each task's recent demand.
-pub fn Allocator.meet(edit self) -> Fingerprint fails BadFrees {
+// Ends a round. Held writes are made, the blocks that tasks have freed for each other go back to
+// their owners, and then the chunks that hold no live block are shared out again, by each task's
+// recent demand.
+pub fn Allocator.meet(edit self) -> Fingerprint fails BadFrees | DroppedWrites {
   claim @task_count() == (old self).task_count() and @chunk_count() == (old self).chunk_count()
   claim every offset: Int { not @is_held(offset) }
 
@@ -165,6 +181,7 @@ pub fn Allocator.meet(edit self) -> Fingerprint fails BadFrees {
   // No chunk is lost: each one either holds a live block or is spare.
   claim if (old self).is_valid() { @has_no_idle_chunk() }
 
+  writes = @deliver_held_writes()
   frees = @return_held_frees()
 
   (pool, needs) = @end_rounds()
@@ -173,8 +190,22 @@ pub fn Allocator.meet(edit self) -> Fingerprint fails BadFrees {
 
   fingerprint = @take_fingerprint()
   @meeting_count += 1
+  if not writes.is_empty() { fail DroppedWrites { writes, frees, fingerprint } }
   if not frees.is_empty() { fail BadFrees { frees, fingerprint } }
   fingerprint
+}
+
+// Each owner gets the writes to its blocks in the same order as it gets the frees.
+fn Allocator.deliver_held_writes(edit self) -> List<DroppedWrite> {
+  if @snapshot is none { return [] }
+
+  var inboxes = List.filled(@tasks.size, List<HeldWrite>())
+  for edit task in @tasks { task.post_held_writes(edit inboxes) }
+
+  var dropped = List.filled(@tasks.size, List<DroppedWrite>())
+  edit all = @tasks[..]
+  parallel.each_index(all.size, id => { dropped[id] = all[id].apply_held_writes(inboxes[id]) })
+  dropped.flatten()
 }
 
 // Each owner gets its blocks back in a fixed order: by the id of the task that freed them, and then

@@ -10,7 +10,7 @@ import ./runs { Run, Runs, covers, total_length }
 import ./sharing { Need }
 import ./sizes { Class, chunk_bits, chunk_size }
 import ./slabs { Slabs }
-import ./view { Blocks, Changes, Snapshot, View }
+import ./view { Blocks, Changes, HeldWrite, Snapshot, View }
 
 // The task that each chunk belongs to. It changes only at a meeting, so all tasks read one copy.
 pub type Owners = Frozen<List<u32>>

@@ -14,6 +14,9 @@ pub type Snapshot { blocks: Map<Int, Blocks> = Map(), pages: Pages = Pages.new()
 // What one task has changed in its own chunks in a round.
 pub data Changes { blocks: List<(Int, Blocks?)>, draft: Draft }
 
+// A write to another task's block, which waits for a meeting, and the task that made it.
+pub data HeldWrite { task: Int, offset: Size, position: Size, bytes: List<u8> }
+
 pub type View {
   snapshot: Frozen<Snapshot>,
   draft: Draft = Draft.new(),
@@ -23,6 +26,8 @@ pub type View {
 
   // The snapshot's blocks that this task has freed, whoever owns them.
   freed: Set<Int> = Set(),
+
+  held_writes: List<HeldWrite> = [],  // In the order of the task's calls.
 }
 
 pub fn Snapshot.new() -> Snapshot { Snapshot {} }
@@ -62,6 +67,10 @@ pub fn View.read(self, start: Size, length: Size) -> List<u8> {
 pub fn View.write(edit self, start: Size, bytes: [u8]) {
   @draft.write(@snapshot.pages, start, bytes)
 }
+
+pub fn View.hold(edit self, take write: HeldWrite) { @held_writes.push(write) }
+
+pub fn View.take_held_writes(edit self) -> List<HeldWrite> { replace(edit @held_writes, []) }
 
 // A block is cleared when it's made and not when it's freed, so a free never copies a page.
 pub fn View.note_allocated(edit self, offset: Size, size: Size) {

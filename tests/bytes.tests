@@ -1,6 +1,9 @@
 // Examples of reading and writing blocks.
 
-import sameplace { Allocator, BadAccess, Difference, Fingerprint, chunk_size, first_difference }
+import sameplace {
+  Allocator, BadAccess, BadFree, BadFrees, Difference, DroppedWrite, DroppedWrites, Fingerprint,
+  chunk_size, first_difference,
+}
 import tasks { Limits }
 
 // The block is at offset 0, and has 112 usable bytes.
@@ -111,6 +114,95 @@ test "a block is gone at once for the task that frees it, and only for that one"
   expect allocator.task(each(0, 2)).read(0, 0, 3) == "msg".bytes
 }
 
+test "held writes are unseen, and then go over the owner's by their writers' ids" {
+  var allocator = with_block(task_count: 3)
+  _ = allocator.meet()
+
+  writes = [(0, "AAAAAA"), (1, "BBB"), (3, "CC")]
+  for id in each([0, 1, 2], [0, 2, 1], [1, 0, 2], [1, 2, 0], [2, 0, 1], [2, 1, 0]) {
+    allocator.task(id).write(0, writes[id].0, writes[id].1)
+  }
+
+  expect allocator.task(0).read(0, 0, 6) == "AAAAAA".bytes
+  expect allocator.task(1).read(0, 0, 6) == zeros(6)
+  expect allocator.meet() succeeds
+  for id in 0..3 { expect allocator.task(id).read(0, 0, 6) == "ABBCCA".bytes }
+}
+
+test "one task's held writes are made in the order of its calls, and only once" {
+  var allocator = with_block()
+  _ = allocator.meet()
+  allocator.task(1).write(0, 1, "bb")
+  allocator.task(1).write(0, 0, "aa")
+  _ = allocator.meet()
+  expect allocator.task(0).read(0, 0, 3) == "aab".bytes
+
+  allocator.task(0).write(0, 0, "own")
+  _ = allocator.meet()
+  expect allocator.task(1).read(0, 0, 3) == "own".bytes
+}
+
+test "a write to a block that its owner freed is dropped, though a new block has its offset" {
+  var allocator = with_block()
+  _ = allocator.meet()
+  allocator.task(1).write(0, 0, each("x", ""))
+  allocator.task(0).free(0)
+  expect allocator.task(0).allocate(100) == 0
+
+  writes: List<DroppedWrite> = [DroppedWrite { task: 1, offset: 0 }]
+  expect allocator.meet() fails DroppedWrites { writes, frees: [], .. }
+  expect allocator.meeting_count == 2 and allocator.task(0).size_at(0) == 112
+  expect allocator.task(each(0, 1)).read(0, 0, 112) == zeros(112)
+  expect allocator.meet() succeeds
+}
+
+test "a task can read a message, answer in it and free it" {
+  var allocator = with_block()
+  allocator.task(0).write(0, 0, "msg")
+  _ = allocator.meet()
+
+  edit receiver = allocator.task(1)
+  expect receiver.read(0, 0, 3) == "msg".bytes
+  receiver.write(0, 0, "ack")
+  receiver.free(0)
+  gone = BadAccess { task: 1, offset: 0, reason: :no_block }
+  expect receiver.read(0, 0, 3) fails gone
+  expect receiver.write(0, 0, "x") fails gone
+  expect allocator.task(0).read(0, 0, 3) == "msg".bytes
+
+  expect allocator.meet() succeeds
+  task = each(0, 1)
+  expect allocator.task(task).read(0, 0, 3) fails BadAccess { task, offset: 0, reason: :no_block }
+}
+
+test "dropped writes are listed by owner, writer and call, beside the bad frees" {
+  var allocator = with_block(task_count: 3)
+  expect allocator.task(0).allocate(100) == 112
+  other = allocator.task(1).allocate(100)
+  _ = allocator.meet()
+
+  for (id, offset) in [(0, other), (2, 112), (2, 0), (2, 112), (1, 0)] {
+    allocator.task(id).write(offset, 0, "x")
+  }
+
+  for (id, offset) in [(2, 0), (1, other), (0, 0), (0, 112)] { allocator.task(id).free(offset) }
+  writes = [(1, 0), (2, 112), (2, 0), (2, 112), (0, other)].map(((task, offset)) => {
+    DroppedWrite { task, offset }
+  })
+
+  frees: List<BadFree> = [BadFree { task: 2, offset: 0 }]
+  expect allocator.meet() fails DroppedWrites { writes, frees, .. }
+}
+
+test "a held free frees a new block at its offset, which its task never saw" {
+  var allocator = with_block()
+  allocator.task(1).free(0)
+  allocator.task(1).free(16)
+  frees: List<BadFree> = [BadFree { task: 1, offset: 16 }]
+  expect allocator.meet() fails BadFrees { frees, .. }
+  expect allocator.task(each(0, 1)).read(0, 0, 0) fails BadAccess { reason: :no_block, .. }
+}
+
 test "tasks share blocks that span chunks, in an arena of 1 TiB" {
   set_time_limit(120s)
   tasks.isolated(limits: Limits { memory: 256 << 20 }, () => {
@@ -181,6 +273,16 @@ test "every access has its own fingerprint, refused or not" {
       }
     }
   }
+}
+
+test "a meeting's report says what went wrong" {
+  var allocator = with_block(), message = ""
+  _ = allocator.meet()
+  allocator.task(1).write(0, 0, "x")
+  for id in 0..2 { allocator.task(id).free(0) }
+  _ = allocator.meet() catch report { message = "{report}" }
+  expect message
+    == "task 1 wrote to the block at offset 0, which its owner freed; task 1 freed offset 0, where no live block starts"
 }
 
 test "a refused access says what went wrong" {
