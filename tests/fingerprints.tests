@@ -3,7 +3,7 @@ import sameplace { Allocator, Difference, Fingerprint, chunk_size, first_differe
 
 import ./programs {
   Answer, Call, ChunkCount, Program, TaskCount, Turn, crowded_program, dense_program, make_call,
-  meet,
+  meet, with_accesses,
 }
 
 type Slip = nothing | extra_block | other_size | brief_block | other_order | refusal | held_free
@@ -136,6 +136,8 @@ fn changed(program: Program, change: Change, seed: Int) -> Program {
     :nudge => turns[at].call = match turns[at].call {
       :allocate(size) => :allocate(size ^ (1 << rng.below(24)))
       :free(offset) => :free(offset ^ (1 << rng.below(63)))
+      :read(offset, position, length) => :read(offset, position, length ^ (1 << rng.below(24)))
+      :write(offset, position, bytes) => :write(offset, position, bytes.reversed())
     }
     :reorder => turns.swap(at, min(at + 1 + rng.below(3), turns.size - 1))
     :reassign => turns[at].id = rng.below(program.task_count)
@@ -180,6 +182,17 @@ test "a change to a generated program shows at the next meeting, and names its t
   place: Int,
 ) {
   program = crowded_program(seed, chunks, tasks, has_bugs: true)
+  expect_true_fingerprints(program, changed(program, change, place))
+}
+
+test "so does a change to one that reads and writes" (
+  seed: Int,
+  chunks: ChunkCount,
+  tasks: TaskCount,
+  change: Change,
+  place: Int,
+) {
+  program = with_accesses(crowded_program(seed, chunks, tasks, has_bugs: true), seed)
   expect_true_fingerprints(program, changed(program, change, place))
 }
 

@@ -1,10 +1,10 @@
 // A slow, plain allocator that shares no code with the real one, and has to give the same answers.
 
-import sameplace { BadFree, chunk_size }
+import sameplace { Allocator, BadAccess, BadFree, DroppedWrite, chunk_size }
 
 import ./programs {
   Answer, Call, ChunkCount, Program, TaskCount, Turn, crowded_program, dense_program, wide_program,
-  make_call, meet,
+  make_call, meet, with_accesses,
 }
 
 const nobody = -1
@@ -15,12 +15,23 @@ type Model {
   live: Map<Int, Int> = Map(),  // Each block's size, by its offset.
   sizes_in: List<List<Int>>,    // For each chunk, the sizes of the live blocks in it.
   meetings: Int = 0,
+
+  // The bytes of each live block, by its offset, now and at the last meeting.
+  holds_bytes: Bool = false,
+  contents: Map<Int, Contents> = Map(),
+  at_meeting: Map<Int, Contents> = Map(),
+  blocks_made: Int = 0,
 }
+
+// `serial` tells a block from the others that have had its offset.
+type Contents { serial: Int, bytes: List<u8> }
+type ModelWrite { offset: Int, serial: Int, position: Int, bytes: List<u8> }
 
 type ModelTask {
   with_room: List<Int> = [],  // Partly full chunks, in the order that they gained room.
   emptied: List<Int> = [],
   held: List<Int> = [],
+  held_writes: List<ModelWrite> = [],
   use_this_round: List<Int> = [0],  // Its used chunks at the start, and after each allocation.
   refused: List<Int> = [],
   demands: List<Int> = [],
@@ -91,6 +102,11 @@ fn Model.allocate(edit self, id: Int, requested: Int) -> Answer {
   var offset = chunk * chunk_size
   while @live.has(offset) { offset += size }
   @live[offset] = size
+  @blocks_made += 1
+  if @holds_bytes {
+    @contents[offset] = Contents { serial: @blocks_made, bytes: List.filled(size, 0) }
+  }
+
   for covered in chunks_of(offset, size) { @sizes_in[covered].push(size) }
 
   count = @sizes_in[chunk].size
@@ -119,6 +135,7 @@ fn Model.free(edit self, id: Int, offset: Int) -> Answer {
   }
 
   size = @live.swap_remove(offset) else return :bad_free
+  @contents.swap_remove(offset)
   for covered in chunks_of(offset, size) { _ = @sizes_in[covered].pop() }
   is_empty = @sizes_in[chunk].is_empty()
   edit task = @tasks[id]
@@ -132,8 +149,55 @@ fn Model.free(edit self, id: Int, offset: Int) -> Answer {
   :freed
 }
 
-fn Model.meet(edit self) -> List<BadFree> {
+// The block that a task sees at an offset, if the access is inside it.
+fn Model.reach(self, id: Int, offset: Int, position: Int, length: Int) -> Contents {
+  missing = BadAccess { task: id, offset, reason: :no_block }
+  if not 0 <= offset < @owners.size * chunk_size or @tasks[id].held.has(offset) { fail missing }
+  is_own = @owners[offset / chunk_size] == id
+  block = (if is_own { @contents.get(offset) } else { @at_meeting.get(offset) }) else fail missing
+  if position < 0 or position + length > block.bytes.size {
+    fail BadAccess { task: id, offset, reason: :outside_block }
+  }
+
+  block
+}
+
+fn Model.read(self, id: Int, offset: Int, position: Int, length: Int) -> Answer {
+  block = @reach(id, offset, position, length) catch bad { return :bad_access(bad) }
+  :bytes(copy block.bytes[position..position + length])
+}
+
+fn Model.write(edit self, id: Int, offset: Int, position: Int, bytes: [u8]) -> Answer {
+  block = @reach(id, offset, position, bytes.size) catch bad { return :bad_access(bad) }
+  write = ModelWrite { offset, serial: block.serial, position, bytes }
+  if @owners[offset / chunk_size] == id {
+    _ = @apply(write)
+  } else {
+    @tasks[id].held_writes.push(write)
+  }
+
+  :written
+}
+
+// Returns false if the block is gone.
+fn Model.apply(edit self, write: ModelWrite) -> Bool {
+  edit block = @contents.get(write.offset) else return false
+  if block.serial != write.serial { return false }
+  block.bytes[write.position..write.position + write.bytes.size].copy_from(write.bytes)
+  true
+}
+
+fn Model.meet(edit self) -> (List<BadFree>, List<DroppedWrite>) {
   count = @tasks.size
+  var dropped = List<DroppedWrite>()
+  for task in 0..count {
+    for write in copy @tasks[task].held_writes {
+      if not @apply(write) { dropped.push(DroppedWrite { task, offset: write.offset }) }
+    }
+  }
+
+  dropped.sort_by(write => @owners[write.offset / chunk_size])
+
   var bad = List<BadFree>()
   for owner in 0..count {
     for task in 0..count {
@@ -178,7 +242,8 @@ fn Model.meet(edit self) -> List<BadFree> {
   }
 
   @meetings += 1
-  bad
+  @at_meeting = @contents
+  (bad, dropped)
 }
 
 fn ModelTask.demand(self, arena_chunks: Int) -> Int {
@@ -218,18 +283,24 @@ fn Model.make_call(edit self, id: Int, call: Call) -> Answer {
   match call {
     :allocate(size) => @allocate(id, size)
     :free(offset) => @free(id, offset)
+    :read(offset, position, length) => @read(id, offset, position, length)
+    :write(offset, position, bytes) => @write(id, offset, position, bytes)
   }
 }
 
 fn expect_agreement(program: Program) {
   var allocator = program.new_allocator()
   var model = Model.new(program.chunk_count, program.task_count)
+  model.holds_bytes = program.holds_bytes
   for round in program.rounds {
     for Turn { id, call } in round {
       expect make_call(edit allocator, id, call) == model.make_call(id, call)
     }
 
-    expect meet(edit allocator).bad_frees == model.meet()
+    expect_same_bytes(edit allocator, model)
+    meeting = meet(edit allocator)
+    expect (meeting.bad_frees, meeting.dropped_writes) == model.meet()
+    expect_same_bytes(edit allocator, model)
     for chunk, owner in model.owners { expect allocator.owner_of(chunk * chunk_size) == owner }
     for offset, size in model.live {
       expect allocator.task(model.owners[offset / chunk_size]).size_at(offset) == size
@@ -237,8 +308,32 @@ fn expect_agreement(program: Program) {
   }
 }
 
+// Every task tries to read the whole of each block that's live, or was at the last meeting.
+fn expect_same_bytes(edit allocator: Allocator, model: Model) {
+  for blocks in [model.contents, model.at_meeting] {
+    for offset, block in blocks {
+      for id in 0..model.tasks.size {
+        size = block.bytes.size
+        expect make_call(edit allocator, id, :read(offset, 0, size))
+          == model.read(id, offset, 0, size)
+      }
+    }
+  }
+}
+
 test "the allocator agrees with the plain one" (seed: Int, chunks: ChunkCount, tasks: TaskCount) {
   expect_agreement(crowded_program(seed, chunks, tasks, has_bugs: true))
+}
+
+test "they agree on reads and writes" (seed: Int, chunks: ChunkCount, tasks: TaskCount) {
+  set_time_limit(120s)
+  expect_agreement(with_accesses(crowded_program(seed, chunks, tasks, has_bugs: true), seed))
+}
+
+test "they agree on reads and writes in full slabs of tiny blocks" {
+  set_time_limit(120s)
+  seed = each(1, 3)
+  expect_agreement(with_accesses(dense_program(seed, has_bugs: true), seed))
 }
 
 test "they agree on full slabs of tiny blocks" {

@@ -1,11 +1,28 @@
 // Makes up programs for the other tests to run.
 
 import random
-import sameplace { Allocator, BadFree, BadFrees, Fingerprint, Refusal, chunk_size }
+import sameplace {
+  Allocator, BadAccess, BadFree, BadFrees, DroppedWrite, DroppedWrites, Fingerprint, Refusal,
+  chunk_size,
+}
 
-pub type Call = allocate(Size) | free(Int)
-pub type Answer = block(Int) | refused(Refusal) | freed | bad_free
-pub data Meeting { fingerprint: Fingerprint, bad_frees: List<BadFree> }
+// An access has an offset, a position, and a length or the bytes.
+pub type Call = allocate(Size) | free(Int) | read(Int, Int, Int) | write(Int, Int, List<u8>)
+
+pub type Answer =
+  | block(Int)
+  | refused(Refusal)
+  | freed
+  | bad_free
+  | bytes(List<u8>)
+  | written
+  | bad_access(BadAccess)
+
+pub data Meeting {
+  fingerprint: Fingerprint,
+  bad_frees: List<BadFree> = [],
+  dropped_writes: List<DroppedWrite> = [],
+}
 
 pub type ChunkCount = Int where 1 <= it <= 40
 pub type TaskCount = Int where 1 <= it <= 5
@@ -13,9 +30,16 @@ pub type TaskCount = Int where 1 <= it <= 5
 pub data Turn { id: Int, call: Call }
 
 // Each round ends with a meeting.
-pub data Program { chunk_count: Int, task_count: Int, rounds: List<List<Turn>> }
+pub data Program {
+  chunk_count: Int,
+  task_count: Int,
+  rounds: List<List<Turn>>,
+  holds_bytes: Bool = false,
+}
 
-pub fn Program.new_allocator(self) -> Allocator { Allocator.new(@chunk_count, @task_count) }
+pub fn Program.new_allocator(self) -> Allocator {
+  Allocator.new(@chunk_count, @task_count, @holds_bytes)
+}
 
 // Runs a program as it makes it up, to know which offsets there are to free.
 type Author {
@@ -120,6 +144,48 @@ fn choose_size(edit rng: random.Rng) -> Size {
   }
 }
 
+// Adds reads and writes among a program's calls. Many are of a block that's about to be freed or
+// has been, and many are at the edge of a block or of a chunk.
+pub fn with_accesses(program: Program, seed: Int) -> Program {
+  var allocator = program.new_allocator(), rng = random.new(seed), rounds = List<List<Turn>>()
+  var sizes = Map<Int, Int>()  // The size of the latest block at each offset that has had one.
+  for round in program.rounds {
+    var turns = List<Turn>()
+    for turn in round {
+      turns.push(turn)
+      if make_call(edit allocator, turn.id, turn.call) is :block(offset) {
+        sizes[offset] = allocator.task(turn.id).size_at(offset) else panic("it's live")
+        turns.push(Turn { id: turn.id, call: choose_access(edit rng, offset, sizes[offset]) })
+      }
+
+      for _ in 0..min(rng.below(4), sizes.size) {
+        var offset = sizes.key_at(rng.below(sizes.size))
+        if turn.call is :free(freed) and sizes.has(freed) and rng.below(2) == 0 { offset = freed }
+        call = choose_access(edit rng, offset, sizes[offset])
+        turns.insert(turns.size - rng.below(2), Turn { id: rng.below(program.task_count), call })
+      }
+    }
+
+    _ = meet(edit allocator)
+    rounds.push(turns)
+  }
+
+  Program { ..program, rounds, holds_bytes: true }
+}
+
+fn choose_access(edit rng: random.Rng, block: Int, size: Int) -> Call {
+  offset = block
+    + if rng.below(16) == 0 { rng.choice([1, 16, chunk_size, -chunk_size]) else 0 } else { 0 }
+  length = if rng.below(16) == 0 { size } else { rng.below(12) }
+  edges = [0, 0, 0, size - length, size - length, min(chunk_size - 4, size / 2)]
+  position = (rng.choice(edges) else 0) + (rng.choice([0, 0, 0, 0, 1, 3, -1]) else 0)
+  if rng.below(3) == 0 { return :read(offset, position, length) }
+
+  var bytes = List.filled(length, u8(1 + rng.below(255)))
+  for at in 0..min(length, 12) { bytes[at] = u8(rng.below(256)) }
+  :write(offset, position, bytes)
+}
+
 pub fn make_call(edit allocator: Allocator, id: Int, call: Call) -> Answer {
   edit task = allocator.task(id)
   match call {
@@ -128,18 +194,56 @@ pub fn make_call(edit allocator: Allocator, id: Int, call: Call) -> Answer {
       task.free(offset) catch _ { return :bad_free }
       :freed
     }
+    :read(offset, position, length) => {
+      :bytes(task.read(offset, position, length) catch bad { return :bad_access(bad) })
+    }
+    :write(offset, position, bytes) => {
+      task.write(offset, position, bytes) catch bad { return :bad_access(bad) }
+      :written
+    }
   }
 }
 
 pub fn meet(edit allocator: Allocator) -> Meeting {
-  fingerprint = allocator.meet() catch BadFrees { frees, fingerprint: completed } {
-    return Meeting { fingerprint: completed, bad_frees: frees }
+  fingerprint = allocator.meet() catch report {
+    return match report {
+      BadFrees { frees, fingerprint: completed } => Meeting {
+        fingerprint: completed,
+        bad_frees: frees,
+      }
+      DroppedWrites { writes, frees, fingerprint: completed } => {
+        Meeting { fingerprint: completed, bad_frees: frees, dropped_writes: writes }
+      }
+    }
   }
 
-  Meeting { fingerprint, bad_frees: [] }
+  Meeting { fingerprint }
 }
 
 // The other tests rely on the large programs to reach these states.
+
+test "programs with accesses often read others' bytes, are refused, and have writes dropped" {
+  var counts = Map<Text, Int>()
+  for seed in 0..10 {
+    program = with_accesses(crowded_program(seed, 30, 3, has_bugs: true), seed)
+    var allocator = program.new_allocator()
+    for round in program.rounds {
+      for Turn { id, call } in round {
+        answer = make_call(edit allocator, id, call)
+        if answer is :bad_access(bad) { counts.increment(bad.reason.name) }
+        if call is :read(offset, _, _)
+            and answer is :bytes(bytes)
+            and bytes.any(byte => byte != 0) {
+          counts.increment(if allocator.owner_of(offset) == id { "own" } else { "another's" })
+        }
+      }
+
+      for _ in meet(edit allocator).dropped_writes { counts.increment("dropped") }
+    }
+  }
+
+  expect counts.size == 5 and counts.values().all(count => count >= 20)
+}
 
 test "a dense program fills a slab of tiny blocks, and reuses holes all over it" {
   program = dense_program(each(0, 1), has_bugs: each(false, true))

@@ -5,7 +5,7 @@ import sameplace { Allocator, chunk_size }
 
 import ./programs {
   Answer, Call, ChunkCount, Program, TaskCount, Turn, crowded_program, dense_program, wide_program,
-  make_call, meet,
+  make_call, meet, with_accesses,
 }
 
 data Block { offset: Int, size: Int, owner: Int, is_held: Bool = false }
@@ -103,10 +103,18 @@ test "any interleaving gives the same answers, even to a program with bad frees"
   chunks: ChunkCount,
   tasks: TaskCount,
 ) {
-  program = crowded_program(seed, chunks, tasks, has_bugs: true)
+  expect_any_interleaving_agrees(crowded_program(seed, chunks, tasks, has_bugs: true), seed)
+}
+
+test "and to one that reads and writes" (seed: Int, chunks: ChunkCount, tasks: TaskCount) {
+  program = with_accesses(crowded_program(seed, chunks, tasks, has_bugs: true), seed)
+  expect_any_interleaving_agrees(program, seed)
+}
+
+fn expect_any_interleaving_agrees(program: Program, seed: Int) {
   var first = program.new_allocator(), second = program.new_allocator(), rng = random.new(seed)
   for round in program.rounds {
-    var scripts = List.filled(tasks, Deque<(Call, Answer)>()), turns = List<Int>()
+    var scripts = List.filled(program.task_count, Deque<(Call, Answer)>()), turns = List<Int>()
     for Turn { id, call } in round {
       scripts[id].push_back((call, make_call(edit first, id, call)))
       turns.push(id)
@@ -114,10 +122,35 @@ test "any interleaving gives the same answers, even to a program with bad frees"
 
     rng.shuffle(edit turns)
     for id in turns {
-      (call, answer) = try scripts[id].pop_front()
+      (call, answer) = scripts[id].pop_front() else panic("each turn has a call")
       expect make_call(edit second, id, call) == answer
     }
 
     expect meet(edit first) == meet(edit second)
+  }
+}
+
+test "neither the option nor an access changes a block or a bad free" (
+  seed: Int,
+  chunks: ChunkCount,
+  tasks: TaskCount,
+) {
+  program = with_accesses(crowded_program(seed, chunks, tasks, has_bugs: true), seed)
+  var plain = Allocator.new(chunks, tasks)
+  var unused = program.new_allocator(), used = program.new_allocator()
+  for round in program.rounds {
+    for Turn { id, call } in round {
+      answer = make_call(edit used, id, call)
+      if call is :allocate(_) | :free(_) {
+        expect make_call(edit plain, id, call) == answer
+        expect make_call(edit unused, id, call) == answer
+      }
+    }
+
+    expected = meet(edit plain)
+    expect meet(edit unused) == expected
+    meeting = meet(edit used)
+    expect meeting.bad_frees == expected.bad_frees
+    expect meeting.fingerprint.layout == expected.fingerprint.layout
   }
 }
