@@ -52,3 +52,70 @@ test "whatever the tasks fill the arena with in turn, they keep tables for only 
   limits = Limits { memory: task_count * 8000 + 8 * chunk_count * per_chunk }
   tasks.isolated(limits, () => take_turns_to_fill(size, frees_own, all_keep_asking))
 }
+
+// The bytes take memory only for chunks that have been written to, and only while those are in use.
+
+test "a block takes no memory for the chunks that are only made, read or given empty writes" {
+  tasks.isolated(limits: Limits { memory: 2 << 20 }, () => {
+    var allocator = Allocator.new(4096, 2, holds_bytes: true)
+    block = allocator.task(0).allocate(1024 * chunk_size)
+    small = List.filled_by(1024, _ => allocator.task(0).allocate(chunk_size / 2))
+    allocator.task(0).write(block, 77 * chunk_size, "x")
+    _ = allocator.meet()
+
+    for id in 0..2 {
+      for at, offset in small {
+        expect allocator.task(id).read(block, at * chunk_size + 1, 1) == [0]
+        expect allocator.task(id).read(offset, 0, 1) == [0]
+        allocator.task(id).write(offset, 0, "")
+      }
+    }
+
+    _ = allocator.meet()
+  })
+}
+
+const written_size = 16 << 20
+
+// There's room for the written bytes once, and not twice.
+const room_for_one = Limits { memory: written_size * 3 / 2 }
+
+// Task 0 writes to every chunk of `written_size` bytes, in blocks of this size.
+fn write_chunks(edit allocator: Allocator, size: Size) -> List<Int> {
+  blocks = List.filled_by(written_size / size, _ => allocator.task(0).allocate(size))
+  for block in blocks {
+    for position in 0..size by chunk_size { allocator.task(0).write(block, position, "x") }
+  }
+
+  blocks
+}
+
+test "the meeting at which chunks hold no live block gives back their memory" {
+  size = each(chunk_size / 2, chunk_size, 4 * chunk_size)
+  freer = each(0, 1)
+  meets_first = each(false, true)
+  tasks.isolated(limits: room_for_one, () => {
+    var allocator = Allocator.new(1024, 2, holds_bytes: true)
+    blocks = write_chunks(edit allocator, size)
+    if meets_first { _ = allocator.meet() }
+    for block in blocks { allocator.task(freer).free(block) }
+    _ = allocator.meet()
+
+    var other = Allocator.new(1024, 2, holds_bytes: true)
+    _ = write_chunks(edit other, size)
+    expect allocator.task(0).used_chunks() == 0
+  })
+}
+
+test "a meeting doesn't copy the chunks that nobody changed" {
+  size = each(chunk_size / 2, written_size)
+  tasks.isolated(limits: room_for_one, () => {
+    var allocator = Allocator.new(1024, 2, holds_bytes: true)
+    blocks = write_chunks(edit allocator, size)
+    for _ in 0..3 {
+      _ = allocator.meet()
+      for id in 0..2 { allocator.task(id).write(blocks[0], id, "y") }
+      for block in blocks { expect allocator.task(1).read(block, 2, 1) == [0] }
+    }
+  })
+}
