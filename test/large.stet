@@ -47,9 +47,47 @@ fn fill_and_free(chunk_count: Int, task_count: Int, size: Size) {
   insist(allocator.task(0).allocate(next) == 0, "the arena is in one piece again")
 }
 
+// Every task fills its supply with blocks that hold their own offsets, and its neighbor checks them
+// and writes to them. Then the owner checks that, and replaces each block with a new one.
+fn pass_bytes(chunk_count: Int, task_count: Int, size: Size) {
+  var allocator = Allocator.new(chunk_count, task_count, holds_bytes: true)
+  var batches = List.filled(task_count, List<Int>())
+  allocator.run(edit batches, (edit task, edit batch) => {
+    fill(edit task, size, edit batch)
+    for block in batch { task.write(block, size - 8, u64(block).le_bytes()) }
+  })
+
+  insist(batches.sum(batch => batch.size) * size == chunk_count * chunk_size, "the arena is full")
+  _ = allocator.meet()
+  batches.push(batches.remove(0))
+  allocator.run(edit batches, (edit task, edit batch) => {
+    for block in batch {
+      insist(task.read(block, size - 8, 8).le64(0) == u64(block), "a neighbor's bytes are seen")
+      task.write(block, size - 8, (~u64(block)).le_bytes())
+    }
+  })
+
+  _ = allocator.meet()
+  batches.insert(0, batches.remove(task_count - 1))
+  allocator.run(edit batches, (edit task, edit batch) => {
+    for block in batch {
+      insist(task.read(block, size - 8, 8).le64(0) == ~u64(block), "a held write is made")
+      task.free(block)
+      insist(task.allocate(size) == block, "the only hole is reused")
+      insist(task.read(block, size - 8, 8).le64(0) == 0, "a new block holds zeros")
+    }
+  })
+
+  _ = allocator.meet()
+}
+
 fn main() {
   fill_and_free(chunk_count: 1 << 12, task_count: 4, size: 16)  // 256 MiB in 17 million blocks
   fill_and_free(chunk_count: 1 << 20, task_count: 4, size: 2 * chunk_size)  // 64 GiB
   fill_and_free(chunk_count: 1 << 14, task_count: 1 << 14, size: 1024)  // A chunk for each task
   fill_and_free(chunk_count: 1 << 24, task_count: 4, size: 1 << 30)  // 1 TiB
+
+  pass_bytes(chunk_count: 1 << 10, task_count: 4, size: 16)          // 64 MiB in 4 million blocks
+  pass_bytes(chunk_count: 1 << 12, task_count: 1 << 12, size: 1024)  // A chunk for each task
+  pass_bytes(chunk_count: 1 << 24, task_count: 4, size: 1 << 30)     // 1 TiB
 }
