@@ -51,7 +51,8 @@ pub fn Draft.write(edit self, base: Pages, start: Size, bytes: [u8]) {
   var done = 0
   while done < bytes.size {
     (chunk, from, count) = first_piece(start + done, bytes.size - done)
-    @overwrite(base, chunk, from, bytes[done..done + count])
+    piece = bytes[done..done + count]
+    @edit_page(base, chunk, (edit page) => page[from..from + count].copy_from(piece))
     done += count
   }
 }
@@ -61,11 +62,9 @@ pub fn Draft.clear(edit self, base: Pages, offset: Size, size: Size) {
   chunk = offset / chunk_size
   if size >= chunk_size {
     @clear_chunks(base, Run { start: chunk, end: chunk + size / chunk_size })
-  } else if @page(base, chunk) is some(page) {
+  } else if @page(base, chunk) is not none {
     from = offset % chunk_size
-    if page[from..from + size].any(byte => byte != 0) {
-      @overwrite(base, chunk, from, List.filled(size, u8(0)))
-    }
+    @edit_page(base, chunk, (edit page) => page[from..from + size].fill(0))
   }
 }
 
@@ -82,9 +81,9 @@ fn Draft.page(self, base: Pages, chunk: Int) -> [u8]? {
 }
 
 // The first change to a chunk copies its page, as other tasks may be reading that.
-fn Draft.overwrite(edit self, base: Pages, chunk: Int, from: Int, bytes: [u8]) {
+fn Draft.edit_page(edit self, base: Pages, chunk: Int, change: fn(edit [u8])) {
   if edit @by_chunk.get(chunk) is some(some(page)) {
-    page[from..from + bytes.size].copy_from(bytes)
+    change(edit page[..])
     return
   }
 
@@ -94,7 +93,7 @@ fn Draft.overwrite(edit self, base: Pages, chunk: Int, from: Int, bytes: [u8]) {
     List.filled(chunk_size, u8(0))
   }
 
-  page[from..from + bytes.size].copy_from(bytes)
+  change(edit page[..])
   _ = @by_chunk.put(chunk, page)
 }
 
