@@ -43,9 +43,10 @@ fn nanoseconds(time: Duration, count: Int) -> Text {
   (time.float_seconds() * 1e9 / F64(count)).to_fixed(1) + " ns"
 }
 
-fn time_calls(load: Load, task_count: Int) {
+fn time_calls(load: Load, task_count: Int, holds_bytes: Bool = false) {
   pairs = if load == :large_churn { 2_000_000 } else { 20_000_000 }
-  var allocator = Allocator.new(4 * gigabyte, task_count), loads = List.filled(task_count, load)
+  var allocator = Allocator.new(4 * gigabyte, task_count, holds_bytes)
+  var loads = List.filled(task_count, load)
   start = Clock.monotonic()
   allocator.run(edit loads, (edit task, edit own) => run_load(edit task, own, pairs))
   each_call = nanoseconds(Clock.monotonic() - start, 2 * pairs)
@@ -76,6 +77,76 @@ fn time_meetings(gigabytes: Int, task_count: Int, blocks_each: Int) {
   )
 }
 
+type Access = write_own | read_own | read_other | write_other
+
+// Each task goes through 1 MiB of its own blocks, or its neighbor's, again and again.
+fn time_accesses(access: Access, size: Size, task_count: Int) {
+  rounds = 20
+  passes = 10
+  var allocator = Allocator.new(gigabyte, task_count, holds_bytes: true)
+  var batches = List.filled(task_count, List<Int>()), in_calls = 0s, in_meetings = 0s
+  message = List.filled(size, u8(1))
+  allocator.run(edit batches, (edit task, edit batch) => {
+    batch = List.filled_by((1 << 20) / size, _ => task.allocate(size))
+    for block in batch { task.write(block, 0, message) }
+  })
+
+  _ = allocator.meet()
+  if access is :read_other | :write_other { batches.push(batches.remove(0)) }
+  for _ in 0..rounds {
+    start = Clock.monotonic()
+    allocator.run(edit batches, (edit task, edit batch) => {
+      for _ in 0..passes {
+        for block in batch {
+          match access {
+            :write_own | :write_other => task.write(block, 0, message)
+            :read_own | :read_other => _ = task.read(block, 0, size)
+          }
+        }
+      }
+    })
+
+    middle = Clock.monotonic()
+    _ = allocator.meet()
+    in_calls += middle - start
+    in_meetings += Clock.monotonic() - middle
+  }
+
+  calls = rounds * passes * batches[0].size
+  Console.print(
+    "{access.name}, {size} bytes: {nanoseconds(in_calls, calls)} a call, and {nanoseconds(in_meetings, calls)} at the meeting"
+  )
+}
+
+// In each round, every task changes one byte in each of some chunks, of many that have been
+// written.
+fn time_changes(written_each: Int, changed_each: Int) {
+  rounds = 20
+  var allocator = Allocator.new(4 * gigabyte, 4, holds_bytes: true)
+  var batches = List.filled(4, List<Int>()), in_calls = 0s, in_meetings = 0s
+  allocator.run(edit batches, (edit task, edit batch) => {
+    batch = List.filled_by(written_each, _ => task.allocate(chunk_size))
+    for block in batch { task.write(block, 0, "x") }
+  })
+
+  _ = allocator.meet()
+  for _ in 0..rounds {
+    start = Clock.monotonic()
+    allocator.run(edit batches, (edit task, edit batch) => {
+      for block in batch[..changed_each] { task.write(block, 0, "y") }
+    })
+
+    middle = Clock.monotonic()
+    _ = allocator.meet()
+    in_calls += middle - start
+    in_meetings += Clock.monotonic() - middle
+  }
+
+  Console.print(
+    "{4 * changed_each} of {4 * written_each} written chunks changed: {in_calls / rounds} a round, and {in_meetings / rounds} a meeting"
+  )
+}
+
 fn main() {
   for load in Load.all {
     for task_count in [1, 4] { time_calls(load, task_count) }
@@ -85,4 +156,12 @@ fn main() {
   time_meetings(1, 4, 1_000_000)
   time_meetings(16, 10_000, 100)
   time_meetings(1024, 4, 0)
+
+  Console.print("Holding bytes:")
+  for load in Load.all { time_calls(load, 4, holds_bytes: true) }
+  for size in [48, 4096] {
+    for access in Access.all { time_accesses(access, size, 4) }
+  }
+
+  for changed_each in [0, 1000] { time_changes(4000, changed_each) }
 }
