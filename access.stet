@@ -36,6 +36,8 @@ DroppedWrite is Shown {
 // block is as the last meeting left it.
 pub fn Task.read(edit self, offset: Int, position: Int, length: Int) -> List<u8> fails BadAccess
     uses nothing {
+  claim @allocates_like(old self)
+
   @recorder.note_read(offset, position, length)
   @check_access(offset, position, length)
   some(view) = @view else panic("an allowed access has a view")
@@ -45,6 +47,8 @@ pub fn Task.read(edit self, offset: Int, position: Int, length: Int) -> List<u8>
 // Writes `bytes` at `position` in the block that starts at `offset`. A write to another task's
 // block is held until the next meeting, and until then nobody sees it.
 pub fn Task.write(edit self, offset: Int, position: Int, bytes: [u8]) fails BadAccess uses nothing {
+  claim @allocates_like(old self)
+
   @recorder.note_write(offset, position, bytes)
   @check_access(offset, position, bytes.size)
   is_own = @owns(offset)

@@ -1,11 +1,22 @@
 // Laws about several calls. This file is only here for its proofs, and users can't import it.
 
 import ./sameplace {
-  Allocator, BadFree, BadFrees, Count, DroppedWrite, DroppedWrites, Fingerprint, Refusal, Task,
+  Allocator, BadAccess, BadFree, BadFrees, Count, DroppedWrite, DroppedWrites, Fingerprint, Refusal,
+  Task,
 }
 
-pub type Call = allocate(Size) | free(Int)
-pub type Answer = block(Int) | refused(Refusal) | freed | bad_free
+// An access has an offset, a position, and a length or the bytes.
+pub type Call = allocate(Size) | free(Int) | read(Int, Int, Int) | write(Int, Int, List<u8>)
+
+pub type Answer =
+  | block(Int)
+  | refused(Refusal)
+  | freed
+  | bad_free
+  | bytes(List<u8>)
+  | written
+  | bad_access(BadAccess)
+
 pub data Turn { id: Int, call: Call }
 pub type Step = turn(Turn) | meeting
 
@@ -15,6 +26,13 @@ fn make_call(edit task: Task, call: Call) -> Answer {
     :free(offset) => {
       task.free(offset) catch _ { return :bad_free }
       :freed
+    }
+    :read(offset, position, length) => {
+      :bytes(task.read(offset, position, length) catch bad { return :bad_access(bad) })
+    }
+    :write(offset, position, bytes) => {
+      task.write(offset, position, bytes) catch bad { return :bad_access(bad) }
+      :written
     }
   }
 }
@@ -45,11 +63,12 @@ pub fn order_is_ignored(
 pub fn every_program_keeps_it_valid(
   chunk_count: Count,
   task_count: Count,
+  holds_bytes: Bool,
   steps: [Step],
 ) -> Allocator {
   claim result.is_valid()
 
-  var allocator = Allocator.new(chunk_count, task_count)
+  var allocator = Allocator.new(chunk_count, task_count, holds_bytes)
   for step in steps {
     match step {
       :turn(turn) => _ = take_turn(edit allocator, turn)

@@ -197,6 +197,8 @@ pub fn Allocator.meet(edit self) -> Fingerprint fails BadFrees | DroppedWrites {
 
 // Each owner gets the writes to its blocks in the same order as it gets the frees.
 fn Allocator.deliver_held_writes(edit self) -> List<DroppedWrite> {
+  claim @allocates_like(old self)
+
   if @snapshot is none { return [] }
 
   var inboxes = List.filled(@tasks.size, List<HeldWrite>())
@@ -288,6 +290,8 @@ fn Allocator.end_rounds(edit self) -> (Runs, List<Need>) {
 }
 
 fn Allocator.update_snapshot(edit self, spare: Runs) {
+  claim @allocates_like(old self)
+
   edit snapshot = @snapshot else return
   var changes = List<Changes>()
   for edit task in @tasks { changes.push(task.end_view()) }
@@ -296,6 +300,8 @@ fn Allocator.update_snapshot(edit self, spare: Runs) {
 }
 
 fn Allocator.begin_views(edit self) {
+  claim @allocates_like(old self)
+
   snapshot = @snapshot else return
   for edit task in @tasks { task.begin_view(snapshot) }
 }

@@ -22,6 +22,13 @@ spec fn Allocator.has_same_held_as(self, other: Allocator) -> Bool {
     and every id, task in @tasks { task.has_same_held_as(other.tasks[id]) }
 }
 
+spec fn Allocator.allocates_like(self, other: Allocator) -> Bool {
+  @tasks.size == other.tasks.size
+    and identical(@owners, other.owners)
+    and @meeting_count == other.meeting_count
+    and every id, task in @tasks { task.allocates_like(other.tasks[id]) }
+}
+
 // Each chunk is either in the pool, or still with the task that the table names.
 spec fn Allocator.is_ready_for(self, pool: Runs) -> Bool {
   (every id, task in @tasks {

@@ -49,6 +49,16 @@ proof fn used_chunks_have_blocks(task: Task, chunk: Int) {
   }
 }
 
+// This has the blocks, chunks, demand and held frees that `other` has, which are all that an
+// offset, a refusal or a bad free depends on.
+internal spec fn Task.allocates_like(self, other: Task) -> Bool {
+  @id == other.id
+    and identical(@owners, other.owners)
+    and @has_same_layout_as(other)
+    and identical(@demand, other.demand)
+    and @held == other.held
+}
+
 // These say what each stage of a meeting does to a task, given how it was before.
 
 internal spec fn Task.has_same_held_as(self, other: Task) -> Bool { @held == other.held }
