@@ -36,7 +36,12 @@ DroppedWrite is Shown {
 // block is as the last meeting left it.
 pub fn Task.read(edit self, offset: Int, position: Int, length: Int) -> List<u8> fails BadAccess
     uses nothing {
-  claim @allocates_like(old self)
+  claim @allocates_like(old self) and identical(@view, old @view)
+  claim succeeds == @can_access(offset, position, length)
+  claim if succeeds {
+    result.size == length
+      and every at in 0..length { result[at] == @byte_at(offset + position + at) }
+  }
 
   @recorder.note_read(offset, position, length)
   @check_access(offset, position, length)
@@ -48,6 +53,17 @@ pub fn Task.read(edit self, offset: Int, position: Int, length: Int) -> List<u8>
 // block is held until the next meeting, and until then nobody sees it.
 pub fn Task.write(edit self, offset: Int, position: Int, bytes: [u8]) fails BadAccess uses nothing {
   claim @allocates_like(old self)
+  claim succeeds == (old self).can_access(offset, position, bytes.size)
+  claim if fails { identical(@view, old @view) }
+
+  // A write to its own block changes just those bytes, and one to another's changes none yet.
+  claim if succeeds and @sees_owner(offset / chunk_size, @id) {
+    every address: Int {
+      @byte_at(address) == (bytes.get(address - offset - position) else (old self).byte_at(address))
+    }
+  } else {
+    @has_same_bytes_as(old self)
+  }
 
   @recorder.note_write(offset, position, bytes)
   @check_access(offset, position, bytes.size)

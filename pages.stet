@@ -10,15 +10,40 @@ type Page = List<u8> where it.size == chunk_size
 // The bytes as the last meeting left them. The map is sorted so that a long run's pages are found
 // without visiting each of its chunks. A page is frozen so that a copy of the map doesn't copy it.
 pub type Pages { by_chunk: SortedMap<Int, Frozen<Page>> = SortedMap.new() }
+  claim @by_chunk.is_valid()
 
 // One task's changes to the pages. A chunk with no page here has been cleared.
 pub type Draft { by_chunk: SortedMap<Int, Page?> = SortedMap.new() }
+  claim @by_chunk.is_valid()
+
+pub spec fn Pages.byte_at(self, address: Int) -> u8 {
+  if @by_chunk.get(address.floor_div(chunk_size)) is some(page) {
+    page.value[address.floor_mod(chunk_size)]
+  } else {
+    0
+  }
+}
+
+// What `base` holds once this draft's changes are made.
+pub spec fn Draft.byte_at(self, base: Pages, address: Int) -> u8 {
+  match @by_chunk.get(address.floor_div(chunk_size)) {
+    some(some(page)) => page[address.floor_mod(chunk_size)]
+    some(none) => 0
+    none => base.byte_at(address)
+  }
+}
 
 pub fn Pages.new() -> Pages { Pages {} }
 
 // Moves a draft's pages in, without copying them.
 pub fn Pages.merge(edit self, take draft: Draft) {
+  claim every address: Int { @byte_at(address) == (old draft).byte_at(old self, address) }
+
   while draft.by_chunk.pop_last() is some(change) {
+    invariant every address: Int {
+      draft.byte_at(self, address) == (old draft).byte_at(old self, address)
+    }
+
     if take change.value is some(page) {
       _ = @by_chunk.put(change.key, Frozen.of(page))
     } else {
@@ -28,14 +53,29 @@ pub fn Pages.merge(edit self, take draft: Draft) {
 }
 
 // Gives back the memory of these chunks.
-pub fn Pages.discard(edit self, run: Run) { remove_run(edit @by_chunk, run) }
+pub fn Pages.discard(edit self, run: Run) {
+  claim every address: Int {
+    @byte_at(address)
+      == if run.has(address.floor_div(chunk_size)) { 0 } else { (old self).byte_at(address) }
+  }
+
+  remove_run(edit @by_chunk, run)
+}
 
 pub fn Draft.new() -> Draft { Draft {} }
 
 // Returns the bytes from `start` on, as `base` has them once this draft's changes are made.
 pub fn Draft.read(self, base: Pages, start: Size, length: Size) -> List<u8> {
+  claim result.size == length
+  claim every at in 0..length { result[at] == @byte_at(base, start + at) }
+
   var bytes = List.filled(length, u8(0)), done = 0
   while done < length {
+    invariant 0 <= done <= length and bytes.size == length
+    invariant every at in 0..length {
+      bytes[at] == if at < done { @byte_at(base, start + at) } else { 0 }
+    }
+
     (chunk, from, count) = first_piece(start + done, length - done)
     if @page(base, chunk) is some(page) {
       bytes[done..done + count].copy_from(page[from..from + count])
@@ -48,8 +88,12 @@ pub fn Draft.read(self, base: Pages, start: Size, length: Size) -> List<u8> {
 }
 
 pub fn Draft.write(edit self, base: Pages, start: Size, bytes: [u8]) {
+  claim @has_written(old self, base, start, bytes)
+
   var done = 0
   while done < bytes.size {
+    invariant 0 <= done <= bytes.size and @has_written(old self, base, start, bytes[..done])
+
     (chunk, from, count) = first_piece(start + done, bytes.size - done)
     piece = bytes[done..done + count]
     @edit_page(base, chunk, (edit page) => page[from..from + count].copy_from(piece))
@@ -59,12 +103,34 @@ pub fn Draft.write(edit self, base: Pages, start: Size, bytes: [u8]) {
 
 // Fills a block with zeros, and makes no page for a chunk that has none.
 pub fn Draft.clear(edit self, base: Pages, offset: Size, size: Size) {
+  claim if is_block_shaped(offset, size) { @has_cleared(old self, base, offset, size) }
+
   chunk = offset / chunk_size
   if size >= chunk_size {
     @clear_chunks(base, Run { start: chunk, end: chunk + size / chunk_size })
   } else if @page(base, chunk) is not none {
     from = offset % chunk_size
     @edit_page(base, chunk, (edit page) => page[from..from + size].fill(0))
+  }
+}
+
+// A block is either inside one chunk, or a run of whole ones.
+pub spec fn is_block_shaped(offset: Int, size: Int) -> Bool {
+  offset % chunk_size + size <= chunk_size or (offset % chunk_size == 0 and size % chunk_size == 0)
+}
+
+// This has `bytes` at `start`, and every other byte is as in `before`.
+pub spec fn Draft.has_written(self, before: Draft, base: Pages, start: Int, bytes: [u8]) -> Bool {
+  every address: Int {
+    @byte_at(base, address) == (bytes.get(address - start) else before.byte_at(base, address))
+  }
+}
+
+// This has `size` zeros at `start`, and every other byte is as in `before`.
+pub spec fn Draft.has_cleared(self, before: Draft, base: Pages, start: Int, size: Int) -> Bool {
+  every address: Int {
+    @byte_at(base, address)
+      == if 0 <= address - start < size { 0 } else { before.byte_at(base, address) }
   }
 }
 
@@ -98,15 +164,57 @@ fn Draft.edit_page(edit self, base: Pages, chunk: Int, change: fn(edit [u8])) {
 }
 
 fn Draft.clear_chunks(edit self, base: Pages, run: Run) {
+  claim every address: Int {
+    @byte_at(base, address)
+      == if run.has(address.floor_div(chunk_size)) { 0 } else { (old self).byte_at(base, address) }
+  }
+
   remove_run(edit @by_chunk, run)
-  for chunk in chunks_in(base.by_chunk, run) { _ = @by_chunk.put(chunk, none) }
+  spec emptied = @by_chunk
+  written = chunks_in(base.by_chunk, run)
+  for at, chunk in written {
+    invariant @by_chunk.is_valid() and every other: Int {
+      if written[..at].has(other) {
+        @by_chunk.get(other) is some(none)
+      } else {
+        identical(@by_chunk.get(other), emptied.get(other))
+      }
+    }
+
+    _ = @by_chunk.put(chunk, none)
+  }
 }
 
 // The map's own `remove_range` takes time for the whole map, which adds up over many short runs.
 fn remove_run<V: Owned>(edit by_chunk: SortedMap<Int, V>, run: Run) {
-  for chunk in chunks_in(by_chunk, run) { _ = by_chunk.remove(chunk) }
+  proved require by_chunk.is_valid()
+  claim by_chunk.is_valid() and every chunk: Int {
+    if run.has(chunk) {
+      by_chunk.get(chunk) is none
+    } else {
+      identical(by_chunk.get(chunk), (old by_chunk).get(chunk))
+    }
+  }
+
+  chunks = chunks_in(by_chunk, run)
+  for at, chunk in chunks {
+    invariant by_chunk.is_valid() and every other: Int {
+      if chunks[..at].has(other) {
+        by_chunk.get(other) is none
+      } else {
+        identical(by_chunk.get(other), (old by_chunk).get(other))
+      }
+    }
+
+    _ = by_chunk.remove(chunk)
+  }
 }
 
 fn chunks_in<V: Owned>(by_chunk: SortedMap<Int, V>, run: Run) -> List<Int> {
+  proved require by_chunk.is_valid()
+  claim every chunk: Int {
+    result.has(chunk) == (run.has(chunk) and by_chunk.has(chunk))
+  }
+
   by_chunk.iter().at_least(run.start).less_than(run.end).map((chunk, _) => chunk)
 }

@@ -192,7 +192,13 @@ pub fn Slabs.blocks_in(self, chunk: Int) -> SlabBlocks? {
   SlabBlocks { class: slab.class, live: slab.live }
 }
 
-pub fn SlabBlocks.size_at(self, byte: InChunk) -> Int? { size_in(@class, @live, byte) }
+pub spec fn SlabBlocks.block_at(self, byte: Int) -> Int? { block_in(@class, @live, byte) }
+
+pub fn SlabBlocks.size_at(self, byte: InChunk) -> Int? {
+  claim result == @block_at(byte)
+
+  size_in(@class, @live, byte)
+}
 
 fn size_in(class: Class, live: Slots, byte: InChunk) -> Int? {
   slot = try sizes.slot_at(class, byte)

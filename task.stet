@@ -1,7 +1,7 @@
 // One task's part of the arena. Its calls touch nothing but its own fields, which is why they need
 // no lock, and why nothing that another task does can change their answers.
 
-part access, proofs/task
+part access, proofs/task, proofs/access
 
 import ./demand { Demand }
 import ./large { LargeBlocks }
@@ -116,6 +116,10 @@ pub fn Task.allocate(edit self, size: Size) -> Int fails Refusal uses nothing {
 
   claim if fails { @has_same_blocks_as(old self) }
 
+  // The new block holds zeros, and no other byte changes.
+  claim if succeeds and (old self).is_valid() { @has_cleared(old self, result) }
+  claim if fails { identical(@view, old @view) }
+
   // It's only refused if it's larger than the arena, or the task has no run of spare chunks for it.
   claim if fails :too_large { size > @arena_size() }
   claim if fails and size <= chunk_size { (old self).spare_chunks() == 0 }
@@ -153,6 +157,7 @@ pub fn Task.free(edit self, offset: Int) fails BadFree uses nothing {
 
   claim if not 0 <= offset < @arena_size() { fails }
   claim if fails { @held == old @held and @has_same_blocks_as(old self) }
+  claim @has_same_bytes_as(old self)
 
   @recorder.note_free_call(offset)
   if not 0 <= offset < @arena_size() { fail BadFree { task: @id, offset } }
@@ -319,7 +324,11 @@ fn Task.allocate_large(edit self, size: Size) -> Int fails Refusal {
     @has_one_more_than(old self, result) and @block_at(result) is some(usable) and usable >= size
   }
 
-  claim if fails { @has_same_blocks_as(old self) }
+  claim if succeeds and (old self).is_valid() { @has_cleared(old self, result) }
+  claim if fails {
+    @has_same_blocks_as(old self) and identical(@view, old @view)
+  }
+
   claim if fails :too_large { size > @arena_size() }
   claim if fails :out_of_chunks { size <= @arena_size() and @lacks_run_for(size) }
 
@@ -345,6 +354,10 @@ fn Task.allocate_large(edit self, size: Size) -> Int fails Refusal {
 }
 
 inline fn Task.note_allocated(edit self, offset: Int, size: Int, requested: Size) {
+  claim @allocates_like(old self)
+  claim if (old self).block_at(offset) == size { @has_cleared(old self, offset) }
+
+  proof slabs.block_is_in_its_slab(@slabs, offset)
   @recorder.note_allocated(offset, size, requested)
   if edit @view is some(view) { view.note_allocated(offset, size) }
 }
@@ -352,6 +365,7 @@ inline fn Task.note_allocated(edit self, offset: Int, size: Int, requested: Size
 // Frees one of this task's own blocks, and returns false if none starts at `offset`.
 inline fn Task.release(edit self, offset: Size) -> Bool {
   claim @held == old @held
+  claim @has_same_bytes_as(old self)
   claim if not result { @has_same_blocks_as(old self) and @block_at(offset) is none }
   claim if result and (old self).is_valid() { (old self).has_one_more_than(self, offset) }
 

@@ -27,8 +27,29 @@ pub type View {
   // The snapshot's blocks that this task has freed, whoever owns them.
   freed: Set<Int> = Set(),
 
-  held_writes: List<HeldWrite> = [],  // In the order of the task's calls.
+  pub readonly held_writes: List<HeldWrite> = [],  // In the order of the task's calls.
 }
+
+pub spec fn Blocks.block_at(self, byte: Int) -> Int? {
+  match self {
+    :slab(slab) => slab.block_at(byte)
+    :large(size) => if byte == 0 { size } else { none }
+  }
+}
+
+pub spec fn Snapshot.block_at(self, offset: Int) -> Int? {
+  if offset < 0 {
+    none
+  } else {
+    (try @blocks.get(offset / chunk_size)).block_at(offset % chunk_size)
+  }
+}
+
+pub spec fn View.block_at(self, offset: Int) -> Int? {
+  if @freed.has(offset) { none } else { @snapshot.block_at(offset) }
+}
+
+pub spec fn View.byte_at(self, address: Int) -> u8 { @draft.byte_at(@snapshot.pages, address) }
 
 pub fn Snapshot.new() -> Snapshot { Snapshot {} }
 
@@ -46,6 +67,8 @@ pub fn Snapshot.update(edit self, take by_task: List<Changes>, spare: Runs) {
 }
 
 fn Snapshot.size_at(self, offset: Int) -> Int? {
+  claim result == @block_at(offset)
+
   if offset < 0 { return none }
   match try @blocks.get(offset / chunk_size) {
     :slab(slab) => slab.size_at(offset % chunk_size)
@@ -57,6 +80,8 @@ pub fn View.new(take snapshot: Frozen<Snapshot>) -> View { View { snapshot } }
 
 // The size of the block that the last meeting left at `offset`, unless this task has freed it.
 pub fn View.size_at(self, offset: Int) -> Int? {
+  claim result == @block_at(offset)
+
   if @freed.has(offset) { none } else { @snapshot.size_at(offset) }
 }
 
