@@ -56,6 +56,15 @@ pub fn Task.write(edit self, offset: Int, position: Int, bytes: [u8]) fails BadA
   claim succeeds == (old self).can_access(offset, position, bytes.size)
   claim if fails { identical(@view, old @view) }
 
+  claim if (old self).has_true_view() { @has_true_view() and @has_same_snapshot_as(old self) }
+
+  claim every other: Int { @seen_at(other) == (old self).seen_at(other) }
+  claim if succeeds and not @sees_owner(offset / chunk_size, @id) {
+    @held_writes() == (old self).held_writes() + [HeldWrite { task: @id, offset, position, bytes }]
+  } else {
+    @held_writes() == (old self).held_writes()
+  }
+
   // A write to its own block changes just those bytes, and one to another's changes none yet.
   claim if succeeds and @sees_owner(offset / chunk_size, @id) {
     every address: Int {
@@ -78,39 +87,102 @@ pub fn Task.write(edit self, offset: Int, position: Int, bytes: [u8]) fails BadA
 
 // Moves each held write to the inbox of the task that owns its block.
 internal fn Task.post_held_writes(edit self, edit inboxes: [List<HeldWrite>]) {
+  claim @has_posted_writes(old self)
+  claim inboxes.size == old inboxes.size and every id, inbox in inboxes {
+    every write in inbox {
+      (old inboxes)[id].has(write) or (old self).has_write_for(id, write)
+    }
+  }
+
   edit view = @view else panic("every task has a view if one does")
-  for write in take view.take_held_writes() {
+  writes = view.take_held_writes()
+  for write in take writes {
+    invariant every id, inbox in inboxes {
+      every posted in inbox {
+        (old inboxes)[id].has(posted) or (old self).has_write_for(id, posted)
+      }
+    }
+
     inboxes[@owners.value[write.offset >> chunk_bits]].push(write)
   }
 }
 
 // Makes other tasks' writes to this one's blocks, and returns those whose blocks it has freed.
 internal fn Task.apply_held_writes(edit self, inbox: [HeldWrite]) -> List<DroppedWrite> {
-  edit view = @view else panic("every task has a view if one does")
+  claim @has_applied_writes(old self, inbox)
+
   var dropped = List<DroppedWrite>()
-  for write in inbox {
-    if view.size_at(write.offset) is none {
+  for at, write in inbox {
+    invariant @has_applied_writes(old self, inbox[..at])
+
+    proof write_is_in_no_other_block(old self, write)
+    if not @apply_held_write(write) {
       dropped.push(DroppedWrite { task: write.task, offset: write.offset })
-    } else {
-      view.write(write.offset + write.position, write.bytes)
     }
   }
 
   dropped
 }
 
+// Returns false if this task has freed the block that the write was for.
+fn Task.apply_held_write(edit self, write: HeldWrite) -> Bool {
+  claim result == (old self).has_kept(write.offset)
+  claim @allocates_like(old self) and @has_same_snapshot_as(old self)
+  claim every offset: Int { @has_kept(offset) == (old self).has_kept(offset) }
+  claim if (old self).has_true_view() and (old self).can_apply(write) { @has_true_view() }
+  claim every address: Int {
+    @byte_at(address)
+      == if result and write.covers(write.offset, address) {
+        write.bytes[address - write.offset - write.position]
+      } else {
+        (old self).byte_at(address)
+      }
+  }
+
+  proof block_touches_only_held_chunks(self, write.offset)
+  edit view = @view else panic("every task has a view if one does")
+  if view.size_at(write.offset) is none { return false }
+  view.write(write.offset + write.position, write.bytes)
+  true
+}
+
 // Gives up the snapshot, so that the meeting can change it without making a copy.
 internal fn Task.end_view(edit self) -> Changes {
+  claim @allocates_like(old self)
+  claim (old self).has_given(result)
+
   view = @view.take() else panic("every task has a view if one does")
-  blocks = view.changed_chunks.map(chunk => (chunk, @blocks_in(chunk)))
+  var blocks = Map<Int, Blocks?>()
+  for chunk in view.changed_chunks {
+    invariant every other: Int {
+      blocks.has(other) == (view.changed_chunks.has(other) and not _rest.has(other))
+    }
+
+    invariant every offset: Int {
+      if @is_valid() and offset >= 0 and blocks.get(offset / chunk_size) is some(found) {
+        @block_at(offset) == found?.block_at(offset % chunk_size)
+      }
+    }
+
+    blocks[chunk] = @blocks_in(chunk)
+  }
+
   Changes { blocks, draft: view.into_draft() }
 }
 
 internal fn Task.begin_view(edit self, take snapshot: Frozen<Snapshot>) {
+  claim @allocates_like(old self) and @has_new_view_of(snapshot.value)
+
   @view = Box.of(View.new(snapshot))
 }
 
 fn Task.blocks_in(self, chunk: Int) -> Blocks? {
+  claim every offset: Int {
+    if @is_valid() and offset >= 0 and offset / chunk_size == chunk {
+      @block_at(offset) == result?.block_at(offset % chunk_size)
+    }
+  }
+
   if @slabs.blocks_in(chunk) is some(slab) { return :slab(Frozen.of(slab)) }
   :large(try @large.size_at(chunk * chunk_size))
 }

@@ -33,6 +33,8 @@ pub spec fn Draft.byte_at(self, base: Pages, address: Int) -> u8 {
   }
 }
 
+pub spec fn Draft.has(self, chunk: Int) -> Bool { @by_chunk.has(chunk) }
+
 pub fn Pages.new() -> Pages { Pages {} }
 
 // Moves a draft's pages in, without copying them.
@@ -88,11 +90,12 @@ pub fn Draft.read(self, base: Pages, start: Size, length: Size) -> List<u8> {
 }
 
 pub fn Draft.write(edit self, base: Pages, start: Size, bytes: [u8]) {
-  claim @has_written(old self, base, start, bytes)
+  claim @has_written(old self, base, start, bytes) and @adds_only(old self, start, bytes.size)
 
   var done = 0
   while done < bytes.size {
     invariant 0 <= done <= bytes.size and @has_written(old self, base, start, bytes[..done])
+    invariant @adds_only(old self, start, done)
 
     (chunk, from, count) = first_piece(start + done, bytes.size - done)
     piece = bytes[done..done + count]
@@ -104,6 +107,7 @@ pub fn Draft.write(edit self, base: Pages, start: Size, bytes: [u8]) {
 // Fills a block with zeros, and makes no page for a chunk that has none.
 pub fn Draft.clear(edit self, base: Pages, offset: Size, size: Size) {
   claim if is_block_shaped(offset, size) { @has_cleared(old self, base, offset, size) }
+  claim if size > 0 { @adds_only(old self, offset, size) }
 
   chunk = offset / chunk_size
   if size >= chunk_size {
@@ -132,6 +136,17 @@ pub spec fn Draft.has_cleared(self, before: Draft, base: Pages, start: Int, size
     @byte_at(base, address)
       == if 0 <= address - start < size { 0 } else { before.byte_at(base, address) }
   }
+}
+
+// Any chunk that this has and `before` lacks holds one of the `size` bytes at `start`.
+pub spec fn Draft.adds_only(self, before: Draft, start: Int, size: Int) -> Bool {
+  every chunk: Int {
+    if @has(chunk) and not before.has(chunk) { is_touched(chunk, start, size) }
+  }
+}
+
+pub spec fn is_touched(chunk: Int, start: Int, size: Int) -> Bool {
+  max(start, chunk * chunk_size) < min(start + size, (chunk + 1) * chunk_size)
 }
 
 // Of a range of bytes, the part in its first chunk: that chunk, where it starts there, and its
@@ -164,6 +179,10 @@ fn Draft.edit_page(edit self, base: Pages, chunk: Int, change: fn(edit [u8])) {
 }
 
 fn Draft.clear_chunks(edit self, base: Pages, run: Run) {
+  claim every chunk: Int {
+    if @has(chunk) { (old self).has(chunk) or run.has(chunk) }
+  }
+
   claim every address: Int {
     @byte_at(base, address)
       == if run.has(address.floor_div(chunk_size)) { 0 } else { (old self).byte_at(base, address) }

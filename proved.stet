@@ -66,7 +66,7 @@ pub fn every_program_keeps_it_valid(
   holds_bytes: Bool,
   steps: [Step],
 ) -> Allocator {
-  claim result.is_valid()
+  claim result.is_valid() and if holds_bytes { result.has_true_views() }
 
   var allocator = Allocator.new(chunk_count, task_count, holds_bytes)
   for step in steps {
@@ -157,6 +157,7 @@ fn meet(edit allocator: Allocator) -> (Fingerprint, List<BadFree>, List<DroppedW
 
 fn take_turn(edit allocator: Allocator, turn: Turn) -> Answer {
   claim if (old allocator).is_valid() { allocator.is_valid() }
+  claim if (old allocator).has_true_views() { allocator.has_true_views() }
 
   make_call(edit allocator.task(turn.id), turn.call)
 }

@@ -52,7 +52,7 @@ DroppedWrites is Shown {
 pub unique type Allocator {
   tasks: List<Task>,
   owners: Owners,
-  snapshot: Frozen<Snapshot>?,  // It has one if it holds the arena's bytes.
+  snapshot: Frozen<Snapshot>? = none,  // It has one if it holds the arena's bytes.
   pub readonly meeting_count: Size = 0,
 }
 
@@ -106,16 +106,17 @@ pub fn Allocator.new(
     not result.is_held(offset) and every id in 0..task_count { result.block_at(id, offset) is none }
   }
 
+  claim if holds_bytes { result.has_true_views() }
+
   var allocator = Allocator {
     tasks: List.filled_by(task_count, id => Task.new(id)),
     owners: Frozen.of(List.filled(chunk_count, u32(0))),
-    snapshot: if holds_bytes { Frozen.of(Snapshot.new()) } else { none },
   }
 
   var pool = Runs.new()
   pool.add(Run { start: 0, end: chunk_count })
   allocator.distribute(pool, List.filled(task_count, Need {}))
-  allocator.begin_views()
+  if holds_bytes { allocator.begin_views(Snapshot.new()) }
   allocator
 }
 
@@ -181,14 +182,32 @@ pub fn Allocator.meet(edit self) -> Fingerprint fails BadFrees | DroppedWrites {
   // No chunk is lost: each one either holds a live block or is spare.
   claim if (old self).is_valid() { @has_no_idle_chunk() }
 
+  // Every task then sees the live blocks, and no others.
+  claim if (old self).has_true_views() { @has_true_views() }
+  claim every reader in 0..@task_count() {
+    every offset: Int {
+      if (old self).has_true_views() and @has_offset(offset) {
+        @seen_at(reader, offset) == @live_at(offset)
+      }
+    }
+  }
+
+  // It sees each of their bytes as the owner did, unless a write to that byte was held.
+  claim if (old self).has_true_views() { @shows_unwritten_bytes_of(old self) }
+
   writes = @deliver_held_writes()
+  prove every offset: Int { @is_held(offset) == (old self).is_held(offset) }
   frees = @return_held_frees()
+  spec settled = self
+  prove if (old self).is_valid() { settled.has_unheld_blocks_of(old self) }
+  prove if (old self).has_true_views() { settled.has_unwritten_bytes_of(old self) }
 
-  (pool, needs) = @end_rounds()
-  @update_snapshot(pool)
-  @distribute(pool, needs)
-
+  @begin_next_round()
   fingerprint = @take_fingerprint()
+  prove @has_same_blocks_as(settled)
+  prove if (old self).has_true_views() { @shows_all_of(settled) }
+  proof meeting_keeps_bytes(old self, settled, self)
+
   @meeting_count += 1
   if not writes.is_empty() { fail DroppedWrites { writes, frees, fingerprint } }
   if not frees.is_empty() { fail BadFrees { frees, fingerprint } }
@@ -197,12 +216,29 @@ pub fn Allocator.meet(edit self) -> Fingerprint fails BadFrees | DroppedWrites {
 
 // Each owner gets the writes to its blocks in the same order as it gets the frees.
 fn Allocator.deliver_held_writes(edit self) -> List<DroppedWrite> {
-  claim @allocates_like(old self)
+  claim @allocates_like(old self) and @has_same_blocks_as(old self)
+  claim if (old self).has_true_views() { @has_true_views() and @has_unwritten_bytes_of(old self) }
 
   if @snapshot is none { return [] }
 
   var inboxes = List.filled(@tasks.size, List<HeldWrite>())
-  for edit task in @tasks { task.post_held_writes(edit inboxes) }
+  for at, edit task in @tasks {
+    invariant every later in at..@tasks.size { identical(@tasks[later], (old @tasks)[later]) }
+    invariant every done in 0..at { @tasks[done].has_posted_writes((old @tasks)[done]) }
+    invariant every id, inbox in inboxes {
+      every write in inbox {
+        any writer in old @tasks { writer.has_write_for(id, write) }
+      }
+    }
+
+    task.post_held_writes(edit inboxes)
+  }
+
+  prove every id, inbox in inboxes {
+    every write in inbox {
+      if (old self).has_true_views() { @tasks[id].can_apply(write) }
+    }
+  }
 
   var dropped = List.filled(@tasks.size, List<DroppedWrite>())
   edit all = @tasks[..]
@@ -216,6 +252,7 @@ fn Allocator.return_held_frees(edit self) -> List<BadFree> {
   claim @tasks.size == old @tasks.size and identical(@owners, old @owners)
   claim if (old self).is_valid() { @is_valid() and @has_unheld_blocks_of(old self) }
   claim every offset: Int { not @is_held(offset) }
+  claim if (old self).has_noted_changes() { @has_noted_changes() and @has_same_bytes_as(old self) }
 
   inboxes = @post_held_frees()
   spec posted = self
@@ -236,6 +273,7 @@ fn Allocator.post_held_frees(edit self) -> List<List<HeldFree>> {
   claim @has_same_blocks_as(old self)
     and identical(@owners, old @owners)
     and result.size == @tasks.size
+  claim every id, task in @tasks { task.has_posted((old @tasks)[id]) }
   claim every offset: Int { not @is_held(offset) }
   claim if (old self).is_valid() {
     @is_valid() and every id, inbox in result {
@@ -264,6 +302,80 @@ fn Allocator.post_held_frees(edit self) -> List<List<HeldFree>> {
   inboxes
 }
 
+// Shares out the spare chunks, and shows every task the blocks and bytes as they are now.
+fn Allocator.begin_next_round(edit self) {
+  claim @has_same_blocks_as(old self)
+    and @has_same_held_as(old self)
+    and @chunk_count() == (old self).chunk_count()
+  claim if (old self).is_valid() { @is_valid() and @has_no_idle_chunk() }
+  claim if (old self).has_noted_changes() { @has_true_views() and @shows_all_of(old self) }
+
+  var snapshot = @end_views()
+  (pool, needs) = @end_rounds()
+  if edit snapshot is some(latest) {
+    proof live_bytes_are_not_spare(self, pool)
+    latest.discard(spare: pool)
+    prove if (old self).has_noted_changes() { (old self).has_bytes_of(latest) }
+  }
+
+  @distribute(pool, needs)
+  if take snapshot is some(latest) {
+    prove every offset: Int {
+      if (old self).is_valid() { @live_at(offset) == (old self).live_at(offset) }
+    } by {
+      same_blocks_are_live(self, old self, offset)
+    }
+
+    @begin_views(latest)
+  }
+}
+
+// Takes the snapshot back, and brings it up to date with each task's changes.
+fn Allocator.end_views(edit self) -> Snapshot? {
+  claim @allocates_like(old self)
+  claim if (old self).has_noted_changes() {
+    result is some(merged) and (old self).has_blocks_of(merged) and (old self).has_bytes_of(merged)
+  }
+
+  shared = try @snapshot.take()
+  var by_task = List<Changes>()
+  for at, edit task in @tasks {
+    invariant every later in at..@tasks.size { identical(@tasks[later], (old @tasks)[later]) }
+    invariant by_task.size == at and every done in 0..at {
+      @tasks[done].allocates_like((old @tasks)[done])
+        and (old @tasks)[done].has_given(by_task[done])
+    }
+
+    by_task.push(task.end_view())
+  }
+
+  var snapshot = shared.into_owned()
+  spec before = snapshot
+  for at, changes in take by_task {
+    // The chunks of the tasks so far are up to date, and no others have changed.
+    invariant every id, task in old @tasks {
+      if (old self).has_noted_changes() {
+        if id < at { task.agrees_with(snapshot) } else { task.sees_no_change(before, snapshot) }
+      }
+    }
+
+    snapshot.merge(changes)
+  }
+
+  proof agreeing_snapshot_has_all(old self, snapshot)
+  snapshot
+}
+
+fn Allocator.begin_views(edit self, take snapshot: Snapshot) {
+  claim @allocates_like(old self)
+  claim @shows(snapshot)
+  claim if (old self).is_valid() and (old self).has_blocks_of(snapshot) { @has_true_views() }
+
+  shared = Frozen.of(snapshot)
+  for edit task in @tasks { task.begin_view(shared) }
+  @snapshot = shared
+}
+
 // Takes every chunk that holds no live block, and returns those and what each task needs.
 fn Allocator.end_rounds(edit self) -> (Runs, List<Need>) {
   claim @has_same_blocks_as(old self)
@@ -287,23 +399,6 @@ fn Allocator.end_rounds(edit self) -> (Runs, List<Need>) {
 
   needs = @tasks.map(task => task.need(pool))
   (pool, needs)
-}
-
-fn Allocator.update_snapshot(edit self, spare: Runs) {
-  claim @allocates_like(old self)
-
-  edit snapshot = @snapshot else return
-  var changes = List<Changes>()
-  for edit task in @tasks { changes.push(task.end_view()) }
-  snapshot.edit_value(latest => latest.update(replace(edit changes, []), spare))
-  @begin_views()
-}
-
-fn Allocator.begin_views(edit self) {
-  claim @allocates_like(old self)
-
-  snapshot = @snapshot else return
-  for edit task in @tasks { task.begin_view(snapshot) }
 }
 
 fn Allocator.distribute(edit self, take pool: Runs, needs: [Need]) {
@@ -355,6 +450,9 @@ fn Allocator.take_fingerprint(edit self) -> Fingerprint {
     and identical(@owners, old @owners)
   claim if (old self).is_valid() { @is_valid() }
   claim if (old self).has_no_idle_chunk() { @has_no_idle_chunk() }
+
+  claim every id, task in @tasks { task.has_same_view_as((old @tasks)[id]) }
+  claim if (old self).has_true_views() { @has_true_views() }
 
   var layout: u64 = 0, calls = List<u64>()
   for edit task in @tasks {

@@ -119,6 +119,7 @@ pub fn Task.allocate(edit self, size: Size) -> Int fails Refusal uses nothing {
   // The new block holds zeros, and no other byte changes.
   claim if succeeds and (old self).is_valid() { @has_cleared(old self, result) }
   claim if fails { identical(@view, old @view) }
+  claim if (old self).has_true_view() { @has_true_view() and @has_same_snapshot_as(old self) }
 
   // It's only refused if it's larger than the arena, or the task has no run of spare chunks for it.
   claim if fails :too_large { size > @arena_size() }
@@ -158,6 +159,14 @@ pub fn Task.free(edit self, offset: Int) fails BadFree uses nothing {
   claim if not 0 <= offset < @arena_size() { fails }
   claim if fails { @held == old @held and @has_same_blocks_as(old self) }
   claim @has_same_bytes_as(old self)
+  claim if (old self).has_true_view() { @has_true_view() and @has_same_snapshot_as(old self) }
+
+  // The block is gone for this task at once, whoever owns it.
+  claim every other: Int {
+    if (old self).is_valid() {
+      @seen_at(other) == if succeeds and other == offset { none } else { (old self).seen_at(other) }
+    }
+  }
 
   @recorder.note_free_call(offset)
   if not 0 <= offset < @arena_size() { fail BadFree { task: @id, offset } }
@@ -217,6 +226,7 @@ internal fn Task.apply_held_frees(edit self, inbox: [HeldFree]) -> List<BadFree>
 
   var bad = List<BadFree>()
   for at, free in inbox {
+    invariant @has_noted_frees(old self)
     invariant if (old self).is_valid() {
       @is_valid() and @has_same_chunks_as(old self) and every offset: Int {
         @block_at(offset)
@@ -325,6 +335,7 @@ fn Task.allocate_large(edit self, size: Size) -> Int fails Refusal {
   }
 
   claim if succeeds and (old self).is_valid() { @has_cleared(old self, result) }
+  claim if succeeds and (old self).is_valid() { @has_noted_block(old self, result) }
   claim if fails {
     @has_same_blocks_as(old self) and identical(@view, old @view)
   }
@@ -356,8 +367,12 @@ fn Task.allocate_large(edit self, size: Size) -> Int fails Refusal {
 inline fn Task.note_allocated(edit self, offset: Int, size: Int, requested: Size) {
   claim @allocates_like(old self)
   claim if (old self).block_at(offset) == size { @has_cleared(old self, offset) }
+  claim if (old self).is_valid() and (old self).block_at(offset) == size {
+    @has_noted_block(old self, offset)
+  }
 
   proof slabs.block_is_in_its_slab(@slabs, offset)
+  proof block_touches_only_held_chunks(self, offset)
   @recorder.note_allocated(offset, size, requested)
   if edit @view is some(view) { view.note_allocated(offset, size) }
 }
@@ -365,7 +380,7 @@ inline fn Task.note_allocated(edit self, offset: Int, size: Int, requested: Size
 // Frees one of this task's own blocks, and returns false if none starts at `offset`.
 inline fn Task.release(edit self, offset: Size) -> Bool {
   claim @held == old @held
-  claim @has_same_bytes_as(old self)
+  claim @has_noted_frees(old self)
   claim if not result { @has_same_blocks_as(old self) and @block_at(offset) is none }
   claim if result and (old self).is_valid() { (old self).has_one_more_than(self, offset) }
 

@@ -1,5 +1,7 @@
 // What a task can see of the arena's bytes: the last meeting's snapshot, and its own changes since.
 
+part proofs/view
+
 import ./pages { Draft, Pages }
 import ./runs { Runs }
 import ./sizes { chunk_size }
@@ -12,13 +14,13 @@ pub type Blocks = slab(Frozen<SlabBlocks>) | large(Int)
 pub type Snapshot { blocks: Map<Int, Blocks> = Map(), pages: Pages = Pages.new() }
 
 // What one task has changed in its own chunks in a round.
-pub data Changes { blocks: List<(Int, Blocks?)>, draft: Draft }
+pub data Changes { blocks: Map<Int, Blocks?>, draft: Draft }
 
 // A write to another task's block, which waits for a meeting, and the task that made it.
 pub data HeldWrite { task: Int, offset: Size, position: Size, bytes: List<u8> }
 
 pub type View {
-  snapshot: Frozen<Snapshot>,
+  pub readonly snapshot: Frozen<Snapshot>,
   draft: Draft = Draft.new(),
 
   // The task's chunks that have gained or lost a block, which are all that a meeting has to visit.
@@ -29,41 +31,49 @@ pub type View {
 
   pub readonly held_writes: List<HeldWrite> = [],  // In the order of the task's calls.
 }
-
-pub spec fn Blocks.block_at(self, byte: Int) -> Int? {
-  match self {
-    :slab(slab) => slab.block_at(byte)
-    :large(size) => if byte == 0 { size } else { none }
-  }
-}
-
-pub spec fn Snapshot.block_at(self, offset: Int) -> Int? {
-  if offset < 0 {
-    none
-  } else {
-    (try @blocks.get(offset / chunk_size)).block_at(offset % chunk_size)
-  }
-}
-
-pub spec fn View.block_at(self, offset: Int) -> Int? {
-  if @freed.has(offset) { none } else { @snapshot.block_at(offset) }
-}
-
-pub spec fn View.byte_at(self, address: Int) -> u8 { @draft.byte_at(@snapshot.pages, address) }
+  claim every write in @held_writes { @snapshot.has_room_for(write) }
 
 pub fn Snapshot.new() -> Snapshot { Snapshot {} }
 
-// Takes in each task's changes, and forgets the bytes of the chunks that hold no live block.
-pub fn Snapshot.update(edit self, take by_task: List<Changes>, spare: Runs) {
-  for changes in take by_task {
-    for (chunk, blocks) in changes.blocks {
-      if blocks is some(live) { @blocks[chunk] = live } else { @blocks.swap_remove(chunk) }
-    }
-
-    @pages.merge(take changes.draft)
+pub fn Snapshot.merge(edit self, take changes: Changes) {
+  claim every offset: Int {
+    @block_at(offset) == (old changes).block_at(old self, offset)
   }
 
-  for run in spare.list() { @pages.discard(run) }
+  claim every address: Int {
+    @byte_at(address) == (old changes).byte_at(old self, address)
+  }
+
+  for chunk, blocks in changes.blocks {
+    invariant every other: Int {
+      if changes.blocks.get(other) is some(changed) and not _rest.has(other) {
+        identical(@blocks.get(other), changed)
+      } else {
+        identical(@blocks.get(other), (old @blocks).get(other))
+      }
+    }
+
+    if blocks is some(live) { @blocks[chunk] = live } else { @blocks.swap_remove(chunk) }
+  }
+
+  @pages.merge(take changes.draft)
+}
+
+// Gives back the memory of the chunks that hold no live block.
+pub fn Snapshot.discard(edit self, spare: Runs) {
+  claim every offset: Int { @block_at(offset) == (old self).block_at(offset) }
+  claim every address: Int {
+    spare.has(address.floor_div(chunk_size)) or @byte_at(address) == (old self).byte_at(address)
+  }
+
+  runs = spare.list()
+  for run in runs {
+    invariant every address: Int {
+      spare.has(address.floor_div(chunk_size)) or @byte_at(address) == (old self).byte_at(address)
+    }
+
+    @pages.discard(run)
+  }
 }
 
 fn Snapshot.size_at(self, offset: Int) -> Int? {
@@ -93,7 +103,11 @@ pub fn View.write(edit self, start: Size, bytes: [u8]) {
   @draft.write(@snapshot.pages, start, bytes)
 }
 
-pub fn View.hold(edit self, take write: HeldWrite) { @held_writes.push(write) }
+pub fn View.hold(edit self, take write: HeldWrite) {
+  proved require @snapshot.has_room_for(write)
+
+  @held_writes.push(write)
+}
 
 pub fn View.take_held_writes(edit self) -> List<HeldWrite> { replace(edit @held_writes, []) }
 

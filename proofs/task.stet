@@ -65,12 +65,14 @@ internal spec fn Task.has_same_held_as(self, other: Task) -> Bool { @held == oth
 
 internal spec fn Task.has_posted(self, before: Task) -> Bool {
   @held.is_empty()
+    and identical(@view, before.view)
     and @has_same_blocks_as(before)
     and if before.is_valid() { @is_valid() and @has_same_chunks_as(before) }
 }
 
 internal spec fn Task.has_applied(self, before: Task, inbox: [HeldFree]) -> Bool {
   @held == before.held
+    and @has_noted_frees(before)
     and if before.is_valid() {
       @is_valid() and @has_same_chunks_as(before) and every offset: Int {
         @block_at(offset) == if is_in(inbox, offset) { none } else { before.block_at(offset) }
