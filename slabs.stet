@@ -187,8 +187,10 @@ pub fn Slabs.size_at(self, offset: Int) -> Int? {
 // A copy of which blocks a slab has, for other tasks to look at.
 pub type SlabBlocks { class: Class, live: Slots }
 
+// Returns none for an emptied slab, so that no copy of it outlives it.
 pub fn Slabs.blocks_in(self, chunk: Int) -> SlabBlocks? {
   slab = try @by_chunk.get(chunk)
+  if slab.live.count == 0 { return none }
   SlabBlocks { class: slab.class, live: slab.live }
 }
 

@@ -81,3 +81,12 @@ test "trimming waits until the map is far too large, and keeps the slabs that ar
     expect slabs.allocate(halves) == chunk * chunk_size + chunk_size / 2
   }
 }
+
+test "a slab's blocks are only copied while it has some" {
+  var slabs = Slabs.new()
+  offset = slabs.open(0, 3)
+  expect slabs.blocks_in(3)?.size_at(0) == 16 and slabs.blocks_in(2) is none
+
+  expect slabs.free(offset) == 16
+  expect slabs.blocks_in(3) is none
+}
