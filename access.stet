@@ -95,14 +95,7 @@ internal fn Task.post_held_writes(edit self, edit inboxes: [List<HeldWrite>]) {
   }
 
   edit view = @view else panic("every task has a view if one does")
-  writes = view.take_held_writes()
-  for write in take writes {
-    invariant every id, inbox in inboxes {
-      every posted in inbox {
-        (old inboxes)[id].has(posted) or (old self).has_write_for(id, posted)
-      }
-    }
-
+  for write in take view.take_held_writes() {
     inboxes[@owners.value[write.offset >> chunk_bits]].push(write)
   }
 }
@@ -112,9 +105,7 @@ internal fn Task.apply_held_writes(edit self, inbox: [HeldWrite]) -> List<Droppe
   claim @has_applied_writes(old self, inbox)
 
   var dropped = List<DroppedWrite>()
-  for at, write in inbox {
-    invariant @has_applied_writes(old self, inbox[..at])
-
+  for write in inbox {
     proof write_is_in_no_other_block(old self, write)
     if not @apply_held_write(write) {
       dropped.push(DroppedWrite { task: write.task, offset: write.offset })

@@ -73,7 +73,6 @@ pub fn Draft.read(self, base: Pages, start: Size, length: Size) -> List<u8> {
 
   var bytes = List.filled(length, u8(0)), done = 0
   while done < length {
-    invariant 0 <= done <= length and bytes.size == length
     invariant every at in 0..length {
       bytes[at] == if at < done { @byte_at(base, start + at) } else { 0 }
     }
@@ -111,6 +110,7 @@ pub fn Draft.clear(edit self, base: Pages, offset: Size, size: Size) {
 
   chunk = offset / chunk_size
   if size >= chunk_size {
+    prove if is_block_shaped(offset, size) { offset % chunk_size == 0 and size % chunk_size == 0 }
     @clear_chunks(base, Run { start: chunk, end: chunk + size / chunk_size })
   } else if @page(base, chunk) is not none {
     from = offset % chunk_size

@@ -119,7 +119,6 @@ pub fn schedule_is_ignored(
 
   answers = take_turns(edit one, first)
   other_answers = take_turns(edit other, second)
-  prove identical(one, other)
   answers == other_answers and meet(edit one) == meet(edit other)
 }
 
@@ -140,7 +139,6 @@ pub fn run_is_like_any_schedule(
 
   run_scripts(edit one, edit scripts)
   answers = take_turns(edit other, turns)
-  prove identical(one, other)
   scripts.map(script => script.answers) == answers and meet(edit one) == meet(edit other)
 }
 

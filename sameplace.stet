@@ -243,6 +243,12 @@ fn Allocator.deliver_held_writes(edit self) -> List<DroppedWrite> {
   var dropped = List.filled(@tasks.size, List<DroppedWrite>())
   edit all = @tasks[..]
   parallel.each_index(all.size, id => { dropped[id] = all[id].apply_held_writes(inboxes[id]) })
+  prove every inbox in inboxes {
+    every write in inbox {
+      any writer in old @tasks { writer.has_held_write(write) }
+    }
+  }
+
   dropped.flatten()
 }
 

@@ -96,8 +96,6 @@ proof fn block_touches_only_held_chunks(task: Task, offset: Int) {
         and pages.is_touched(chunk, offset, size) {
       offset >= 0 and task.holds(chunk)
     }
-  } by {
-    block_is_in_held_chunks(task, offset, max(offset, chunk * chunk_size))
   }
 }
 
@@ -164,7 +162,6 @@ proof fn write_is_in_no_other_block(task: Task, write: HeldWrite) {
       }
     }
   } by {
-    prove task.is_in_block(write.offset, address)
     if offset != write.offset {
       blocks_are_apart(task, min(offset, write.offset), max(offset, write.offset))
     }

@@ -190,16 +190,6 @@ proof fn agreeing_snapshot_has_all(allocator: Allocator, snapshot: Snapshot) {
         if task.is_in_block(offset, byte) { byte >= 0 and task.holds(byte / chunk_size) }
       }
     }
-  } by {
-    tasks.block_is_in_held_chunks(task, offset, byte)
-  }
-
-  prove every offset: Int {
-    if allocator.has_offset(offset) { snapshot.block_at(offset) == allocator.live_at(offset) }
-  } by {
-    owner = allocator.tasks[allocator.owners.value[offset / chunk_size]]
-    prove owner.holds(offset / chunk_size) and owner.agrees_with(snapshot)
-    prove owner.block_at(offset) == snapshot.block_at(offset)
   }
 }
 
@@ -226,8 +216,6 @@ proof fn live_bytes_are_not_spare(allocator: Allocator, pool: Runs) {
         }
       }
     }
-  } by {
-    tasks.block_is_in_held_chunks(task, offset, byte)
   }
 }
 
@@ -265,9 +253,6 @@ proof fn meeting_keeps_bytes(before: Allocator, settled: Allocator, after: Alloc
       }
     }
   } by {
-    prove settled.tasks[id].is_in_block(offset, byte)
     prove settled.block_at(id, offset) == before.block_at(id, offset)
-    prove before.tasks[id].is_in_block(offset, byte)
-    prove settled.tasks[id].byte_at(byte) == before.byte_at(id, byte)
   }
 }
