@@ -55,10 +55,11 @@ pub fn Task.write(edit self, offset: Int, position: Int, bytes: [u8]) fails BadA
   claim @allocates_like(old self)
   claim succeeds == (old self).can_access(offset, position, bytes.size)
   claim if fails { identical(@view, old @view) }
-
   claim if (old self).has_true_view() { @has_true_view() and @has_same_snapshot_as(old self) }
-
+  claim @has_kept_same_as(old self)
   claim every other: Int { @seen_at(other) == (old self).seen_at(other) }
+
+  // Only a write to another task's block is held.
   claim if succeeds and not @sees_owner(offset / chunk_size, @id) {
     @held_writes() == (old self).held_writes() + [HeldWrite { task: @id, offset, position, bytes }]
   } else {
@@ -119,7 +120,7 @@ internal fn Task.apply_held_writes(edit self, inbox: [HeldWrite]) -> List<Droppe
 fn Task.apply_held_write(edit self, write: HeldWrite) -> Bool {
   claim result == (old self).has_kept(write.offset)
   claim @allocates_like(old self) and @has_same_snapshot_as(old self)
-  claim every offset: Int { @has_kept(offset) == (old self).has_kept(offset) }
+  claim @has_kept_same_as(old self)
   claim if (old self).has_true_view() and (old self).can_apply(write) { @has_true_view() }
   claim every address: Int {
     @byte_at(address)

@@ -121,6 +121,9 @@ pub fn Task.allocate(edit self, size: Size) -> Int fails Refusal uses nothing {
   claim if fails { identical(@view, old @view) }
   claim if (old self).has_true_view() { @has_true_view() and @has_same_snapshot_as(old self) }
 
+  // A freed block doesn't come back with its offset, so a held write can't reach the new one.
+  claim if (old self).is_valid() { @has_kept_same_as(old self) }
+
   // It's only refused if it's larger than the arena, or the task has no run of spare chunks for it.
   claim if fails :too_large { size > @arena_size() }
   claim if fails and size <= chunk_size { (old self).spare_chunks() == 0 }
@@ -162,6 +165,10 @@ pub fn Task.free(edit self, offset: Int) fails BadFree uses nothing {
   claim if (old self).has_true_view() { @has_true_view() and @has_same_snapshot_as(old self) }
 
   // The block is gone for this task at once, whoever owns it.
+  claim every other: Int {
+    if @has_kept(other) { (old self).has_kept(other) and (fails or other != offset) }
+  }
+
   claim every other: Int {
     if (old self).is_valid() {
       @seen_at(other) == if succeeds and other == offset { none } else { (old self).seen_at(other) }

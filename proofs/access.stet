@@ -74,6 +74,10 @@ internal spec fn Task.has_kept(self, offset: Int) -> Bool {
   @view is some(view) and view.block_at(offset) is not none
 }
 
+spec fn Task.has_kept_same_as(self, other: Task) -> Bool {
+  every offset: Int { @has_kept(offset) == other.has_kept(offset) }
+}
+
 internal spec fn Task.has_held_write(self, write: HeldWrite) -> Bool { @held_writes().has(write) }
 
 // The view has noted a new block at `offset`, and is otherwise as in `before`.
@@ -109,7 +113,7 @@ internal spec fn Task.has_posted_writes(self, before: Task) -> Bool {
   @allocates_like(before)
     and @has_same_snapshot_as(before)
     and @has_same_bytes_as(before)
-    and (every offset: Int { @has_kept(offset) == before.has_kept(offset) })
+    and @has_kept_same_as(before)
     and if before.has_true_view() { @has_true_view() }
 }
 
@@ -120,7 +124,7 @@ internal spec fn Task.can_apply(self, write: HeldWrite) -> Bool {
 internal spec fn Task.has_applied_writes(self, before: Task, inbox: [HeldWrite]) -> Bool {
   @allocates_like(before)
     and @has_same_snapshot_as(before)
-    and (every offset: Int { @has_kept(offset) == before.has_kept(offset) })
+    and @has_kept_same_as(before)
     and if before.has_true_view() and every write in inbox { before.can_apply(write) } {
       @has_true_view() and every offset: Int {
         every address: Int {
