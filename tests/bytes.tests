@@ -249,6 +249,13 @@ test "one different byte shows at the next meeting, and names its writer" {
     == Difference { meeting: 2, tasks: [1] }
 }
 
+test "an access's fingerprint is the same in every process" {
+  var allocator = with_block()
+  allocator.task(0).write(0, 3, "longer than a word")
+  _ = allocator.task(0).read(0, 1, 2)
+  expect allocator.meet().calls[0].hex(16) == "4e922c9f3a6f5dee"
+}
+
 test "every access has its own fingerprint, refused or not" {
   var messages: List<List<u8>> = [[], [0], [0, 0], zeros(8), zeros(17)]
   for bit in 0..17 * 8 {
