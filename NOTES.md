@@ -22,8 +22,9 @@ None.
      its whole demand in one run, if there's one that long.
 7. Two runs that did the same have the same fingerprints, and two that didn't differ at the first
    meeting after they parted.
-8. A byte of my block is zero or the last thing written there, in the order below. No write to another
-   block, earlier ones at the same offset included, and no sharing out of chunks ever changes it.
+8. A byte of my block is zero or the last thing written there. In a round, my own writes come first,
+   and then other tasks', by their ids and the order of their calls. No write to another block,
+   earlier ones at the same offset included, and no sharing out of chunks ever changes it.
 9. Neither holding bytes nor any access changes an offset, a refused allocation or a bad free.
 
 ## Other rules
@@ -42,26 +43,14 @@ None.
 - Each owner gets its held frees by the id of the task that made them, and then in the order of that
   task's calls. `BadFrees` lists the bad ones by owner, and then in that order.
 - A stale free of an offset that has been handed out again frees the new block, as in C.
-- A held free frees whichever block is at its offset at the meeting. So if the owner frees that block
-  too, and reuses the offset, the new block is freed and nothing is reported.
-- Shares stay fair, even if jobs that don't fit side by side then never finish.
-- A task's offsets depend only on its own calls within a round. One task's calls may move another's
-  blocks after a meeting.
-- Swapping two tasks is the caller's bug. It can give one offset twice, or a panic at a meeting.
 - A fingerprint's `calls` cover one round, and differ even if the layout comes out the same, as when
   a block is allocated and freed again.
 - There are from 1 to 2^32 - 1 chunks, and likewise tasks. A count outside that range, a size outside
   0 to 2^56, an unknown task id or the wrong number of states is the caller's bug, and panics.
 
 ### Bytes
-- An allocator holds the arena's bytes only if it's made with that option. Without it, every access
-  is refused, for a reason of its own.
-- A new block holds zeros. A task sees its writes to its own blocks at once, and another task's free
-  changes nothing for it until the meeting.
-- A task sees another's blocks as the last meeting left them. One that it has freed itself is gone
-  for it at once.
-- Writes to another task's block are held, and unseen even by the writer. The meeting applies them
-  over the owner's writes, by the writer's id and then in the order of its calls, before any held free.
+- Held writes are made before any held free, so a write to a block that another task frees isn't
+  dropped.
 - A held write is dropped if the owner freed the block in that round, even if a new block has its
   offset. The meeting finishes, and then reports each one, even an empty one, in the order of bad
   frees, along with any bad frees and the fingerprint.
@@ -70,5 +59,3 @@ None.
   that size. A read of a negative length is refused as outside the block.
 - Every access, refused or not, is in its task's `calls` hash, with its offset, position, length and
   any bytes to write. The `layout` hash doesn't cover bytes.
-- A chunk takes memory for bytes only once it's written to, and gives it back by the meeting at which
-  it holds no live block. A meeting doesn't copy a chunk that nobody changed.

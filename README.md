@@ -3,18 +3,20 @@
 A threaded allocator whose offsets never depend on thread timing, so a memory bug comes back at the
 same place on every run.
 
-If every task makes the same calls between the same meetings, each gets the same offsets and
-refusals. Within a round, a task's answers depend only on its own calls and on what the last meeting
+If every task makes the same calls between the same meetings, each gets the same offsets, refusals
+and bytes. Within a round, a task's answers depend only on its own calls and on what the last meeting
 left it. Meetings share out chunks by demand, so a change to one task's calls can move the other
 tasks' blocks in later rounds.
 
-It hands out offsets into an arena that you own, such as a buffer or a file, and never touches the
-bytes. The arena is cut into chunks of 64 KiB, and work goes in rounds:
+It hands out offsets into an arena that you own, such as a buffer or a file. Or it can hold the
+arena's bytes too, so that tasks can read and write their blocks. The arena is cut into chunks of
+64 KiB, and work goes in rounds:
 
 - **In a round,** each task allocates from its own chunks, with no lock. If it frees another task's
-  block, that free is held.
-- **At the meeting** that ends the round, held frees are applied in a fixed order, and the chunks
-  with no live block are shared out by each task's recent demand. You get a fingerprint.
+  block or writes to it, that's held.
+- **At the meeting** that ends the round, held writes and then held frees are applied in a fixed
+  order, and the chunks with no live block are shared out by each task's recent demand. You get a
+  fingerprint.
 
 ## Using it
 
@@ -24,17 +26,27 @@ Add this folder to your program with `stet add DIR local/sameplace`.
 import local/sameplace { Allocator }
 
 fn main() {
-  var allocator = Allocator.new(chunk_count: 16, task_count: 2)
+  var allocator = Allocator.new(chunk_count: 16, task_count: 2, holds_bytes: true)
 
   // Each task gets its own item of this list. The tasks run on separate threads.
   var blocks = [0, 0]
-  allocator.run(edit blocks, (edit task, edit block) => { block = task.allocate(100) })
+  allocator.run(edit blocks, (edit task, edit block) => {
+    block = task.allocate(100)
+    task.write(block, 0, "from {task.id}")
+  })
+
   Console.print("{blocks}")  // [0, 524288], every time
   Console.print("{allocator.meet()}")
 
-  // Each frees the other's block, which takes effect at the next meeting.
-  blocks.reverse()
-  allocator.run(edit blocks, (edit task, edit block) => task.free(block))
+  // Each reads the other's block, and frees it. The free takes effect at the next meeting.
+  var messages: List<Text> = ["", ""]
+  allocator.run(edit messages, (edit task, edit message) => {
+    block = blocks[1 - task.id]
+    message = task.read(block, 0, 6).utf8_lossy()
+    task.free(block)
+  })
+
+  Console.print(messages.join(", "))  // from 1, from 0
   Console.print("{allocator.meet()}")
 }
 ```
@@ -44,25 +56,41 @@ differ, and the task that caused it.
 
 | Call | What it does |
 |-|-|
-| `Allocator.new(chunk_count, task_count)` | Divides `chunk_count * chunk_size` bytes evenly among the tasks. |
+| `Allocator.new(chunk_count, task_count, holds_bytes = false)` | Divides `chunk_count * chunk_size` bytes evenly among the tasks. Only with `holds_bytes` can they be read and written. |
 | `allocator.run(edit states, work)` | Calls `work` for every task, in parallel. All run, even if some fail. `work` can't do I/O, or write to anything but its task and its item. |
 | `allocator.task(id)` | Returns one task, to call from the current thread. Never swap it with another. |
-| `allocator.meet()` | Ends the round, and returns a `Fingerprint`. If a held free matched no live block, it finishes the meeting and then fails with `BadFrees`, which has the fingerprint. |
+| `allocator.meet()` | Ends the round, and returns a `Fingerprint`. If a held free matched no live block, it finishes the meeting and then fails with `BadFrees`, which has the fingerprint. If a held write was dropped, it fails with `DroppedWrites` instead, which has the writes, any bad frees and the fingerprint. |
 | `task.allocate(size)` | Returns an offset. It fails with `:out_of_chunks` if this task has no room, so meet and try again, or with `:too_large` if the whole arena is too small. |
 | `task.free(offset)` | Frees any task's block. It fails with `BadFree` if the offset is outside the arena, or is in this task's chunks and isn't a live block's start. |
+| `task.read(offset, position, length)`, `task.write(offset, position, bytes)` | Read or write inside the block that starts at `offset`. They fail with `BadAccess`, whose reason is `:no_block`, `:outside_block`, or without the option `:no_bytes`. |
 | `first_difference(a, b)` | Compares two lists of fingerprints, and returns the first meeting at which they differ, and the tasks. |
 | `task.size_at(offset)`, `task.used_chunks()`, `task.spare_chunks()`, `allocator.owner_of(offset)` | Show the layout. |
 
 An offset is a multiple of 16, and of any power of two up to 64 KiB that divides a nonzero size. So
 to align a block, round its size up. NOTES.md has the rules for sizes and sharing.
 
-Meeting and trying again may never work if the tasks together need more than is spare, since each
-then gets only a part. And have `work` fail where it finds a bug, and not panic: if two tasks panic
-in one round, timing decides which is reported.
-
-demo/main.stet traces a double free to its task and meeting:
+demo/main.stet passes messages around a ring, and traces a double free to its task and meeting:
 
     stet build demo/main.stet -o tmp/demo && tmp/demo
+
+### What a task sees
+
+- **Its own blocks** start as zeros, and show its writes at once.
+- **Another task's blocks** are as the last meeting left them, so a message can be read in the round
+  after it's written. One that this task has freed is gone for it at once.
+- **Its writes to those** are seen by nobody until the meeting. That makes them over the owner's, by
+  the writer's id and then in the order of its calls. It drops a write if the owner has freed the
+  block.
+
+### Limits
+
+- Meeting and trying again may never work if the tasks together need more than is spare. Shares stay
+  fair, so each gets only a part.
+- A held free frees whichever block is at its offset at the meeting. If the owner has freed the
+  block too and reused the offset, the new block is freed, and nothing is reported.
+- Swapping two tasks isn't caught. It can give one offset twice, or a panic at a later meeting.
+- If two tasks panic in one round, timing decides which is reported. So have `work` fail where it
+  finds a bug.
 
 ## What's proved
 
@@ -71,8 +99,9 @@ is at its offset now, which is then no longer live. `stet prove --list-claims` l
 those about several calls are in proved.stet.
 
 - **Timing changes nothing.** Any two schedules of a round in which each task makes the same calls
-  give the same offsets and refusals, the same fingerprint and bad frees at the meeting, and the
-  same state for the next round. `run` gives those too, even if some tasks end by failing.
+  give the same offsets, refusals and bytes read, the same fingerprint, bad frees and dropped writes
+  at the meeting, and the same state for the next round. `run` gives those too, even if some tasks
+  end by failing.
 - **Live blocks never overlap.** Each is as large as was asked, and lies inside the arena, in its
   own task's chunks. A call adds or removes one block at most, and a refused one changes none.
 - **A block that another task frees isn't reused before the next meeting,** unless its owner frees
@@ -87,6 +116,14 @@ those about several calls are in proved.stet.
   gets the run that it promises. Leaving refused blocks aside, a task that goes short has a share at
   most one chunk less than any other's. Recording demands and refusals, and whose turn it is, are
   only tested.
+- **Only a write to a block changes its bytes.** A new block holds zeros, and making or freeing one
+  changes no other byte. An owner's write changes just the bytes that it gives, and a write that's
+  held or refused changes none.
+- **After a meeting, every task sees the live blocks, and no others.** It sees each of their bytes as
+  the owner did, unless a write to that byte of that same block was held. What such a byte then
+  holds is only tested.
+- **An access succeeds just if it's inside a block that its task sees,** and a read returns the bytes
+  that the task sees there. An access changes no block, chunk, demand or held free.
 - A request of up to one chunk gets the smallest size class that holds it, and a class's slots fit
   in a chunk.
 - `first_difference` finds a difference exactly when the lists differ, and names a meeting from the
@@ -108,16 +145,21 @@ crowded, some fill slabs of tiny blocks and reuse the holes, and some have over 
 - Which offset a block gets, and that a slab's holes are used before a request is refused.
 - Measuring demand and taking turns, and so rule 6 as a user sees it (tests/supply.tests). That
   includes that jobs of several blocks all get done, if an empty arena holds them side by side.
+- That held writes are made, and in which order; which of them a meeting reports as dropped; and
+  which reason a refused access gives.
+- That a whole run has the same offsets, refusals and bad frees with the option and its accesses as
+  without, and with no accesses the same fingerprints.
 - The order of held frees, which of them a meeting reports as bad, and the counts from `used_chunks`
   and `spare_chunks`.
 - That one changed call shows in the next fingerprint and names its task, and that two layouts have
   the same hash just if they're the same. They're quick 64-bit hashes, so two different runs could
   match by chance, and it's easy to pick two wild frees that hash like two others.
 
-Examples check alignment, and that a task gives back its tables' memory when its chunks move on.
-test/threads.stet checks that whole runs, with bad frees and failing tasks, come out the same on real
-threads with different counts and timings, and that `run` fails as the lowest task did.
-test/large.stet runs arenas of up to 1 TiB, and up to 16,384 tasks.
+Examples check alignment, that a task gives back its tables' memory when its chunks move on, and that
+bytes take memory only as described below. test/threads.stet checks that whole runs, with bad frees,
+reads, writes and failing tasks, come out the same on real threads with different counts and timings,
+and that `run` fails as the lowest task did. test/large.stet runs arenas of up to 1 TiB, with and
+without their bytes, and up to 16,384 tasks.
 
 ## Speed
 
@@ -135,3 +177,28 @@ A meeting of four tasks takes about 4 µs for each GiB of arena, and 8 ns for ea
 Bookkeeping takes 4 bytes for each chunk, about 640 more for one that holds small blocks, about 32
 for each large block, and about 5 KB for each task. It's on the program's ordinary heap, which a call
 uses when a table has to grow.
+
+### What an access costs
+
+With `holds_bytes`, and four tasks at once:
+
+| Access | 48 bytes | 4 KiB |
+|-|-|-|
+| A read of any task's block | 60 ns | 0.2 µs |
+| A write to the task's own block | 50 ns | 1.1 µs |
+| A write to another's | 50 ns, and 150 ns at the meeting | 1.2 µs, and 0.8 µs at the meeting |
+
+An access takes no lock. A read returns a new list, and most of a long write's time goes to hashing
+its bytes for the fingerprint. The option adds about 10 ns to allocating or freeing, and allocating
+in a chunk that has been written to also clears the block.
+
+- **A chunk takes 64 KiB once it's written to,** and nothing for its bytes until then. The meeting at
+  which it holds no live block gives that back to the program's heap, which may keep it for reuse.
+- **A round's first change to such a chunk copies it,** because other tasks still see the old bytes.
+  That takes about 20 µs, and another 64 KiB until the meeting. Writing to the chunk or allocating in
+  it is a change, but reading and freeing aren't.
+- **A held write** keeps a copy of its bytes until the meeting.
+- **A meeting** takes about 0.5 µs more for each changed chunk, and 1 µs for each task. It doesn't
+  visit the other chunks. Inside `tasks.isolated` or a server's request it copies the tables that
+  list them, but still not their bytes.
+- Bookkeeping takes about 600 more bytes for a chunk that holds small blocks.
