@@ -110,10 +110,24 @@ pub fn Draft.clear(edit self, base: Pages, offset: Size, size: Size) {
 
   chunk = offset / chunk_size
   if size >= chunk_size {
-    prove if is_block_shaped(offset, size) { offset % chunk_size == 0 and size % chunk_size == 0 }
+    prove every address: Int {
+      if is_block_shaped(offset, size) {
+        (0 <= address - offset < size)
+          == (0 <= address.floor_div(chunk_size) - chunk < size / chunk_size)
+      }
+    }
+
     @clear_chunks(base, Run { start: chunk, end: chunk + size / chunk_size })
   } else if @page(base, chunk) is not none {
     from = offset % chunk_size
+    prove every address: Int {
+      if is_block_shaped(offset, size) {
+        (0 <= address - offset < size)
+          == (address.floor_div(chunk_size) == chunk
+            and 0 <= address.floor_mod(chunk_size) - from < size)
+      }
+    }
+
     @edit_page(base, chunk, (edit page) => page[from..from + size].fill(0))
   }
 }
