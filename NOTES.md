@@ -1,14 +1,18 @@
 # Notes
 
 ## Open questions
-None.
+- What should become of a held write that goes past the end of a block that its owner shrank in the
+  same round? The ticket has writes reach the block "as usual", but those chunks may hold a new block
+  by then, which rule 8 protects. For now, the bytes that are still in the block are written, and the
+  rest are dropped and reported.
 
 ## Rules that must always hold
 1. If each of my tasks makes the same calls in each round, I get the same offsets and the same
    refusals, every read gives the same bytes and every access the same answer, whatever the timing
    or the number of threads.
-2. No two of my live blocks overlap, and each is inside the arena and as large as I asked.
-3. A block that another task frees isn't reused before the next meeting.
+2. No two of my live blocks overlap, and each is inside the arena and as large as I last asked.
+3. A block that another task frees isn't reused before the next meeting. Chunks that its owner gives
+   up by shrinking it are no longer part of it.
 4. A meeting never takes away a chunk that holds a live block.
 5. No memory is lost: once I've freed everything and met, every chunk is spare again.
 6. A task that needs more gets more at the next meeting, if there's any to spare. Its "refused
@@ -26,6 +30,8 @@ None.
    and then other tasks', by their ids and the order of their calls. No write to another block,
    earlier ones at the same offset included, and no sharing out of chunks ever changes it.
 9. Neither holding bytes nor any access changes an offset, a refused allocation or a bad free.
+10. Shrinking never moves my block, and is never refused for lack of room.
+11. Every chunk that my block gives up can be allocated again straight away.
 
 ## Other rules
 - Sizes are rounded up to a multiple of 16 up to 128 bytes, then to one of four steps in each
@@ -59,3 +65,16 @@ None.
   that size. A read of a negative length is refused as outside the block.
 - Every access, refused or not, is in its task's `calls` hash, with its offset, position, length and
   any bytes to write. The `layout` hash doesn't cover bytes.
+
+### Shrinking
+- A block that's larger than a chunk keeps as many of its first chunks as the size needs, and at
+  least one. The rest are its task's spare chunks at once. Any other block stays as it is.
+- A shrink is refused, and changes no block, if none of the task's own live blocks starts at the
+  offset, or else if the size is more than the block's usable size.
+- Other tasks see the old size and bytes until the next meeting, when their writes and frees reach
+  the block. A held write that ends past the new size is made only up to there. It's reported among
+  the dropped writes, even if it's empty.
+- A round's demand counts a block at its full size, even if it's then shrunk.
+- A block that has shrunk to one chunk is still freed as a large one, so its chunk isn't first in
+  line for the next small block.
+- Every shrink, refused or not, is in its task's `calls` hash, with its offset and size.
