@@ -1,4 +1,5 @@
-// One task's blocks that are larger than a chunk. Each is a run of whole chunks.
+// One task's blocks that were made larger than a chunk. Each is a run of whole chunks, and may have
+// shrunk to just one.
 
 import ./runs { Run }
 import ./sizes { chunk_bits, chunk_size }
@@ -82,8 +83,18 @@ pub fn LargeBlocks.remove(edit self, offset: Size) -> Run? {
   Run { start, end: start + length }
 }
 
+// Cuts the block at an offset down to its first `length` chunks, and returns the rest.
+pub fn LargeBlocks.shrink(edit self, offset: Size, length: Int) -> Run {
+  proved require @block_at(offset) is some(size) and 0 < length * chunk_size < size
+
+  earlier = replace(edit @lengths[offset], length)
+  @chunk_count -= earlier - length
+  start = offset >> chunk_bits
+  Run { start: start + length, end: start + earlier }
+}
+
 // Gives back the map's memory once it's far larger than the task needs, as `Slabs.trim` does. The
-// growth is in chunks, and a block has at least two.
+// growth is in chunks, and a new block has at least two.
 pub fn LargeBlocks.trim(edit self, expected_growth: Int) {
   claim @lengths == old @lengths and @chunk_count == old @chunk_count
 

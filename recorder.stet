@@ -36,6 +36,15 @@ pub fn Recorder.note_write(edit self, offset: Int, position: Int, bytes: [u8]) {
   for word in bytes.chunks(8) { @note_call(scramble(word.load_le64_padded())) }
 }
 
+pub fn Recorder.note_shrink_call(edit self, offset: Int, requested: Int) {
+  @note_call(hash_pair(-4, offset))
+  @note_call(scramble(u64.wrap(requested)))
+}
+
+pub fn Recorder.note_shrunk(edit self, offset: Int, old_size: Int, new_size: Int) {
+  @live_blocks = @live_blocks -% hash_pair(offset, old_size) +% hash_pair(offset, new_size)
+}
+
 pub inline fn Recorder.note_released(edit self, offset: Int, block_size: Int) {
   @live_blocks = @live_blocks -% hash_pair(offset, block_size)
 }

@@ -19,6 +19,8 @@ pub const chunk_size = sizes.chunk_size
 pub type Task = tasks.Task
 pub type Refusal = tasks.Refusal
 pub type BadFree = tasks.BadFree
+pub type BadShrink = tasks.BadShrink
+pub type ShrinkRefusal = tasks.ShrinkRefusal
 pub type BadAccess = tasks.BadAccess
 pub type AccessRefusal = tasks.AccessRefusal
 pub type DroppedWrite = tasks.DroppedWrite

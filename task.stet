@@ -96,6 +96,25 @@ BadFree is Shown {
   }
 }
 
+// Why a block wasn't shrunk.
+pub type ShrinkRefusal =
+  | no_block           // None of this task's own live blocks starts at the offset.
+  | larger_than_block  // The size is more than the block's usable size.
+
+// A shrink was refused, and no block was changed.
+pub data BadShrink { task: Int, offset: Int, reason: ShrinkRefusal }
+
+BadShrink is Shown {
+  fn text(self) -> Text {
+    why = match @reason {
+      :no_block => "where none of its own live blocks starts"
+      :larger_than_block => "but asked for more than the block's size"
+    }
+
+    "task {@task} tried to shrink offset {@offset}, {why}"
+  }
+}
+
 // A free that waits for a meeting, and the task that made it.
 pub data HeldFree { task: Int, offset: Size }
 
@@ -184,6 +203,25 @@ pub fn Task.free(edit self, offset: Int) fails BadFree uses nothing {
   } else if not @release(offset) {
     fail BadFree { task: @id, offset }
   }
+}
+
+// Shrinks this task's own block that starts at `offset` to the chunks that `size` bytes need, and
+// returns its new usable size. The rest are spare at once. A block of up to a chunk stays as it is.
+pub fn Task.shrink(edit self, offset: Int, size: Size) -> Int fails BadShrink uses nothing {
+  @recorder.note_shrink_call(offset, size)
+  usable = @size_at(offset) else fail BadShrink { task: @id, offset, reason: :no_block }
+  if size > usable {
+    fail BadShrink { task: @id, offset, reason: :larger_than_block }
+  }
+
+  length = max(size.ceil_div(chunk_size), 1)
+  kept = length * chunk_size
+  if kept >= usable { return usable }
+
+  @spare.add(@large.shrink(offset, length))
+  @recorder.note_shrunk(offset, usable, kept)
+  if edit @view is some(view) { view.note_shrunk(offset) }
+  kept
 }
 
 // Returns the usable size of this task's live block that starts at `offset`, if there is one.

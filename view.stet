@@ -23,7 +23,7 @@ pub type View {
   pub readonly snapshot: Frozen<Snapshot>,
   draft: Draft = Draft.new(),
 
-  // The task's chunks that have gained or lost a block, which are all that a meeting has to visit.
+  // The task's chunks in which a block was made, shrunk or freed. A meeting visits only these.
   pub readonly changed_chunks: Set<Int> = Set(),
 
   // The snapshot's blocks that this task has freed, whoever owns them.
@@ -122,5 +122,7 @@ pub fn View.note_free_call(edit self, offset: Int) {
 }
 
 pub fn View.note_released(edit self, offset: Size) { _ = @changed_chunks.add(offset / chunk_size) }
+
+pub fn View.note_shrunk(edit self, offset: Size) { _ = @changed_chunks.add(offset / chunk_size) }
 
 pub fn View.into_draft(take self) -> Draft { take @draft }
