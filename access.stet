@@ -23,12 +23,19 @@ BadAccess is Shown {
   }
 }
 
-// A task wrote to another's block, which its owner freed in the same round.
-pub data DroppedWrite { task: Int, offset: Int }
+// A task wrote to another's block, which its owner freed in the same round. Or the owner shrank it
+// to `shrunk_to` bytes, and only the part of the write from there on was dropped.
+pub data DroppedWrite { task: Int, offset: Int, shrunk_to: Int? = none }
 
 DroppedWrite is Shown {
   fn text(self) -> Text {
-    "task {@task} wrote to the block at offset {@offset}, which its owner freed"
+    why = if @shrunk_to is some(size) {
+      "past the {size} bytes that its owner shrank it to"
+    } else {
+      "which its owner freed"
+    }
+
+    "task {@task} wrote to the block at offset {@offset}, {why}"
   }
 }
 
@@ -101,41 +108,63 @@ internal fn Task.post_held_writes(edit self, edit inboxes: [List<HeldWrite>]) {
   }
 }
 
-// Makes other tasks' writes to this one's blocks, and returns those whose blocks it has freed.
+// Makes other tasks' writes to this one's blocks, and returns those that were dropped.
 internal fn Task.apply_held_writes(edit self, inbox: [HeldWrite]) -> List<DroppedWrite> {
   claim @has_applied_writes(old self, inbox)
 
   var dropped = List<DroppedWrite>()
   for write in inbox {
     proof write_is_in_no_other_block(old self, write)
-    if not @apply_held_write(write) {
-      dropped.push(DroppedWrite { task: write.task, offset: write.offset })
-    }
+    if @apply_held_write(write) is some(report) { dropped.push(report) }
   }
 
   dropped
 }
 
-// Returns false if this task has freed the block that the write was for.
-fn Task.apply_held_write(edit self, write: HeldWrite) -> Bool {
-  claim result == (old self).has_kept(write.offset)
+// Makes as much of the write as is still in its block, and reports it if that's not all. The chunks
+// that the block has given up may hold another by now.
+fn Task.apply_held_write(edit self, write: HeldWrite) -> DroppedWrite? {
+  spec is_due = (old self).has_true_view() and (old self).can_apply(write)
+  spec is_kept = (old self).has_kept(write.offset)
   claim @allocates_like(old self) and @has_same_snapshot_as(old self)
   claim @has_kept_same_as(old self)
-  claim if (old self).has_true_view() and (old self).can_apply(write) { @has_true_view() }
+  claim if is_due { @has_true_view() }
+  claim if is_due {
+    (result is none)
+      == (is_kept
+        and @block_at(write.offset) is some(size)
+        and write.position + write.bytes.size <= size)
+  }
+
   claim every address: Int {
-    @byte_at(address)
-      == if result and write.covers(write.offset, address) {
-        write.bytes[address - write.offset - write.position]
-      } else {
-        (old self).byte_at(address)
-      }
+    if is_due {
+      @byte_at(address)
+        == if is_kept
+            and write.covers(write.offset, address)
+            and (old self).is_in_block(write.offset, address) {
+              write.bytes[address - write.offset - write.position]
+            } else {
+              (old self).byte_at(address)
+            }
+    }
   }
 
   proof block_touches_only_held_chunks(self, write.offset)
   edit view = @view else panic("every task has a view if one does")
-  if view.size_at(write.offset) is none { return false }
-  view.write(write.offset + write.position, write.bytes)
-  true
+  report = DroppedWrite { task: write.task, offset: write.offset }
+  var size = view.size_at(write.offset) else return report
+
+  // Only a large block can have shrunk since the last meeting.
+  if size > chunk_size {
+    size = @large.size_at(write.offset) else panic("an unfreed block is live")
+  }
+
+  room = size - write.position
+  if room > 0 {
+    view.write(write.offset + write.position, write.bytes.first_items(room))
+  }
+
+  if write.bytes.size > room { DroppedWrite { ..report, shrunk_to: size } } else { none }
 }
 
 // Gives up the snapshot, so that the meeting can change it without making a copy.

@@ -35,8 +35,9 @@ BadFrees is Shown {
   fn text(self) -> Text { @frees.map(free => "{free}").join("; ") }
 }
 
-// Some writes to other tasks' blocks were dropped. The meeting was completed without them. It fails
-// with this in place of `BadFrees`, so any bad frees are here too.
+// Some writes to other tasks' blocks were dropped, in whole or in part. The meeting was completed
+// without what was dropped. It fails with this in place of `BadFrees`, so any bad frees are here
+// too.
 pub data DroppedWrites {
   writes: List<DroppedWrite>,
   frees: List<BadFree>,

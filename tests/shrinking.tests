@@ -1,7 +1,8 @@
 // Examples of shrinking a block.
 
 import sameplace {
-  Allocator, BadAccess, BadShrink, Difference, Fingerprint, chunk_size, first_difference,
+  Allocator, BadAccess, BadShrink, Difference, DroppedWrite, DroppedWrites, Fingerprint, chunk_size,
+  first_difference,
 }
 
 // The block is at offset 0, and has 327,680 usable bytes.
@@ -116,6 +117,52 @@ test "a held free frees what's left of the block, and not a new one in the chunk
   expect allocator.task(0).size_at(0) is none and allocator.task(0).size_at(65_536) == 262_144
 }
 
+const cut_short: List<DroppedWrite> = [DroppedWrite { task: 1, offset: 0, shrunk_to: 65_536 }]
+
+test "a held write stops at the block's new end, and never reaches a block that's there now" {
+  var allocator = with_block()
+  _ = allocator.meet()
+  (position, end) = each((65_534, "ab"), (65_535, "\0a"), (65_536, "\0\0"), (65_540, "\0\0"))
+  allocator.task(1).write(0, position, "abcd")
+  expect allocator.task(0).shrink(0, 1) == 65_536
+  expect allocator.task(0).allocate(each(16, chunk_size, 4 * chunk_size)) == 65_536
+  allocator.task(0).write(65_536, 0, "new")
+
+  expect allocator.meet() fails DroppedWrites { writes: cut_short, frees: [], .. }
+  for task in 0..2 {
+    expect allocator.task(task).read(0, 65_534, 2) == end.bytes
+    expect allocator.task(task).read(65_536, 0, 8) == "new\0\0\0\0\0".bytes
+  }
+}
+
+test "a held write is reported just if it ends past the new size, even an empty one" {
+  var allocator = with_block()
+  _ = allocator.meet()
+  bytes = each("", "ab")
+  end = each(65_535, 65_536, 65_537, 327_680)
+  allocator.task(1).write(0, end - bytes.size, bytes)
+  for size in [200_000, 1] { _ = allocator.task(0).shrink(0, size) }
+
+  if end > 65_536 {
+    expect allocator.meet() fails DroppedWrites { writes: cut_short, frees: [], .. }
+  } else {
+    expect allocator.meet() succeeds
+    expect allocator.task(1).read(0, end - bytes.size, bytes.size) == bytes.bytes
+  }
+}
+
+test "a held write doesn't reach a new block that was shrunk at its block's offset" {
+  var allocator = with_block()
+  _ = allocator.meet()
+  allocator.task(1).write(0, 0, "x")
+  allocator.task(0).free(0)
+  expect allocator.task(0).allocate(300_000) == 0 and allocator.task(0).shrink(0, 1) == 65_536
+
+  writes: List<DroppedWrite> = [DroppedWrite { task: 1, offset: 0 }]
+  expect allocator.meet() fails DroppedWrites { writes, frees: [], .. }
+  expect allocator.task(0).read(0, 0, 1) == [0]
+}
+
 test "a meeting shares out the chunks that a block gave up" {
   var allocator = Allocator.new(16, 2)
   expect allocator.task(0).allocate(524_288) == 0
@@ -168,4 +215,9 @@ test "a refused shrink says what went wrong" {
   expect "{BadShrink { task: 1, offset: 16, reason: :no_block }}"
     == "task 1 tried to shrink offset 16, where none of its own live blocks starts"
   expect "{too_much}" == "task 0 tried to shrink offset 0, but asked for more than the block's size"
+}
+
+test "so does a write that was cut short" {
+  expect "{cut_short[0]}"
+    == "task 1 wrote to the block at offset 0, past the 65536 bytes that its owner shrank it to"
 }
