@@ -136,6 +136,7 @@ fn changed(program: Program, change: Change, seed: Int) -> Program {
     :nudge => turns[at].call = match turns[at].call {
       :allocate(size) => :allocate(size ^ (1 << rng.below(24)))
       :free(offset) => :free(offset ^ (1 << rng.below(63)))
+      :shrink(offset, size) => :shrink(offset, size ^ (1 << rng.below(24)))
       :read(offset, position, length) => :read(offset, position, length ^ (1 << rng.below(24)))
       :write(offset, position, bytes) => :write(offset, position, bytes.reversed())
     }

@@ -1,10 +1,10 @@
 // A slow, plain allocator that shares no code with the real one, and has to give the same answers.
 
-import sameplace { Allocator, BadAccess, BadFree, DroppedWrite, chunk_size }
+import sameplace { Allocator, BadAccess, BadFree, BadShrink, DroppedWrite, chunk_size }
 
 import ./programs {
   Answer, Call, ChunkCount, Program, TaskCount, Turn, crowded_program, dense_program, wide_program,
-  make_call, meet, with_accesses,
+  make_call, meet, shrinking_program, with_accesses,
 }
 
 const nobody = -1
@@ -14,6 +14,7 @@ type Model {
   tasks: List<ModelTask>,
   live: Map<Int, Int> = Map(),  // Each block's size, by its offset.
   sizes_in: List<List<Int>>,    // For each chunk, the sizes of the live blocks in it.
+  shrunk: Set<Int> = Set(),     // The live blocks that have given up chunks.
   meetings: Int = 0,
 
   // The bytes of each live block, by its offset, now and at the last meeting.
@@ -136,17 +137,41 @@ fn Model.free(edit self, id: Int, offset: Int) -> Answer {
 
   size = @live.swap_remove(offset) else return :bad_free
   @contents.swap_remove(offset)
+  was_large = size > chunk_size or @shrunk.has(offset)
+  _ = @shrunk.swap_remove(offset)
   for covered in chunks_of(offset, size) { _ = @sizes_in[covered].pop() }
   is_empty = @sizes_in[chunk].is_empty()
   edit task = @tasks[id]
   if is_empty {
     task.with_room.retain(other => other != chunk)
-    if size <= chunk_size { task.emptied.push(chunk) }
+    if not was_large { task.emptied.push(chunk) }
   } else if not task.with_room.has(chunk) {
     task.with_room.push(chunk)
   }
 
   :freed
+}
+
+fn Model.shrink(edit self, id: Int, offset: Int, requested: Int) -> Answer {
+  if not @live.has(offset) or @owners[offset / chunk_size] != id {
+    return :bad_shrink(BadShrink { task: id, offset, reason: :no_block })
+  }
+
+  var size = @live[offset]
+  if requested > size {
+    return :bad_shrink(BadShrink { task: id, offset, reason: :larger_than_block })
+  }
+
+  for covered in chunks_of(offset, size) { _ = @sizes_in[covered].pop() }
+  while size > chunk_size and size - chunk_size >= requested {
+    size -= chunk_size
+    _ = @shrunk.add(offset)
+  }
+
+  for covered in chunks_of(offset, size) { @sizes_in[covered].push(size) }
+  @live[offset] = size
+  if edit @contents.get(offset) is some(block) { block.bytes.truncate(size) }
+  :shrunk(size)
 }
 
 // The block that a task sees at an offset, if the access is inside it.
@@ -171,7 +196,7 @@ fn Model.write(edit self, id: Int, offset: Int, position: Int, bytes: [u8]) -> A
   block = @reach(id, offset, position, bytes.size) catch bad { return :bad_access(bad) }
   write = ModelWrite { offset, serial: block.serial, position, bytes }
   if @owners[offset / chunk_size] == id {
-    _ = @apply(write)
+    _ = @apply(id, write)
   } else {
     @tasks[id].held_writes.push(write)
   }
@@ -179,12 +204,18 @@ fn Model.write(edit self, id: Int, offset: Int, position: Int, bytes: [u8]) -> A
   :written
 }
 
-// Returns false if the block is gone.
-fn Model.apply(edit self, write: ModelWrite) -> Bool {
-  edit block = @contents.get(write.offset) else return false
-  if block.serial != write.serial { return false }
-  block.bytes[write.position..write.position + write.bytes.size].copy_from(write.bytes)
-  true
+// Returns a report if the block is gone, or has become too short for the write.
+fn Model.apply(edit self, task: Int, write: ModelWrite) -> DroppedWrite? {
+  gone = DroppedWrite { task, offset: write.offset }
+  edit block = @contents.get(write.offset) else return gone
+  if block.serial != write.serial { return gone }
+
+  size = block.bytes.size
+  end = write.position + write.bytes.size
+  block.bytes.grow_to(max(size, end), 0)
+  block.bytes[write.position..end].copy_from(write.bytes)
+  block.bytes.truncate(size)
+  if end > size { DroppedWrite { ..gone, shrunk_to: size } } else { none }
 }
 
 fn Model.meet(edit self) -> (List<BadFree>, List<DroppedWrite>) {
@@ -192,7 +223,7 @@ fn Model.meet(edit self) -> (List<BadFree>, List<DroppedWrite>) {
   var dropped = List<DroppedWrite>()
   for task in 0..count {
     for write in copy @tasks[task].held_writes {
-      if not @apply(write) { dropped.push(DroppedWrite { task, offset: write.offset }) }
+      if @apply(task, write) is some(report) { dropped.push(report) }
     }
   }
 
@@ -283,6 +314,7 @@ fn Model.make_call(edit self, id: Int, call: Call) -> Answer {
   match call {
     :allocate(size) => @allocate(id, size)
     :free(offset) => @free(id, offset)
+    :shrink(offset, size) => @shrink(id, offset, size)
     :read(offset, position, length) => @read(id, offset, position, length)
     :write(offset, position, bytes) => @write(id, offset, position, bytes)
   }
@@ -328,6 +360,19 @@ test "the allocator agrees with the plain one" (seed: Int, chunks: ChunkCount, t
 test "they agree on reads and writes" (seed: Int, chunks: ChunkCount, tasks: TaskCount) {
   set_time_limit(120s)
   expect_agreement(with_accesses(crowded_program(seed, chunks, tasks, has_bugs: true), seed))
+}
+
+test "they agree on shrinks" (seed: Int, chunks: ChunkCount, tasks: TaskCount) {
+  expect_agreement(shrinking_program(seed, chunks, tasks, has_bugs: true))
+}
+
+test "they agree on reads and writes of blocks that shrink" (
+  seed: Int,
+  chunks: ChunkCount,
+  tasks: TaskCount,
+) {
+  set_time_limit(120s)
+  expect_agreement(with_accesses(shrinking_program(seed, chunks, tasks, has_bugs: true), seed))
 }
 
 test "they agree on reads and writes in full slabs of tiny blocks" {

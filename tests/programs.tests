@@ -2,18 +2,25 @@
 
 import random
 import sameplace {
-  Allocator, BadAccess, BadFree, BadFrees, DroppedWrite, DroppedWrites, Fingerprint, Refusal,
-  chunk_size,
+  Allocator, BadAccess, BadFree, BadFrees, BadShrink, DroppedWrite, DroppedWrites, Fingerprint,
+  Refusal, chunk_size,
 }
 
 // An access has an offset, a position, and a length or the bytes.
-pub type Call = allocate(Size) | free(Int) | read(Int, Int, Int) | write(Int, Int, List<u8>)
+pub type Call =
+  | allocate(Size)
+  | free(Int)
+  | shrink(Int, Size)
+  | read(Int, Int, Int)
+  | write(Int, Int, List<u8>)
 
 pub type Answer =
   | block(Int)
   | refused(Refusal)
   | freed
   | bad_free
+  | shrunk(Int)
+  | bad_shrink(BadShrink)
   | bytes(List<u8>)
   | written
   | bad_access(BadAccess)
@@ -47,6 +54,7 @@ type Author {
   allocator: Allocator,
   rng: random.Rng,
   has_bugs: Bool,  // Whether some frees are wild or repeated.
+  has_shrinks: Bool = false,
   unfreed: List<Int> = [],
 }
 
@@ -72,6 +80,11 @@ fn Author.add_round(
 
     if make_call(edit @allocator, id, call) is :block(offset) { @unfreed.push(offset) }
     turns.push(Turn { id, call })
+
+    if @has_shrinks and @rng.below(2) == 0 and @choose_shrink() is some(shrink) {
+      _ = make_call(edit @allocator, shrink.id, shrink.call)
+      turns.push(shrink)
+    }
   }
 
   _ = meet(edit @allocator)
@@ -88,12 +101,43 @@ fn Author.choose_free(edit self) -> Int {
   @unfreed.swap_remove(at)
 }
 
+// Most shrinks are by a block's owner, to about a whole number of its chunks. Some are of a block
+// that another task has freed, by the wrong task, or where no block starts.
+fn Author.choose_shrink(edit self) -> Turn? {
+  var offset = try @rng.choice(@unfreed)
+  if @rng.below(4) == 0 { offset = @rng.below(@program.chunk_count + 1) * chunk_size }
+  var id = @allocator.owner_of(offset) else 0
+  usable = @allocator.task(id).size_at(offset) else 0
+  if @rng.below(8) == 0 { id = @rng.below(@program.task_count) }
+  edge = min(@rng.below(usable / chunk_size + 2) * chunk_size, usable)
+  Turn { id, call: :shrink(offset, max(edge + @rng.below(3) - 1, 0)) }
+}
+
 // A short program with blocks of every kind, in an arena that often runs out.
 pub fn crowded_program(seed: Int, chunks: ChunkCount, tasks: TaskCount, has_bugs: Bool) -> Program {
   var author = Author.new(seed, chunks, tasks, has_bugs)
   for _ in 0..12 {
     calls = author.rng.below(40)
     author.add_round(calls, percent_allocating: 55, size: choose_size)
+  }
+
+  author.program
+}
+
+// Like a crowded one, but half of its blocks span several chunks, and it shrinks them.
+pub fn shrinking_program(
+  seed: Int,
+  chunks: ChunkCount,
+  tasks: TaskCount,
+  has_bugs: Bool,
+) -> Program {
+  var author = Author.new(seed, chunks, tasks, has_bugs)
+  author.has_shrinks = true
+  for _ in 0..16 {
+    calls = author.rng.below(12)
+    author.add_round(calls, percent_allocating: 55, (edit rng) => {
+      if rng.below(2) == 0 { choose_size(edit rng) } else { chunk_size + rng.below(4 * chunk_size) }
+    })
   }
 
   author.program
@@ -145,7 +189,7 @@ fn choose_size(edit rng: random.Rng) -> Size {
 }
 
 // Adds reads and writes among a program's calls. Many are of a block that's about to be freed or
-// has been, and many are at the edge of a block or of a chunk.
+// shrunk, or has been, and many are at the edge of a block or of a chunk.
 pub fn with_accesses(program: Program, seed: Int) -> Program {
   var allocator = program.new_allocator(), rng = random.new(seed), rounds = List<List<Turn>>()
   var sizes = Map<Int, Int>()  // The size of the latest block at each offset that has had one.
@@ -153,14 +197,26 @@ pub fn with_accesses(program: Program, seed: Int) -> Program {
     var turns = List<Turn>()
     for turn in round {
       turns.push(turn)
-      if make_call(edit allocator, turn.id, turn.call) is :block(offset) {
+      answer = make_call(edit allocator, turn.id, turn.call)
+      if answer is :block(offset) {
         sizes[offset] = allocator.task(turn.id).size_at(offset) else panic("it's live")
         turns.push(Turn { id: turn.id, call: choose_access(edit rng, offset, sizes[offset]) })
       }
 
+      // Another task, which still sees the old size, writes at about the new end.
+      if turn.call is :shrink(offset, _) and answer is :shrunk(size) {
+        call: Call = :write(offset, size - rng.below(6), "edge".bytes)
+        turns.push(Turn { id: (turn.id + 1) % program.task_count, call })
+      }
+
       for _ in 0..min(rng.below(4), sizes.size) {
         var offset = sizes.key_at(rng.below(sizes.size))
-        if turn.call is :free(freed) and sizes.has(freed) and rng.below(2) == 0 { offset = freed }
+        if turn.call is :free(changed) | :shrink(changed, _)
+            and sizes.has(changed)
+            and rng.below(2) == 0 {
+          offset = changed
+        }
+
         call = choose_access(edit rng, offset, sizes[offset])
         turns.insert(turns.size - rng.below(2), Turn { id: rng.below(program.task_count), call })
       }
@@ -194,6 +250,8 @@ pub fn make_call(edit allocator: Allocator, id: Int, call: Call) -> Answer {
       task.free(offset) catch _ { return :bad_free }
       :freed
     }
+    :shrink(offset, size) =>
+      :shrunk(task.shrink(offset, size) catch bad { return :bad_shrink(bad) })
     :read(offset, position, length) => {
       :bytes(task.read(offset, position, length) catch bad { return :bad_access(bad) })
     }
@@ -243,6 +301,33 @@ test "programs with accesses often read others' bytes, are refused, and have wri
   }
 
   expect counts.size == 5 and counts.values().all(count => count >= 20)
+}
+
+test "programs with shrinks often give up chunks, are refused, and have writes cut short" {
+  var counts = Map<Text, Int>()
+  for seed in 0..40 {
+    program = with_accesses(shrinking_program(seed, 30, 3, has_bugs: true), seed)
+    var allocator = program.new_allocator()
+    for round in program.rounds {
+      for Turn { id, call } in round {
+        spare = allocator.task(id).spare_chunks()
+        answer = make_call(edit allocator, id, call)
+        if answer is :bad_shrink(bad) { counts.increment(bad.reason.name) }
+        if answer is :shrunk(_) {
+          counts.increment(if allocator.task(id).spare_chunks() > spare { "less" } else { "same" })
+        }
+      }
+
+      for write in meet(edit allocator).dropped_writes {
+        size = write.shrunk_to else continue
+        next = write.offset + size
+        is_reused = allocator.task(allocator.owner_of(next) else 0).size_at(next) is not none
+        counts.increment(if is_reused { "cut before a block" } else { "cut" })
+      }
+    }
+  }
+
+  expect counts.size == 6 and counts.values().all(count => count >= 10)
 }
 
 test "a dense program fills a slab of tiny blocks, and reuses holes all over it" {
