@@ -3,7 +3,7 @@ import sameplace { Allocator, Difference, Fingerprint, chunk_size, first_differe
 
 import ./programs {
   Answer, Call, ChunkCount, Program, TaskCount, Turn, crowded_program, dense_program, make_call,
-  meet, with_accesses,
+  meet, shrinking_program, with_accesses,
 }
 
 type Slip = nothing | extra_block | other_size | brief_block | other_order | refusal | held_free
@@ -194,6 +194,17 @@ test "so does a change to one that reads and writes" (
   place: Int,
 ) {
   program = with_accesses(crowded_program(seed, chunks, tasks, has_bugs: true), seed)
+  expect_true_fingerprints(program, changed(program, change, place))
+}
+
+test "and a change to one that shrinks" (
+  seed: Int,
+  chunks: ChunkCount,
+  tasks: TaskCount,
+  change: Change,
+  place: Int,
+) {
+  program = shrinking_program(seed, chunks, tasks, has_bugs: true)
   expect_true_fingerprints(program, changed(program, change, place))
 }
 

@@ -107,6 +107,21 @@ test "the meeting at which chunks hold no live block gives back their memory" {
   })
 }
 
+test "so does the meeting after a block gives up its chunks" {
+  meets_first = each(false, true)
+  tasks.isolated(limits: room_for_one, () => {
+    var allocator = Allocator.new(1024, 2, holds_bytes: true)
+    block = write_chunks(edit allocator, written_size)[0]
+    if meets_first { _ = allocator.meet() }
+    _ = allocator.task(0).shrink(block, 1)
+    _ = allocator.meet()
+
+    var other = Allocator.new(1024, 2, holds_bytes: true)
+    _ = write_chunks(edit other, written_size)
+    expect allocator.task(1).read(block, 0, 1) == "x".bytes
+  })
+}
+
 test "a meeting doesn't copy the chunks that nobody changed" {
   size = each(chunk_size / 2, written_size)
   tasks.isolated(limits: room_for_one, () => {

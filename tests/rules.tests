@@ -5,7 +5,7 @@ import sameplace { Allocator, chunk_size }
 
 import ./programs {
   Answer, Call, ChunkCount, Program, TaskCount, Turn, crowded_program, dense_program, wide_program,
-  make_call, meet, with_accesses,
+  make_call, meet, shrinking_program, with_accesses,
 }
 
 data Block { offset: Int, size: Int, owner: Int, is_held: Bool = false }
@@ -19,6 +19,10 @@ fn Block.chunks(self) -> List<Int> {
 
 test "blocks never overlap, move or leak" (seed: Int, chunks: ChunkCount, tasks: TaskCount) {
   expect_safe_blocks(crowded_program(seed, chunks, tasks, has_bugs: false))
+}
+
+test "nor do they when they shrink" (seed: Int, chunks: ChunkCount, tasks: TaskCount) {
+  expect_safe_blocks(shrinking_program(seed, chunks, tasks, has_bugs: false))
 }
 
 test "nor do they in full slabs, or in many" {
@@ -57,6 +61,16 @@ fn expect_safe_blocks(program: Program) {
           at = live.partition_point(block => block.offset < offset)
           expect live[at].offset == offset
           if live[at].owner == id { _ = live.remove(at) } else { live[at].is_held = true }
+        }
+        (:shrink(offset, size), :shrunk(_)) => {
+          at = live.partition_point(block => block.offset < offset)
+          expect live[at].offset == offset and live[at].owner == id
+          live[at].size = size
+        }
+        (:shrink(offset, size), :bad_shrink(_)) => {
+          expect not live.any(
+            block => block.offset == offset and block.owner == id and size <= block.size
+          )
         }
         else => expect false
       }
@@ -98,6 +112,28 @@ fn expect_intact(allocator: Allocator, live: [Block], chunk_count: Int) {
   }
 }
 
+test "the chunks that a block gives up can be allocated at once" (
+  seed: Int,
+  chunks: ChunkCount,
+  tasks: TaskCount,
+) {
+  program = shrinking_program(seed, chunks, tasks, has_bugs: true)
+  var allocator = program.new_allocator()
+  for round in program.rounds {
+    for Turn { id, call } in round {
+      before = if call is :shrink(offset, _) { allocator.task(id).size_at(offset) } else { none }
+      if make_call(edit allocator, id, call) is :shrunk(size)
+          and before is some(earlier)
+          and size < earlier {
+        edit task = allocator.task(id)
+        task.free(task.allocate(earlier - size))
+      }
+    }
+
+    _ = meet(edit allocator)
+  }
+}
+
 test "any interleaving gives the same answers, even to a program with bad frees" (
   seed: Int,
   chunks: ChunkCount,
@@ -108,6 +144,11 @@ test "any interleaving gives the same answers, even to a program with bad frees"
 
 test "and to one that reads and writes" (seed: Int, chunks: ChunkCount, tasks: TaskCount) {
   program = with_accesses(crowded_program(seed, chunks, tasks, has_bugs: true), seed)
+  expect_any_interleaving_agrees(program, seed)
+}
+
+test "and to one that shrinks" (seed: Int, chunks: ChunkCount, tasks: TaskCount) {
+  program = with_accesses(shrinking_program(seed, chunks, tasks, has_bugs: true), seed)
   expect_any_interleaving_agrees(program, seed)
 }
 
@@ -135,13 +176,24 @@ test "neither the option nor an access changes a block or a bad free" (
   chunks: ChunkCount,
   tasks: TaskCount,
 ) {
-  program = with_accesses(crowded_program(seed, chunks, tasks, has_bugs: true), seed)
-  var plain = Allocator.new(chunks, tasks)
+  expect_bytes_change_no_block(
+    with_accesses(crowded_program(seed, chunks, tasks, has_bugs: true), seed)
+  )
+}
+
+test "nor do they change a shrink" (seed: Int, chunks: ChunkCount, tasks: TaskCount) {
+  expect_bytes_change_no_block(
+    with_accesses(shrinking_program(seed, chunks, tasks, has_bugs: true), seed)
+  )
+}
+
+fn expect_bytes_change_no_block(program: Program) {
+  var plain = Allocator.new(program.chunk_count, program.task_count)
   var unused = program.new_allocator(), used = program.new_allocator()
   for round in program.rounds {
     for Turn { id, call } in round {
       answer = make_call(edit used, id, call)
-      if call is :allocate(_) | :free(_) {
+      if call is :allocate(_) | :free(_) | :shrink(_, _) {
         expect make_call(edit plain, id, call) == answer
         expect make_call(edit unused, id, call) == answer
       }

@@ -5,6 +5,7 @@ import sameplace { Allocator, Task, chunk_size }
 
 import ./programs {
   ChunkCount, Program, TaskCount, Turn, crowded_program, dense_program, make_call, meet,
+  shrinking_program,
 }
 
 // What one task was seen to do in a round.
@@ -74,6 +75,10 @@ test "a task gets its demand if there's enough, and otherwise an even part" (
 
 test "so it does when its blocks are tiny" {
   expect_sure_shares(dense_program(each(0..4), has_bugs: true))
+}
+
+test "and when its blocks shrink" (seed: Int, chunks: ChunkCount, tasks: TaskCount) {
+  expect_sure_shares(shrinking_program(seed, chunks, tasks, has_bugs: true))
 }
 
 type SmallSize = Int where 0 <= it <= chunk_size
