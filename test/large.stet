@@ -1,6 +1,6 @@
 // Runs the optimized allocator at sizes that ordinary tests don't reach.
 
-import sameplace { Allocator, Task, chunk_size }
+import sameplace { Allocator, DroppedWrites, Task, chunk_size }
 
 data Failed { why: Text }
 
@@ -81,6 +81,35 @@ fn pass_bytes(chunk_count: Int, task_count: Int, size: Size) {
   _ = allocator.meet()
 }
 
+// Every task fills its supply with blocks, and its neighbor writes across the end of each one's
+// first chunk. Meanwhile the owner shrinks each to that chunk, and fills what they gave up.
+fn shrink_and_refill(chunk_count: Int, task_count: Int, size: Size) {
+  var allocator = Allocator.new(chunk_count, task_count, holds_bytes: true)
+  var batches = List.filled(task_count, List<Int>())
+  allocator.run(edit batches, (edit task, edit batch) => fill(edit task, size, edit batch))
+  _ = allocator.meet()
+
+  // Each chunk that's written to takes memory, so only some blocks are.
+  written = batches.map(batch => copy batch.first_items(256))
+  allocator.run(edit batches, (edit task, edit batch) => {
+    for block in written[(task.id + 1) % task_count] { task.write(block, chunk_size - 1, "ab") }
+    for block in batch {
+      insist(task.shrink(block, 1) == chunk_size, "a block keeps one chunk")
+    }
+
+    for _ in batch { _ = task.allocate(size - chunk_size) }
+    insist(task.spare_chunks() == 0, "all that was given up is used again")
+  })
+
+  var cut = 0
+  _ = allocator.meet() catch DroppedWrites { writes, .. } { cut = writes.size }
+  insist(cut == written.sum(blocks => blocks.size), "each write is reported")
+  for block in written.flatten() {
+    insist(allocator.task(0).read(block, chunk_size - 1, 1) == "a".bytes, "its start is made")
+    insist(allocator.task(0).read(block + chunk_size, 0, 1) == [0], "its end reaches no block")
+  }
+}
+
 fn main() {
   fill_and_free(chunk_count: 1 << 12, task_count: 4, size: 16)  // 256 MiB in 17 million blocks
   fill_and_free(chunk_count: 1 << 20, task_count: 4, size: 2 * chunk_size)  // 64 GiB
@@ -90,4 +119,7 @@ fn main() {
   pass_bytes(chunk_count: 1 << 10, task_count: 4, size: 16)          // 64 MiB in 4 million blocks
   pass_bytes(chunk_count: 1 << 12, task_count: 1 << 12, size: 1024)  // A chunk for each task
   pass_bytes(chunk_count: 1 << 24, task_count: 4, size: 1 << 30)     // 1 TiB
+
+  shrink_and_refill(chunk_count: 1 << 20, task_count: 4, size: 4 * chunk_size)  // 262,144 blocks
+  shrink_and_refill(chunk_count: 1 << 24, task_count: 4, size: 1 << 38)  // 1 TiB in four blocks
 }

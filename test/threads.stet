@@ -5,14 +5,22 @@
 import cores
 import random
 import sameplace {
-  Allocator, BadAccess, BadFree, BadFrees, DroppedWrite, DroppedWrites, Fingerprint, Task,
-  chunk_size, first_difference,
+  Allocator, BadAccess, BadFree, BadFrees, BadShrink, DroppedWrite, DroppedWrites, Fingerprint,
+  Task, chunk_size, first_difference,
 }
 
 const task_count = 13
 const rounds = 30
 
-type Answer = block(Int) | refused | freed | bad_free | bytes(List<u8>) | bad_access(BadAccess)
+type Answer =
+  | block(Int)
+  | refused
+  | freed
+  | bad_free
+  | shrunk(Int)
+  | bad_shrink(BadShrink)
+  | bytes(List<u8>)
+  | bad_access(BadAccess)
 
 type Worker {
   choices: random.Rng,
@@ -40,6 +48,7 @@ fn Worker.work(edit self, edit task: Task) fails BadFree {
   for _ in 0..@choices.below(4000) {
     if @delays.below(100) == 0 { @spin() }
     if @makes_accesses { @access(edit task) }
+    if @choices.below(8) == 0 { @shrink(edit task) }
 
     if @choices.below(100) < 48 and not @blocks.is_empty() {
       @free(edit task)
@@ -78,11 +87,23 @@ fn Worker.free(edit self, edit task: Task) fails BadFree {
   @answers.push(:freed)
 }
 
-// All tasks read and write the same blocks at once, while their owners write to them and free them.
+// Some of the blocks are another task's, or are smaller than the size.
+fn Worker.shrink(edit self, edit task: Task) {
+  offset = @choices.choice(@blocks) else return
+  size = task.shrink(offset, @choices.below(1 << @choices.below(19))) catch bad {
+    @answers.push(:bad_shrink(bad))
+    return
+  }
+
+  @answers.push(:shrunk(size))
+}
+
+// All tasks read and write the same blocks at once, while their owners write to them, shrink them
+// and free them.
 fn Worker.access(edit self, edit task: Task) {
   offset = (if @choices.below(2) == 0 { @choices.choice(@known) } else { @choices.choice(@blocks) })
     else return
-  position = @choices.below(16)
+  position = @choices.below(16) + if @choices.below(4) == 0 { chunk_size - 8 } else { 0 }
   {
     if @choices.below(2) == 0 {
       task.write(offset, position, u32(@choices.below(1 << 32)).le_bytes())
@@ -162,6 +183,10 @@ fn first_run(holds_bytes: Bool) -> Outcome {
   reads = answers.count(answer => answer is :bytes(bytes) and bytes != [0, 0, 0, 0])
   if holds_bytes and (reads == 0 or expected.dropped_writes.is_empty()) {
     fail Failed { why: "the program should read what was written, and have writes dropped" }
+  }
+
+  if holds_bytes and expected.dropped_writes.all(write => write.shrunk_to is none) {
+    fail Failed { why: "the program should have writes cut short by a shrink" }
   }
 
   Console.print(
