@@ -53,6 +53,29 @@ fn time_calls(load: Load, task_count: Int, holds_bytes: Bool = false) {
   Console.print("{load.name}, {task_count.with_noun("task", "tasks")}: {each_call} a call")
 }
 
+// Each task shrinks every one of its blocks of four chunks to one.
+fn time_shrinks(task_count: Int) {
+  rounds = 200
+  var allocator = Allocator.new(4 * gigabyte, task_count)
+  var batches = List.filled(task_count, List<Int>()), spent = 0s
+  for _ in 0..rounds {
+    allocator.run(edit batches, (edit task, edit batch) => {
+      for block in batch { task.free(block) }
+      batch = List.filled_by(4000, _ => task.allocate(4 * chunk_size))
+    })
+
+    start = Clock.monotonic()
+    allocator.run(edit batches, (edit task, edit batch) => {
+      for block in batch { _ = task.shrink(block, 1) }
+    })
+
+    spent += Clock.monotonic() - start
+  }
+
+  each_call = nanoseconds(spent, rounds * batches[0].size)
+  Console.print("shrink, {task_count.with_noun("task", "tasks")}: {each_call} a call")
+}
+
 // In each round, every task frees what its neighbor allocated in the last one.
 fn time_meetings(gigabytes: Int, task_count: Int, blocks_each: Int) {
   rounds = 20
@@ -152,6 +175,7 @@ fn main() {
     for task_count in [1, 4] { time_calls(load, task_count) }
   }
 
+  for task_count in [1, 4] { time_shrinks(task_count) }
   time_meetings(1, 4, 0)
   time_meetings(1, 4, 1_000_000)
   time_meetings(16, 10_000, 100)
