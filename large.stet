@@ -86,6 +86,19 @@ pub fn LargeBlocks.remove(edit self, offset: Size) -> Run? {
 // Cuts the block at an offset down to its first `length` chunks, and returns the rest.
 pub fn LargeBlocks.shrink(edit self, offset: Size, length: Int) -> Run {
   proved require @block_at(offset) is some(size) and 0 < length * chunk_size < size
+  claim result.start * chunk_size == offset + length * chunk_size
+  claim (old self).block_at(offset) == result.end * chunk_size - offset
+  claim @block_at(offset) == length * chunk_size
+  claim every other: Int {
+    other == offset or @block_at(other) == (old self).block_at(other)
+  }
+
+  claim if (old self).are_apart() {
+    @are_apart() and every chunk: Int {
+      (old self).has(chunk) == (@has(chunk) or result.has(chunk))
+        and not (@has(chunk) and result.has(chunk))
+    }
+  }
 
   earlier = replace(edit @lengths[offset], length)
   @chunk_count -= earlier - length

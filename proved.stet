@@ -1,18 +1,25 @@
 // Laws about several calls. This file is only here for its proofs, and users can't import it.
 
 import ./sameplace {
-  Allocator, BadAccess, BadFree, BadFrees, Count, DroppedWrite, DroppedWrites, Fingerprint, Refusal,
-  Task,
+  Allocator, BadAccess, BadFree, BadFrees, BadShrink, Count, DroppedWrite, DroppedWrites,
+  Fingerprint, Refusal, Task, chunk_size,
 }
 
 // An access has an offset, a position, and a length or the bytes.
-pub type Call = allocate(Size) | free(Int) | read(Int, Int, Int) | write(Int, Int, List<u8>)
+pub type Call =
+  | allocate(Size)
+  | free(Int)
+  | shrink(Int, Size)
+  | read(Int, Int, Int)
+  | write(Int, Int, List<u8>)
 
 pub type Answer =
   | block(Int)
   | refused(Refusal)
   | freed
   | bad_free
+  | shrunk(Int)
+  | bad_shrink(BadShrink)
   | bytes(List<u8>)
   | written
   | bad_access(BadAccess)
@@ -27,6 +34,8 @@ fn make_call(edit task: Task, call: Call) -> Answer {
       task.free(offset) catch _ { return :bad_free }
       :freed
     }
+    :shrink(offset, size) =>
+      :shrunk(task.shrink(offset, size) catch bad { return :bad_shrink(bad) })
     :read(offset, position, length) => {
       :bytes(task.read(offset, position, length) catch bad { return :bad_access(bad) })
     }
@@ -79,8 +88,8 @@ pub fn every_program_keeps_it_valid(
   allocator
 }
 
-// Until the next meeting, no task is given any byte of a live block unless its owner frees it,
-// however many other tasks do.
+// Until the next meeting, no task is given any byte of a live block unless its owner frees it or
+// shrinks it to leave that byte's chunk out, however many other tasks free it.
 pub fn block_is_not_reused(
   edit allocator: Allocator,
   owner: Int,
@@ -90,16 +99,56 @@ pub fn block_is_not_reused(
 ) -> Bool {
   proved require allocator.is_valid() and allocator.is_in_block(owner, offset, byte)
   require not turns.has(Turn { id: owner, call: :free(offset) })
-  claim result and allocator.block_at(owner, offset) == (old allocator).block_at(owner, offset)
+  proved require every turn in turns {
+    if turn.shrinks(owner, offset) is some(size) {
+      (byte - offset) / chunk_size * chunk_size < max(size, 1)
+    }
+  }
+
+  spec is_never_shrunk = every turn in turns { turn.shrinks(owner, offset) is none }
+  claim result and allocator.is_in_block(owner, offset, byte)
+  claim if is_never_shrunk {
+    allocator.block_at(owner, offset) == (old allocator).block_at(owner, offset)
+  }
 
   for turn in turns {
-    invariant allocator.is_valid()
-      and allocator.block_at(owner, offset) == (old allocator).block_at(owner, offset)
+    invariant allocator.is_valid() and allocator.is_in_block(owner, offset, byte)
+    invariant if is_never_shrunk {
+      allocator.block_at(owner, offset) == (old allocator).block_at(owner, offset)
+    }
 
     :block(start) = take_turn(edit allocator, turn) else continue
     proof sameplace.blocks_never_overlap(allocator, owner, offset, turn.id, start, byte)
     size = allocator.task(turn.id).size_at(start) else return false
     if start <= byte < start + size { return false }
+  }
+
+  true
+}
+
+// The size that this turn asks for, if it's the owner's shrinking of this block.
+spec fn Turn.shrinks(self, owner: Int, offset: Int) -> Int? {
+  if @id == owner and @call is :shrink(start, size) and start == offset { size } else { none }
+}
+
+// Straight after a shrink, its task can allocate a block as large as all that was given up.
+pub fn given_up_chunks_can_be_allocated(
+  edit allocator: Allocator,
+  id: Int,
+  offset: Int,
+  size: Size,
+) -> Bool {
+  proved require allocator.is_valid()
+  claim result
+
+  earlier = allocator.task(id).size_at(offset) else return true
+  if size > earlier { return true }
+
+  proof sameplace.block_fits_in_arena(allocator, id, offset)  // So the request isn't too large.
+  edit task = allocator.task(id)
+  kept = task.shrink(offset, size) catch _ { return false }
+  if kept < earlier {
+    _ = task.allocate(earlier - kept) catch _ { return false }
   }
 
   true

@@ -84,6 +84,10 @@ pub fn Runs.add(edit self, run: Run) {
   require 0 <= run.start < run.end
   claim every chunk: Int { @has(chunk) == ((old self).has(chunk) or run.has(chunk)) }
   claim @chunk_count == old @chunk_count + run.end - run.start
+  claim @has_run_of(run.end - run.start)
+  claim every length: Int {
+    if (old self).has_run_of(length) { @has_run_of(length) }
+  }
 
   var joined = run
   if @first_ending_after(run.start) is some(next) {
@@ -100,6 +104,12 @@ pub fn Runs.add(edit self, run: Run) {
   }
 
   @insert(joined)
+  prove every other in (old @starts_by_end).entries() {
+    @starts_by_end.get(other.key) == other.value
+      or joined.start <= other.value < other.key <= joined.end
+  }
+
+  prove @starts_by_end.get(joined.end) == joined.start
 }
 
 // Takes `length` chunks from the front of the shortest run that has that many, and the lowest of

@@ -150,6 +150,8 @@ pub fn Task.allocate(edit self, size: Size) -> Int fails Refusal uses nothing {
     size <= @arena_size() and @lacks_run_for(size)
   }
 
+  claim if fails :out_of_chunks and size > 0 { not (old self).has_run_for(size) }
+
   if size > chunk_size { return @allocate_large(size) }
 
   class = sizes.class_of(size)
@@ -208,6 +210,49 @@ pub fn Task.free(edit self, offset: Int) fails BadFree uses nothing {
 // Shrinks this task's own block that starts at `offset` to the chunks that `size` bytes need, and
 // returns its new usable size. The rest are spare at once. A block of up to a chunk stays as it is.
 pub fn Task.shrink(edit self, offset: Int, size: Size) -> Int fails BadShrink uses nothing {
+  spec earlier = (old self).block_at(offset) else 0
+
+  // It's refused for just these two reasons, and so never for lack of room.
+  claim match (old self).block_at(offset) {
+    none => fails BadShrink { reason: :no_block, .. }
+    some(limit) => if size > limit {
+      fails BadShrink { reason: :larger_than_block, .. }
+    } else {
+      succeeds
+    }
+  }
+
+  claim if fails { @allocates_like(old self) and identical(@view, old @view) }
+
+  // The block stays at its offset, with the fewest chunks that hold `size`, and no other changes.
+  claim if succeeds and (old self).is_valid() {
+    @block_at(offset) == result
+      and size <= result <= earlier
+      and if earlier <= chunk_size {
+        result == earlier
+      } else {
+        result % chunk_size == 0 and 0 <= result - max(size, 1) < chunk_size
+      }
+  }
+
+  claim every other: Int {
+    other == offset or @block_at(other) == (old self).block_at(other)
+  }
+
+  // Each chunk that it gave up is spare, and they're all in one run.
+  claim if succeeds and (old self).is_valid() {
+    every chunk: Int {
+      @is_spare(chunk)
+        == ((old self).is_spare(chunk) or result <= chunk * chunk_size - offset < earlier)
+    }
+  }
+
+  claim if succeeds and result < earlier { @has_run_for(earlier - result) }
+
+  // No byte changes, and it's still the block that held writes and frees are for.
+  claim @held == old @held and @has_same_bytes_as(old self) and @has_kept_same_as(old self)
+  claim if (old self).has_true_view() { @has_true_view() and @has_same_snapshot_as(old self) }
+
   @recorder.note_shrink_call(offset, size)
   usable = @size_at(offset) else fail BadShrink { task: @id, offset, reason: :no_block }
   if size > usable {
@@ -387,6 +432,7 @@ fn Task.allocate_large(edit self, size: Size) -> Int fails Refusal {
 
   claim if fails :too_large { size > @arena_size() }
   claim if fails :out_of_chunks { size <= @arena_size() and @lacks_run_for(size) }
+  claim if fails :out_of_chunks { not (old self).has_run_for(size) }
 
   if size > @arena_size() {
     @recorder.note_refused(size)
@@ -444,6 +490,9 @@ fn Task.release_large(edit self, offset: Size) -> Int? {
 fn Task.close_emptied_slabs(edit self) {
   claim @has_same_blocks_as(old self) and @held == old @held
   claim @slabs.emptied_chunks() == 0
+  claim every length: Int {
+    if (old @spare).has_run_of(length) { @spare.has_run_of(length) }
+  }
 
   while @slabs.close_emptied() is some(chunk) { @spare.add(Run { start: chunk, end: chunk + 1 }) }
 }
@@ -451,6 +500,8 @@ fn Task.close_emptied_slabs(edit self) {
 spec fn Task.lacks_run_for(self, size: Int) -> Bool {
   @slabs.emptied_chunks() == 0 and not @spare.has_run_of(size.ceil_div(chunk_size))
 }
+
+spec fn Task.has_run_for(self, size: Int) -> Bool { @spare.has_run_of(size.ceil_div(chunk_size)) }
 
 spec fn Task.has_same_layout_as(self, other: Task) -> Bool {
   identical(@slabs, other.slabs)

@@ -53,10 +53,11 @@ internal spec fn Task.has_noted_changes(self) -> Bool {
 }
 
 // Also, each of its blocks from the last meeting is still there, unless it has freed that itself.
+// A large one may have shrunk.
 internal spec fn Task.has_true_view(self) -> Bool {
   @has_noted_changes() and @view is some(view) and every offset: Int {
     if @holds(offset / chunk_size) and view.block_at(offset) is some(size) {
-      @block_at(offset) == size
+      @block_at(offset) is some(now) and (now == size or chunk_size <= now < size)
     }
   }
 }
@@ -153,14 +154,12 @@ internal spec fn Task.has_given(self, changes: Changes) -> Bool {
   }
 }
 
-// A held write that's made stays inside its own block.
+// The part of a held write that's still inside its own block, and so is made, is in no other.
 proof fn write_is_in_no_other_block(task: Task, write: HeldWrite) {
   claim every offset: Int {
     every address: Int {
-      if task.has_true_view()
-          and task.can_apply(write)
-          and task.has_kept(write.offset)
-          and write.covers(write.offset, address)
+      if task.is_valid()
+          and task.is_in_block(write.offset, address)
           and task.is_in_block(offset, address) {
         offset == write.offset
       }

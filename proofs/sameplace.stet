@@ -61,6 +61,18 @@ pub proof fn block_is_in_own_chunks(allocator: Allocator, id: Int, offset: Int, 
   }
 }
 
+pub proof fn block_fits_in_arena(allocator: Allocator, id: Int, offset: Int) {
+  claim if allocator.is_valid() and allocator.block_at(id, offset) is some(size) {
+    size <= allocator.chunk_count() * chunk_size
+  }
+
+  if allocator.is_valid() and allocator.block_at(id, offset) is not none {
+    tasks.block_is_in_held_chunks(allocator.tasks[id], offset, offset)
+    prove offset / chunk_size < allocator.chunk_count()
+    prove not allocator.tasks[id].holds(allocator.chunk_count())
+  }
+}
+
 // No byte is in two live blocks, whichever tasks they belong to.
 pub proof fn blocks_never_overlap(
   allocator: Allocator,
