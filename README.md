@@ -59,9 +59,10 @@ differ, and the task that caused it.
 | `Allocator.new(chunk_count, task_count, holds_bytes = false)` | Divides `chunk_count * chunk_size` bytes evenly among the tasks. Only with `holds_bytes` can they be read and written. |
 | `allocator.run(edit states, work)` | Calls `work` for every task, in parallel. All run, even if some fail. `work` can't do I/O, or write to anything but its task and its item. |
 | `allocator.task(id)` | Returns one task, to call from the current thread. Never swap it with another. |
-| `allocator.meet()` | Ends the round, and returns a `Fingerprint`. If a held free matched no live block, it finishes the meeting and then fails with `BadFrees`, which has the fingerprint. If a held write was dropped, it fails with `DroppedWrites` instead, which has the writes, any bad frees and the fingerprint. |
+| `allocator.meet()` | Ends the round, and returns a `Fingerprint`. If a held free matched no live block, it finishes the meeting and then fails with `BadFrees`, which has the fingerprint. If a held write was dropped or cut short, it fails with `DroppedWrites` instead, which has the writes, any bad frees and the fingerprint. |
 | `task.allocate(size)` | Returns an offset. It fails with `:out_of_chunks` if this task has no room, so meet and try again, or with `:too_large` if the whole arena is too small. |
 | `task.free(offset)` | Frees any task's block. It fails with `BadFree` if the offset is outside the arena, or is in this task's chunks and isn't a live block's start. |
+| `task.shrink(offset, size)` | Shrinks one of this task's own blocks where it is, and returns its new usable size. It keeps the whole chunks that `size` needs, at least one, and the rest are spare at once. So a block of up to a chunk stays as it is. It fails with `BadShrink`, whose reason is `:no_block` or `:larger_than_block`. |
 | `task.read(offset, position, length)`, `task.write(offset, position, bytes)` | Read or write inside the block that starts at `offset`. They fail with `BadAccess`, whose reason is `:no_block`, `:outside_block`, or without the option `:no_bytes`. |
 | `first_difference(a, b)` | Compares two lists of fingerprints, and returns the first meeting at which they differ, and the tasks. |
 | `task.size_at(offset)`, `task.used_chunks()`, `task.spare_chunks()`, `allocator.owner_of(offset)` | Show the layout. |
@@ -76,11 +77,12 @@ demo/main.stet passes messages around a ring, and traces a double free to its ta
 ### What a task sees
 
 - **Its own blocks** start as zeros, and show its writes at once.
-- **Another task's blocks** are as the last meeting left them, so a message can be read in the round
-  after it's written. One that this task has freed is gone for it at once.
+- **Another task's blocks** are as the last meeting left them, in size and bytes, so a message can be
+  read in the round after it's written. One that this task has freed is gone for it at once.
 - **Its writes to those** are seen by nobody until the meeting. That makes them over the owner's, by
   the writer's id and then in the order of its calls. It drops a write if the owner has freed the
-  block.
+  block. If the owner has shrunk it, just the part past the new end is dropped, and that
+  `DroppedWrite` has the new size in `shrunk_to`.
 
 ### Limits
 
@@ -102,23 +104,28 @@ those about several calls are in proved.stet.
   give the same offsets, refusals and bytes read, the same fingerprint, bad frees and dropped writes
   at the meeting, and the same state for the next round. `run` gives those too, even if some tasks
   end by failing.
-- **Live blocks never overlap.** Each is as large as was asked, and lies inside the arena, in its
-  own task's chunks. A call adds or removes one block at most, and a refused one changes none.
+- **Live blocks never overlap.** Each is as large as was last asked, and lies inside the arena, in
+  its own task's chunks. A call adds, shrinks or removes one block at most, and a refused one changes
+  none.
 - **A block that another task frees isn't reused before the next meeting,** unless its owner frees
-  it too, which is a double free.
+  it too, which is a double free. If its owner shrinks it, that goes for the chunks that it keeps.
 - **A meeting never takes a chunk that holds a live block.** It frees exactly the blocks whose frees
   were held, and every other block keeps its task, offset and size.
 - **No chunk is lost.** After a meeting, each chunk belongs to one task, and either holds a live
   block or is spare.
 - **A request is only refused for lack of room:** if it's larger than the arena, or the task has no
   run of spare chunks that would hold it. Freeing a live block always succeeds.
+- **Shrinking never moves a block, and is never refused for lack of room,** but only for its two
+  reasons. A large block keeps the fewest chunks that hold the size, and at least one.
+- **Every chunk that a block gives up is spare at once,** and a request for that many bytes, as the
+  task's next call, succeeds.
 - **Each task is dealt the least that rule 6 in NOTES.md promises,** and the task whose turn it is
   gets the run that it promises. Leaving refused blocks aside, a task that goes short has a share at
   most one chunk less than any other's. Recording demands and refusals, and whose turn it is, are
   only tested.
-- **Only a write to a block changes its bytes.** A new block holds zeros, and making or freeing one
-  changes no other byte. An owner's write changes just the bytes that it gives, and a write that's
-  held or refused changes none.
+- **Only a write to a block changes its bytes.** A new block holds zeros, and making one changes no
+  other byte. Shrinking or freeing one changes none. An owner's write changes just the bytes that it
+  gives, and a write that's held or refused changes none.
 - **After a meeting, every task sees the live blocks, and no others.** It sees each of their bytes as
   the owner did, unless a write to that byte of that same block was held. What such a byte then
   holds is only tested.
@@ -140,13 +147,14 @@ The proofs stop here:
 ## What's only tested
 
 Generated programs check these, directly or against a slow, plain allocator. Some are short and
-crowded, some fill slabs of tiny blocks and reuse the holes, and some have over 1,024 slabs.
+crowded, some shrink their blocks, some fill slabs of tiny blocks and reuse the holes, and some have
+over 1,024 slabs.
 
 - Which offset a block gets, and that a slab's holes are used before a request is refused.
 - Measuring demand and taking turns, and so rule 6 as a user sees it (tests/supply.tests). That
   includes that jobs of several blocks all get done, if an empty arena holds them side by side.
-- That held writes are made, and in which order; which of them a meeting reports as dropped; and
-  which reason a refused access gives.
+- That held writes are made, and in which order; which of them a meeting reports as dropped or cut
+  short; and which reason a refused access gives.
 - That a whole run has the same offsets, refusals and bad frees with the option and its accesses as
   without, and with no accesses the same fingerprints.
 - The order of held frees, which of them a meeting reports as bad, and the counts from `used_chunks`
@@ -157,9 +165,9 @@ crowded, some fill slabs of tiny blocks and reuse the holes, and some have over 
 
 Examples check alignment, that a task gives back its tables' memory when its chunks move on, and that
 bytes take memory only as described below. test/threads.stet checks that whole runs, with bad frees,
-reads, writes and failing tasks, come out the same on real threads with different counts and timings,
-and that `run` fails as the lowest task did. test/large.stet runs arenas of up to 1 TiB, with and
-without their bytes, and up to 16,384 tasks.
+shrinks, reads, writes and failing tasks, come out the same on real threads with different counts and
+timings, and that `run` fails as the lowest task did. test/large.stet runs arenas of up to 1 TiB, with
+and without their bytes, and up to 16,384 tasks.
 
 ## Speed
 
@@ -172,6 +180,8 @@ On a virtual machine with four cores, where timings vary by about a third:
 | A call, in batches of 48-byte blocks | 10 ns | 12 ns |
 | A call, with random sizes up to 1 KiB | 16 ns | 20 ns |
 | A call, with random sizes up to 1 MiB | 180 ns | 210 ns |
+
+A shrink that gives up chunks takes about as long as a call in the last row, or less.
 
 A meeting of four tasks takes about 4 µs for each GiB of arena, and 8 ns for each held free.
 Bookkeeping takes 4 bytes for each chunk, about 640 more for one that holds small blocks, about 32
@@ -196,7 +206,7 @@ in a chunk that has been written to also clears the block.
   which it holds no live block gives that back to the program's heap, which may keep it for reuse.
 - **A round's first change to such a chunk copies it,** because other tasks still see the old bytes.
   That takes about 20 µs, and another 64 KiB until the meeting. Writing to the chunk or allocating in
-  it is a change, but reading and freeing aren't.
+  it is a change, but reading, shrinking and freeing aren't.
 - **A held write** keeps a copy of its bytes until the meeting.
 - **A meeting** takes about 0.5 µs more for each changed chunk, and 1 µs for each task. It doesn't
   visit the other chunks. Inside `tasks.isolated` or a server's request it copies the tables that
