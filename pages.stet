@@ -110,6 +110,7 @@ pub fn Draft.clear(edit self, base: Pages, offset: Size, size: Size) {
 
   chunk = offset / chunk_size
   if size >= chunk_size {
+    // Its bytes are just those of its chunks. Saying so spares the proof a long search.
     prove every address: Int {
       if is_block_shaped(offset, size) {
         (0 <= address - offset < size)

@@ -113,9 +113,6 @@ pub fn block_is_not_reused(
 
   for turn in turns {
     invariant allocator.is_valid() and allocator.is_in_block(owner, offset, byte)
-    invariant if is_never_shrunk {
-      allocator.block_at(owner, offset) == (old allocator).block_at(owner, offset)
-    }
 
     :block(start) = take_turn(edit allocator, turn) else continue
     proof sameplace.blocks_never_overlap(allocator, owner, offset, turn.id, start, byte)

@@ -243,6 +243,7 @@ fn Allocator.deliver_held_writes(edit self) -> List<DroppedWrite> {
     }
   }
 
+  spec posted = self
   var dropped = List.filled(@tasks.size, List<DroppedWrite>())
   edit all = @tasks[..]
   parallel.each_index(all.size, id => { dropped[id] = all[id].apply_held_writes(inboxes[id]) })
@@ -250,6 +251,22 @@ fn Allocator.deliver_held_writes(edit self) -> List<DroppedWrite> {
     every write in inbox {
       any writer in old @tasks { writer.has_held_write(write) }
     }
+  }
+
+  // A byte of a block only changes if a write in its owner's inbox covers it.
+  prove every id, task in old @tasks {
+    every offset: Int {
+      every address: Int {
+        if (old self).has_true_views()
+            and task.is_in_block(offset, address)
+            and @tasks[id].byte_at(address) != task.byte_at(address) {
+          task.has_kept(offset) and any write in inboxes[id] { write.covers(offset, address) }
+        }
+      }
+    }
+  } by {
+    prove posted.tasks[id].has_posted_writes(task)
+    prove @tasks[id].has_applied_writes(posted.tasks[id], inboxes[id])
   }
 
   dropped.flatten()
@@ -422,8 +439,9 @@ fn Allocator.distribute(edit self, take pool: Runs, needs: [Need]) {
   @owners.edit_value(owners => note_owners(edit owners, supplies))
 
   for id, edit task in @tasks {
-    // Each task gets its own supply, which carries the claims of `deal` over to its spare chunks.
     invariant every later in id..@tasks.size { identical(@tasks[later], (old @tasks)[later]) }
+
+    // Each task gets its own supply, which carries the claims of `deal` over to its spare chunks.
     invariant every done in 0..id {
       @tasks[done].has_begun((old @tasks)[done], supplies[done], @owners)
     }

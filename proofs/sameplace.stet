@@ -67,8 +67,6 @@ pub proof fn block_fits_in_arena(allocator: Allocator, id: Int, offset: Int) {
   }
 
   if allocator.is_valid() and allocator.block_at(id, offset) is not none {
-    tasks.block_is_in_held_chunks(allocator.tasks[id], offset, offset)
-    prove offset / chunk_size < allocator.chunk_count()
     prove not allocator.tasks[id].holds(allocator.chunk_count())
   }
 }
