@@ -88,6 +88,8 @@ demo/main.stet passes messages around a ring, and traces a double free to its ta
 
 - Meeting and trying again may never work if the tasks together need more than is spare. Shares stay
   fair, so each gets only a part.
+- It may never work for a block larger than a chunk either, if live blocks split up the spare chunks,
+  or if the task lets a round go by before it asks again.
 - A held free frees whichever block is at its offset at the meeting. If the owner has freed the
   block too and reused the offset, the new block is freed, and nothing is reported.
 - Swapping two tasks isn't caught. It can give one offset twice, or a panic at a later meeting.
@@ -96,19 +98,20 @@ demo/main.stet passes messages around a ring, and traces a double free to its ta
 
 ## What's proved
 
-These hold for every program, including one with bad frees. A stale free still frees whichever block
-is at its offset now, which is then no longer live. `stet prove --list-claims` lists the claims, and
-those about several calls are in proved.stet.
+These hold for every program, even one with bad frees. But a second free of an offset frees whichever
+block is there by then, and the rules no longer protect that block. `stet prove --list-claims` lists
+the claims, and those about several calls are in proved.stet.
 
 - **Timing changes nothing.** Any two schedules of a round in which each task makes the same calls
   give the same offsets, refusals and bytes read, the same fingerprint, bad frees and dropped writes
   at the meeting, and the same state for the next round. `run` gives those too, even if some tasks
   end by failing.
-- **Live blocks never overlap.** Each is as large as was last asked, and lies inside the arena, in
-  its own task's chunks. A call adds, shrinks or removes one block at most, and a refused one changes
-  none.
+- **Live blocks never overlap.** Each is at least as large as was last asked, and lies inside the
+  arena, in its own task's chunks. A call adds, shrinks or removes one block at most, and a refused
+  one changes none.
 - **A block that another task frees isn't reused before the next meeting,** unless its owner frees
-  it too, which is a double free. If its owner shrinks it, that goes for the chunks that it keeps.
+  it too, which is a double free. If its owner shrinks it, only the chunks that it gives up can be
+  reused.
 - **A meeting never takes a chunk that holds a live block.** It frees exactly the blocks whose frees
   were held, and every other block keeps its task, offset and size.
 - **No chunk is lost.** After a meeting, each chunk belongs to one task, and either holds a live
@@ -119,22 +122,24 @@ those about several calls are in proved.stet.
   reasons. A large block keeps the fewest chunks that hold the size, and at least one.
 - **Every chunk that a block gives up is spare at once,** and a request for that many bytes, as the
   task's next call, succeeds.
-- **Each task is dealt the least that rule 6 in NOTES.md promises,** and the task whose turn it is
-  gets the run that it promises. Leaving refused blocks aside, a task that goes short has a share at
-  most one chunk less than any other's. Recording demands and refusals, and whose turn it is, are
-  only tested.
+- **Spare chunks are shared out fairly** (rule 6 in NOTES.md). If there are enough for all, each task
+  gets its demand. If not, room is set aside for refused blocks. Of the rest, each task gets at least
+  its demand or an even part, whichever is less, and one that goes short is at most a chunk behind
+  any other. The task whose turn it is gets room for its refused block, if that fits anywhere.
+  Just the calculation is proved. It's only tested that a meeting works from each task's real demand
+  and refusals, and gives every task a turn.
 - **Only a write to a block changes its bytes.** A new block holds zeros, and making one changes no
   other byte. Shrinking or freeing one changes none. An owner's write changes just the bytes that it
-  gives, and a write that's held or refused changes none.
-- **After a meeting, every task sees the live blocks, and no others.** It sees each of their bytes as
-  the owner did, unless a write to that byte of that same block was held. What such a byte then
-  holds is only tested.
+  gives. A refused write changes none, and a held one changes none before the meeting.
+- **After a meeting, every task sees the live blocks, and no others.** It sees the bytes that each
+  block's owner left there, except where another task wrote to that block. What such a write leaves
+  is only tested.
 - **An access succeeds just if it's inside a block that its task sees,** and a read returns the bytes
   that the task sees there. An access changes no block, chunk, demand or held free.
-- A request of up to one chunk gets the smallest size class that holds it, and a class's slots fit
-  in a chunk.
-- `first_difference` finds a difference exactly when the lists differ, and names a meeting from the
-  first place where they do.
+- **A request of up to one chunk gets the smallest size class that holds it.** Finding that class is
+  proved. It's only tested that `allocate` gives no more than that.
+- **`first_difference` finds a difference just if the two lists differ,** and names the first meeting
+  at which they do.
 
 The proofs stop here:
 
@@ -150,9 +155,11 @@ Generated programs check these, directly or against a slow, plain allocator. Som
 crowded, some shrink their blocks, some fill slabs of tiny blocks and reuse the holes, and some have
 over 1,024 slabs.
 
-- Which offset a block gets, and that a slab's holes are used before a request is refused.
+- Which offset a block gets, that a new large block has no more chunks than it needs, and that a
+  slab's holes are used before a request is refused.
 - Measuring demand and taking turns, and so rule 6 as a user sees it (tests/supply.tests). That
-  includes that jobs of several blocks all get done, if an empty arena holds them side by side.
+  includes that jobs of several blocks all get done, if an empty arena holds them side by side, and
+  a refused job frees its blocks and starts again after the meeting.
 - That held writes are made, and in which order; which of them a meeting reports as dropped or cut
   short; and which reason a refused access gives.
 - That a whole run has the same offsets, refusals and bad frees with the option and its accesses as
