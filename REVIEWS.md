@@ -1,5 +1,71 @@
 # Reviews
 
+## 2027-01-09, at 9ad49c4 (a second review, of what the one below left out)
+
+Two bugs found.
+
+### Bug 1: a program that imports the package can't be released
+**Input.** Make a project with `stet new app tool`, and add this folder with
+`stet add DIR local/sameplace`. Put README.md's example in src/main.stet, and run `stet release`.
+
+**Right answer.** A release in out/. SPEC.md asks for "a package that other programs import", and
+these are README.md's own steps. The starter releases without the package.
+
+**What happened.** No release is built:
+
+    deps/local.sameplace/slabs.stet:50: not proved: `Slabs.close_emptied` couldn't be proved to
+    preserve it. The search reached its limit where the function ends at line 228, …
+    release: FAILED: the claim at deps/local.sameplace/slabs.stet:50 isn't proved.
+
+- It's the same with `--fresh` or `--no-tests`, in a project with no claims of its own, and with a
+  main that only allocates one block. The package as it was before shrinking (b25437f) fails too.
+- The caller's `stet prove --thorough` fails as well. Its `stet build`, `stet test` and
+  `stet prove deps` pass.
+- The gate doesn't show it. In the package's own folder, `stet prove --thorough` passes, even with
+  `--fresh` and no proofs/found/, and so do `stet release` and `stet release demo/main.stet`. So
+  nothing suggests that the claim is false, and the toolchain may share the fault.
+
+### Bug 2: a job that frees a block as it goes can be refused forever in an empty arena
+**Input.** With 32 chunks and 2 tasks, one task grows a buffer by doubling, and the other does
+nothing. It allocates 1, 2, 4, 8 and 16 chunks, and frees each block once it has the next. If it's
+refused, it frees what it holds, and starts again after a meeting.
+
+**Right answer.** The job gets done. A lone task does it in an arena of 31 chunks. README.md says
+that jobs of several blocks all get done "if an empty arena holds them side by side, and a refused
+job frees its blocks and starts again after the meeting". Its Limits don't excuse this: no block is
+live at any meeting, and the task asks in every round. Rule 6's four detailed points may all hold,
+but its first sentence doesn't: the task needs more, an idle task has some to spare, and it never
+gets enough.
+
+**What happened.** It failed with `:out_of_chunks` in all of 1,000 rounds, whichever task ran it.
+
+- The arena needn't be tight. With 1 GiB (16,384 chunks) and 64 tasks, of which 63 are idle, a buffer
+  that doubles from 64 KiB never reaches 64 MiB. That takes an eighth of the arena. Task 63 was still
+  refused after 10,000 meetings, and every other id after 1,000.
+- A job that worked can stop working for good. With 26 chunks and 2 tasks, in every round task 0
+  allocates 2, 2, 7 and 2 chunks. Task 1 allocates 2 and 2, frees the first, and allocates 4 and 5.
+  Both free everything before each meeting. Both succeed in the first round, and task 1 is then
+  refused in each of the next 9,999.
+- Of 20,000 random sets of 2 to 4 such jobs that fit side by side, 765 had one that wasn't done in
+  40 rounds. Of 20,000 sets whose jobs free nothing until the end, none had.
+
+### For the owner to decide
+**With many tasks, a job that stops at its first refusal may need thousands of meetings.** In an
+empty arena of 16,384 chunks, one task needs 12,000 blocks of one chunk, and the rest are idle. It
+took 4 meetings with 4 tasks, 83 with 64, and 1,242 with 1,000. With 16,384 tasks, 4,000 blocks took
+3,999 meetings and 49 s. That keeps rule 6, but README.md's Limits don't warn of it.
+
+### What else I tried, and found sound
+- That a program that never shrinks is unchanged, against b25437f. 2,000 random programs, with 1.2
+  million calls and 24,000 meetings, gave the same answers, reports and fingerprints. The benchmark
+  took the same time, within its noise, and the same peak memory.
+- 100,000 rounds of passing, shrinking and freeing messages on threads. Every message arrived, and
+  the program held 27 MB at the end, against 20 MB after 1,000 rounds.
+- Shorter runs of that inside `tasks.isolated` with a memory limit, in `tasks.map`, and in six
+  allocators at once inside another's `run`. All gave the same fingerprints as a plain run.
+
+I didn't go through what README.md calls proved again, as the issue said to skip that.
+
 ## 2027-01-09, at bb10240 (after shrinking was added)
 
 No bug found.
