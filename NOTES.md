@@ -32,6 +32,7 @@
 9. Neither holding bytes nor any access changes an offset, a refused allocation or a bad free.
 10. Shrinking never moves my block, and is never refused for lack of room.
 11. Every chunk that my block gives up can be allocated again straight away.
+12. A program that imports the package can be released.
 
 ## Other rules
 - Sizes are rounded up to a multiple of 16 up to 128 bytes, then to one of four steps in each

@@ -20,7 +20,8 @@ arena's bytes too, so that tasks can read and write their blocks. The arena is c
 
 ## Using it
 
-Add this folder to your program with `stet add DIR local/sameplace`.
+Add this folder to your program with `stet add DIR local/sameplace`. Your first `stet release` takes
+about half a minute longer, since it proves the claims of this package that it relies on.
 
 ```stet
 import local/sameplace { Allocator }
@@ -174,7 +175,8 @@ Examples check alignment, that a task gives back its tables' memory when its chu
 bytes take memory only as described below. test/threads.stet checks that whole runs, with bad frees,
 shrinks, reads, writes and failing tasks, come out the same on real threads with different counts and
 timings, and that `run` fails as the lowest task did. test/large.stet runs arenas of up to 1 TiB, with
-and without their bytes, and up to 16,384 tasks.
+and without their bytes, and up to 16,384 tasks. test/release.sh adds the package to a new project,
+and releases the example above and two other programs there.
 
 ## Speed
 
