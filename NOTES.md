@@ -1,10 +1,7 @@
 # Notes
 
 ## Open questions
-- What should become of a held write that goes past the end of a block that its owner shrank in the
-  same round? The ticket has writes reach the block "as usual", but those chunks may hold a new block
-  by then, which rule 8 protects. For now, the bytes that are still in the block are written, and the
-  rest are dropped and reported.
+None.
 
 ## Rules that must always hold
 1. If each of my tasks makes the same calls in each round, I get the same offsets and the same
