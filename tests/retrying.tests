@@ -1,6 +1,7 @@
 // What a task gets when it's refused again and again. To retry a job is to stop at its first
 // refusal, free all of its blocks, and start again after the meeting.
 
+import random
 import sameplace { Allocator, Task, chunk_size }
 
 // A step frees a block by its place among those that the job still has, the oldest first.
@@ -81,4 +82,71 @@ test "a task keeps its block while another is refused in every round" {
     _ = try_job(edit allocator.task(1), doubling_job(16))
     _ = allocator.meet()
   }
+}
+
+type Pieces = Int where 1 <= it <= 12
+type Scale = Int where 1 <= it <= 2000
+type ManyTasks = Int where 1 <= it <= 300
+
+// Each piece is a small block, a large one, or many of one size, and may then free some.
+fn random_job(edit rng: random.Rng, pieces: Pieces, scale: Scale) -> List<Step> {
+  var job = List<Step>(), live = 0
+  for _ in 0..pieces {
+    (count, size) = match rng.below(6) {
+      0 => (1, rng.below(chunk_size))
+      1 => (1 + rng.below(min(scale, 100)), chunk_size / 2 + rng.below(2 * chunk_size))
+      else => (1, rng.below(8 * scale * chunk_size))
+    }
+
+    job.grow_by(count, :allocate(size))
+    live += count
+    while live > 0 and rng.below(3) == 0 {
+      job.push(:free(rng.below(live)))
+      live -= 1
+    }
+  }
+
+  job
+}
+
+fn can_do_alone(chunk_count: Int, job: [Step]) -> Bool {
+  var allocator = Allocator.new(chunk_count, 1)
+  try_job(edit allocator.task(0), job)
+}
+
+// A number of chunks in which a lone task can do the job, though not in one fewer.
+fn tight_arena(job: [Step]) -> Int {
+  var too_few = 0, enough = 1
+  while not can_do_alone(enough, job) { enough *= 2 }
+  while enough - too_few > 1 {
+    middle = (too_few + enough) / 2
+    if can_do_alone(middle, job) { enough = middle } else { too_few = middle }
+  }
+
+  enough
+}
+
+test "while the other tasks are idle, any job that a lone task could do is done in 40 meetings" (
+  seed: Int,
+  pieces: Pieces,
+  scale: Scale,
+  tasks: ManyTasks,
+) {
+  set_time_limit(120s)
+  var rng = random.new(seed)
+  job = random_job(edit rng, pieces, scale)
+  chunks = tight_arena(job)
+  var allocator = Allocator.new(chunks, tasks)
+
+  // They weren't always idle, and some were refused in every round.
+  others = List.filled_by(rng.below(4), _ => (rng.below(tasks), 1 + rng.below(chunks)))
+  for _ in 0..rng.below(20) {
+    for (id, length) in others {
+      _ = try_job(edit allocator.task(id), blocks_of([length, length]))
+    }
+
+    _ = allocator.meet()
+  }
+
+  expect is_done_within(40, edit allocator, rng.below(tasks), job)
 }
