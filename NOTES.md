@@ -21,6 +21,7 @@ None.
      block that would fit waits at most a meeting for each task, if it takes no other chunks first.
    - If that block is larger than a chunk, and the spare chunks cover all the demands, that task gets
      its whole demand in one run, if there's one that long.
+   - It gets all of that however often another task is refused.
 7. Two runs that did the same have the same fingerprints, and two that didn't differ at the first
    meeting after they parted.
 8. A byte of my block is zero or the last thing written there. In a round, my own writes come first,
@@ -30,6 +31,8 @@ None.
 10. Shrinking never moves my block, and is never refused for lack of room.
 11. Every chunk that my block gives up can be allocated again straight away.
 12. A program that imports the package can be released.
+13. If no block is live at the meetings and my other tasks are idle, retrying finishes any job that a
+    lone task could do in that arena, within 40 meetings.
 
 ## Other rules
 - Sizes are rounded up to a multiple of 16 up to 128 bytes, then to one of four steps in each
@@ -41,7 +44,10 @@ None.
   goes by the highest demand of the last four rounds.
 - A meeting first counts out each task's refused block, while there's a run left for it.
   Which task goes first moves on by one at each meeting. Then it meets demands, the smallest in full
-  if it can't meet all. That makes a task's share, and what's left is split evenly.
+  if it can't meet all. That makes a task's share. Extras are then met in the same way, and what's
+  left is split evenly.
+- Extras are added to the shares, so as to be in one run with them, for as long as the longest spare
+  run would hold every share. The rest of each is handed out after all the shares.
 - A task that was refused a block larger than a chunk gets its whole share in one run if it can. That
   may take the run that a later task's block needed, and that task then waits for its own turn.
 - Each owner gets its held frees by the id of the task that made them, and then in the order of that

@@ -85,10 +85,29 @@ demo/main.stet passes messages around a ring, and traces a double free to its ta
   block. If the owner has shrunk it, just the part past the new end is dropped, and that
   `DroppedWrite` has the new size in `shrunk_to`.
 
+### When a task is refused
+
+To retry a job, stop at its first refusal, free all of its blocks, and start again after the meeting.
+A meeting first meets each task's demand, which is the most that it grew by and was refused in any
+one of the last four rounds. But it can't know what a job will ask for next, so:
+
+- **A task that's refused again and again gets an extra, which doubles each time.** A round in which
+  it's refused, within four rounds of the last such, raises its extra to twice what it was, or to the
+  refused block's length if that's more. Four rounds with no refusal end it. The extra comes only
+  from chunks that no task's demand claims, and a request that no spare run would hold earns none.
+  So if no block is live at the meetings and the other tasks are idle, retrying finishes any job that
+  a lone task could do in that arena, within 40 meetings.
+
 ### Limits
 
 - Meeting and trying again may never work if the tasks together need more than is spare. Shares stay
   fair, so each gets only a part.
+- Where several tasks are busy, the 40 meetings aren't promised. There's no extra if the demands
+  claim every spare chunk, and a demand can be more than its job ever holds at once. What they leave
+  is shared evenly among the extras, even that of a job that can never be done. So a job that frees
+  blocks as it goes may never finish, though it would fit beside the others.
+- Extras come before the even split of what's left. So while one task keeps being refused, an idle
+  one may have no spare chunks, and be refused in its first busy round.
 - It may never work for a block larger than a chunk either, if live blocks split up the spare chunks,
   or if the task lets a round go by before it asks again.
 - A held free frees whichever block is at its offset at the meeting. If the owner has freed the
@@ -127,8 +146,11 @@ the claims, and those about several calls are in proved.stet.
   gets its demand. If not, room is set aside for refused blocks. Of the rest, each task gets at least
   its demand or an even part, whichever is less, and one that goes short is at most a chunk behind
   any other. The task whose turn it is gets room for its refused block, if that fits anywhere.
-  Just the calculation is proved. It's only tested that a meeting works from each task's real demand
-  and refusals, and gives every task a turn.
+  All of that holds whatever the extras are. If there's enough for all, a task also gets its extra or
+  an even part of what the demands leave, whichever is less, and while it's short of its extra, no
+  other gets more than its own demand and extra.
+  Just the calculation is proved. It's only tested that a meeting works from each task's real demand,
+  extra and refusals, and gives every task a turn.
 - **Only a write to a block changes its bytes.** A new block holds zeros, and making one changes no
   other byte. Shrinking or freeing one changes none. An owner's write changes just the bytes that it
   gives. A refused write changes none, and a held one changes none before the meeting.
@@ -159,8 +181,10 @@ over 1,024 slabs.
 - Which offset a block gets, that a new large block has no more chunks than it needs, and that a
   slab's holes are used before a request is refused.
 - Measuring demand and taking turns, and so rule 6 as a user sees it (tests/supply.tests). That
-  includes that jobs of several blocks all get done, if an empty arena holds them side by side, and
-  a refused job frees its blocks and starts again after the meeting.
+  includes that retried jobs all get done if an empty arena holds them side by side, and each keeps
+  its blocks until its end.
+- How an extra grows and ends, and so the 40 meetings (tests/retrying.tests), and that the extras
+  never leave a task's demand with a shorter run.
 - That held writes are made, and in which order; which of them a meeting reports as dropped or cut
   short; and which reason a refused access gives.
 - That a whole run has the same offsets, refusals and bad frees with the option and its accesses as

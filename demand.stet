@@ -7,9 +7,17 @@ import ./sizes { Class, class_count }
 // Several rounds are remembered, so that a task that works in bursts isn't starved between them.
 const remembered_rounds = 4
 
+// No arena has this many chunks, so a task's extra needn't grow past it.
+const largest_extra = 1 << 32
+
 pub type Demand {
   round: Round = Round { used_at_start: 0, peak: 0 },
   recent: [Size; remembered_rounds] = [0; remembered_rounds],  // The newest is first.
+
+  // What the task has earned by being refused again and again, and how many more meetings it has to
+  // be refused again before it loses that.
+  extra: Size = 0,
+  meetings_left: Size = 0,
 }
 
 // What a task has asked for since the last meeting. All but `refused_blocks` count chunks.
@@ -55,9 +63,10 @@ pub fn Demand.end_round(edit self) {
 // The task is expected to need as much as in its busiest recent round.
 pub fn Demand.expected(self) -> Size { @recent.max() else 0 }
 
-// What to ask of this pool, once the round has ended. A refused block that can't fit is passed
-// over, or it would use up every turn of a task that falls back to a smaller one.
-pub fn Demand.need(self, pool: Runs) -> Need {
+// What to ask of this pool. Call it once at each meeting, when the round has ended. A refused block
+// that can't fit is passed over, or it would use up every turn of a task that falls back to a
+// smaller one.
+pub fn Demand.take_need(edit self, pool: Runs) -> Need {
   claim result.longest_refused == 0
     or (@round.refused_lengths.has(result.longest_refused)
       and pool.has_run_of(result.longest_refused))
@@ -67,5 +76,19 @@ pub fn Demand.need(self, pool: Runs) -> Need {
 
   room = pool.longest()
   fitting = @round.refused_lengths.keys().filter(length => length <= room)
-  Need { demand: @expected(), longest_refused: fitting.max() else 0 }
+  longest_refused = fitting.max() else 0
+  @update_extra(longest_refused)
+  Need { demand: @expected(), longest_refused, extra: @extra }
+}
+
+// Demand only shows how far a job got, and not what it will ask for next or what holes it leaves.
+// So each further refusal doubles the extra, which covers any arena within 34 meetings.
+fn Demand.update_extra(edit self, refused_block: Size) {
+  if refused_block > 0 {
+    if @meetings_left > 0 { @extra = min(max(2 * @extra, refused_block), largest_extra) }
+    @meetings_left = remembered_rounds
+  } else if @meetings_left > 0 {
+    @meetings_left -= 1
+    if @meetings_left == 0 { @extra = 0 }
+  }
 }

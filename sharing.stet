@@ -2,9 +2,10 @@
 
 import ./runs { Run, Runs, covers, total_length }
 
-// What a task's past calls say about its next round. Both are numbers of chunks. `longest_refused`
-// leaves out the blocks that no run of the pool would hold.
-pub data Need { demand: Size = 0, longest_refused: Size = 0 }
+// What a task's past calls say about its next round. All are numbers of chunks. `longest_refused`
+// leaves out the blocks that no run of the pool would hold. `extra` is wanted on top of the demand,
+// but only from chunks that no demand claims.
+pub data Need { demand: Size = 0, longest_refused: Size = 0, extra: Size = 0 }
 
 // Deals out all of the pool, and returns each task's runs.
 pub fn deal(take pool: Runs, needs: [Need], first_in_turn: Int) -> List<List<Run>> {
@@ -32,12 +33,38 @@ pub fn deal(take pool: Runs, needs: [Need], first_in_turn: Int) -> List<List<Run
     if need.longest_refused > 1 { gets_run_of(need.demand, pool, result[first_in_turn]) }
   }
 
+  // If there's enough for all, it also gets its extra, or an even part of what the demands leave.
+  spec unclaimed = (old pool).chunk_count - needs.sum(need => need.demand)
+  claim if include_refusals(needs) and unclaimed >= 0 {
+    every id, need in needs {
+      total_length(result[id]) >= need.demand + min(need.extra, unclaimed / needs.size)
+    }
+  }
+
+  // While one task is short of its extra, no other gets more than it asked for.
+  claim if include_refusals(needs) and unclaimed >= 0 {
+    every id, need in needs {
+      if total_length(result[id]) < need.demand + need.extra {
+        every at, other in needs { total_length(result[at]) <= other.demand + other.extra }
+      }
+    }
+  }
+
   spec whole = pool
   blocks = choose_blocks(pool, needs, first_in_turn)
   var shares = shares_with(blocks, pool.chunk_count, needs)
+  prove if include_refusals(needs) and unclaimed >= 0 {
+    shares.sum() == needs.sum(need => need.demand)
+  }
+
+  other_extras = add_extras(pool, needs, edit shares)
+  spec counted = shares
   var supplies = List.filled(needs.size, List<Run>())
   serve_refused(edit pool, blocks, first_in_turn, edit shares, edit supplies)
   hand_out(edit pool, shares, edit supplies, proof_only(whole))
+  hand_out(edit pool, other_extras, edit supplies, proof_only(whole))
+  prove pool.chunk_count == whole.chunk_count - counted.sum() - other_extras.sum()
+  prove every id in 0..needs.size { total_length(supplies[id]) == counted[id] + other_extras[id] }
 
   // The surplus is split evenly, since nothing says which task will be the next to grow.
   hand_out(edit pool, even_shares(pool.chunk_count, needs.size), edit supplies, proof_only(whole))
@@ -103,6 +130,37 @@ fn shares_with(blocks: [Size], available: Size, needs: [Need]) -> List<Size> {
   List.filled_by(needs.size, id => blocks[id] + fair[id])
 }
 
+// Counts out the extras, from the chunks that the shares leave. An extra is of most use in one run
+// with its task's share, so it's added to that. But it could then take a run that another task
+// needs, so that stops where the longest run would no longer hold every share. Returns the rest.
+fn add_extras(pool: Runs, needs: [Need], edit shares: [Size]) -> List<Size> {
+  proved require shares.size == needs.size > 0
+  spec unclaimed = pool.chunk_count - (old shares).sum()
+  claim result.size == needs.size
+  claim every id, share in old shares {
+    shares[id] == share or (shares[id] > share and pool.has_run_of(shares[id]))
+  }
+
+  claim every id, need in needs {
+    extra = shares[id] - (old shares)[id] + result[id]
+    min(need.extra, unclaimed / needs.size) <= extra <= need.extra
+      and if extra < need.extra { shares.sum() + result.sum() == pool.chunk_count }
+  }
+
+  claimed = shares.sum()
+  var extras = fair_shares(pool.chunk_count - claimed, needs.map(need => need.extra))
+  spec counted = extras
+  joined = fair_shares(max(pool.longest() - claimed, 0), extras)
+  for id, count in joined {
+    invariant shares.sum() + extras.sum() == claimed + counted.sum()
+
+    shares[id] += count
+    extras[id] -= count
+  }
+
+  extras
+}
+
 // Gives each task a run for its block, in turn, and takes that off its share. For a large block the
 // run is the whole share if it can be. In a run of just the block's length, the task's earlier
 // requests could take the block's place, and it would be refused again after every meeting.
@@ -118,6 +176,7 @@ fn serve_refused(
   proved require supplies.size == blocks.size and every supply in supplies { supply.is_empty() }
   claim is_partly_dealt(old pool, pool, supplies)
   claim every id, share in old shares { total_length(supplies[id]) + shares[id] == share }
+  claim pool.chunk_count - shares.sum() == old pool.chunk_count - (old shares).sum()
   claim gets_run_of(blocks[first_in_turn], old pool, supplies[first_in_turn])
   claim if blocks[first_in_turn] > 1 {
     gets_run_of((old shares)[first_in_turn], old pool, supplies[first_in_turn])
@@ -126,6 +185,7 @@ fn serve_refused(
   for turn in 0..blocks.size {
     invariant is_partly_dealt(old pool, pool, supplies)
     invariant every id, share in old shares { total_length(supplies[id]) + shares[id] == share }
+    invariant pool.chunk_count - shares.sum() == old pool.chunk_count - (old shares).sum()
     invariant if turn == 0 {
       identical(pool, old pool) and supplies[first_in_turn].is_empty()
     } else {
@@ -178,7 +238,7 @@ fn even_shares(available: Size, task_count: Size) -> List<Size> {
   require task_count > 0
   claim result.size == task_count and result.sum() == available
   claim every share in result {
-    available / task_count <= share <= available / task_count + 1
+    available / task_count <= share <= min(available / task_count + 1, available)
   }
 
   List.filled_by(task_count, id => available / task_count + Int(id < available % task_count))
@@ -199,6 +259,8 @@ fn fair_shares(available: Size, demands: [Size]) -> List<Size> {
       every other in result { other <= share + 1 }
     }
   }
+
+  if demands.sum() <= available { return demands }
 
   level = highest_level(available, demands)
   var shares = List<Size>(), left = available - total_up_to(level, demands)

@@ -48,6 +48,12 @@ test "a refused small block leaves the long run for a large one" {
   expect supplies[1] == [Run { start: 4, end: 7 }]
 }
 
+test "extras come after the demands, and are shared as fairly" {
+  needs = [Need { demand: 8 }, Need { demand: 2, extra: 100 }, Need { extra: each(3, 100) }]
+  expect totals(deal(pool_of([(0, 20)]), needs, 0))
+    == if needs[2].extra == 3 { [8, 9, 3] } else { [8, 7, 5] }
+}
+
 type Small = Int where 0 <= it < 16
 
 test "each chunk of the pool is dealt exactly once" (
@@ -64,4 +70,33 @@ test "each chunk of the pool is dealt exactly once" (
   }
 
   expect dealt.sorted() == spare.map(chunk => Int(chunk))
+}
+
+// The longest of the runs that meet a demand. Those that follow them are surplus.
+fn longest_for(demand: Int, supply: [Run]) -> Int {
+  var longest = 0, total = 0
+  for run in supply {
+    if total < demand { longest = max(longest, run.length()) }
+    total += run.length()
+  }
+
+  longest
+}
+
+test "no task's demand gets a shorter run because of the extras" (
+  lengths: [Small; 4],
+  wants: [(Small, Small, Small); 3],
+) {
+  pool = pool_of(List.filled_by(4, at => (40 * at, 40 * at + 2 * lengths[at] + 1)))
+  needs = wants.map(((demand, refused, extra)) => {
+    Need { demand, longest_refused: refused % (demand + 1), extra }
+  })
+
+  first = each(0..3)
+  plain = deal(pool, needs.map(need => Need { ..need, extra: 0 }), first)
+  for id, supply in deal(pool, needs, first) {
+    var joined = Runs.new()
+    for run in supply { joined.add(run) }
+    expect joined.longest() >= longest_for(needs[id].demand, plain[id])
+  }
 }

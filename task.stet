@@ -360,7 +360,7 @@ internal fn Task.end_round(edit self, edit pool: Runs) {
   }
 }
 
-internal fn Task.need(self, pool: Runs) -> Need { @demand.need(pool) }
+internal fn Task.take_need(edit self, pool: Runs) -> Need { @demand.take_need(pool) }
 
 internal fn Task.begin_round(edit self, supply: [Run], take owners: Owners) {
   claim @has_begun(old self, supply, owners)

@@ -36,6 +36,8 @@ type ModelTask {
   use_this_round: List<Int> = [0],  // Its used chunks at the start, and after each allocation.
   refused: List<Int> = [],
   demands: List<Int> = [],
+  // At each meeting, the longest that a spare run would hold, or 0.
+  refused_blocks: List<Int> = [],
 }
 
 fn Model.new(chunks: Int, tasks: Int) -> Model {
@@ -250,26 +252,40 @@ fn Model.meet(edit self) -> (List<BadFree>, List<DroppedWrite>) {
   var rehearsal = copy self, blocks = List.filled(count, 0)
   for id in turns {
     lengths = @tasks[id].refused.map(size => size.ceil_div(chunk_size))
-    length = lengths.filter(wish => @best_fit(nobody, wish) is not none).max() else continue
-    if rehearsal.give_run(id, length) {
+    length = lengths.filter(wish => @best_fit(nobody, wish) is not none).max() else 0
+    @tasks[id].refused_blocks.push(length)
+    if length > 0 and rehearsal.give_run(id, length) {
       blocks[id] = length
       wanted[id] -= length
     }
   }
 
   rehearsal.give_in_turns(wanted)
+  var shares = List.filled_by(count, id => rehearsal.spare_chunks(id))
+
+  // Extras join the shares for as long as the longest run would hold them all.
+  extras = count_out(rehearsal.spare_chunks(nobody), @tasks.map(task => task.extra()))
+  longest = @spare_runs(nobody).map(run => run.1).max() else 0
+  joined = count_out(longest - shares.sum(), extras)
+  for id, extra in joined { shares[id] += extra }
+
   for id in turns {
-    share = rehearsal.spare_chunks(id)
-    if blocks[id] > 1 and @give_run(id, share) { continue }
+    if blocks[id] > 1 and @give_run(id, shares[id]) { continue }
     if blocks[id] > 0 { _ = @give_run(id, blocks[id]) }
   }
 
-  @give_in_turns(List.filled_by(count, id => rehearsal.spare_chunks(id) - @spare_chunks(id)))
+  @give_in_turns(List.filled_by(count, id => shares[id] - @spare_chunks(id)))
+  @give_in_turns(List.filled_by(count, id => extras[id] - joined[id]))
   @give_in_turns(List.filled(count, @owners.size))
 
   for id in 0..count {
-    ModelTask { with_room, demands, .. } = @tasks[id]
-    @tasks[id] = ModelTask { with_room, demands, use_this_round: [@used_chunks(id)] }
+    ModelTask { with_room, demands, refused_blocks, .. } = @tasks[id]
+    @tasks[id] = ModelTask {
+      with_room,
+      demands,
+      refused_blocks,
+      use_this_round: [@used_chunks(id)],
+    }
   }
 
   @meetings += 1
@@ -287,16 +303,31 @@ fn ModelTask.demand(self, arena_chunks: Int) -> Int {
   chunks
 }
 
+// A refusal within four rounds of another earns more, and four rounds with none lose it all.
+fn ModelTask.extra(self) -> Int {
+  var extra = 0
+  for at, block in @refused_blocks {
+    if block > 0 and @refused_blocks[..at].last_items(4).sum() > 0 { extra = max(2 * extra, block) }
+    if @refused_blocks[..at + 1].last_items(4).sum() == 0 { extra = 0 }
+  }
+
+  extra
+}
+
 // Counts out shares as cards are dealt, one at a time to each task that wants more.
-fn Model.give_in_turns(edit self, wanted: [Int]) {
+fn count_out(available: Int, wanted: [Int]) -> List<Int> {
   var shares = List.filled(wanted.size, 0)
-  available = @owners.count(owner => owner == nobody)
   for _ in 0..available {
     for id, want in wanted {
       if shares[id] < want and shares.sum() < available { shares[id] += 1 }
     }
   }
 
+  shares
+}
+
+fn Model.give_in_turns(edit self, wanted: [Int]) {
+  var shares = count_out(@spare_chunks(nobody), wanted)
   for id in 0..shares.size {
     for length in reverse 1..=shares[id] {
       while length <= shares[id] and @give_run(id, length) { shares[id] -= length }

@@ -150,3 +150,55 @@ test "while the other tasks are idle, any job that a lone task could do is done 
 
   expect is_done_within(40, edit allocator, rng.below(tasks), job)
 }
+
+test "the extra starts at the second refusal with the block's length, and then doubles" {
+  // So many tasks come before the last that the even split gives it nothing.
+  var allocator = Allocator.new(200, 1000), spares = List<Int>()
+  for _ in 0..5 {
+    expect not try_job(edit allocator.task(999), blocks_of(List.filled(66, 3)))
+    _ = allocator.meet()
+    spares.push(allocator.task(999).spare_chunks())
+  }
+
+  // Each demand is what the task last had, and one more block.
+  expect spares == [3, 6 + 3, 12 + 6, 21 + 12, 36 + 24]
+}
+
+test "the extra is kept for four rounds, so a job that's tried less often still gets done" {
+  period = each(2, 3, 4)
+  var allocator = Allocator.new(32, 2), is_done = false
+  for round in 0..10 * period {
+    if round % period == 0 and try_job(edit allocator.task(1), doubling_job(16)) { is_done = true }
+    _ = allocator.meet()
+  }
+
+  expect is_done
+  for _ in 0..4 { _ = allocator.meet() }
+  expect allocator.task(0).spare_chunks() == 16
+}
+
+test "a request that no spare run would hold earns no extra" {
+  var allocator = Allocator.new(100, 2)
+  expect allocator.task(1).allocate(1) == 50 * chunk_size
+  for _ in 0..4 { _ = allocator.meet() }
+
+  // The request that's not too large is still a demand, and the other 48 chunks are split evenly.
+  (length, left) = each((51, 24), (101, 49))
+  for _ in 0..50 {
+    expect not try_job(edit allocator.task(0), blocks_of([length]))
+    _ = allocator.meet()
+    expect allocator.task(1).spare_chunks() == left
+  }
+}
+
+test "beside a busy task, a job gets all the other chunks in one run" {
+  id = each(0, 1, 2)
+  var allocator = Allocator.new(31 + 5, 3), is_done = false
+  for round in 0..40 {
+    expect try_job(edit allocator.task((id + 1) % 3), blocks_of([5])) or round == 0
+    if try_job(edit allocator.task(id), doubling_job(16)) { is_done = true }
+    _ = allocator.meet()
+  }
+
+  expect is_done
+}
