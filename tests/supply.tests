@@ -258,3 +258,28 @@ test "a task gets the last spare chunk on its turn, though it also asks for what
 
   expect is_served
 }
+
+test "a task that asks in every second, third or fourth round isn't refused twice running" {
+  period = each(2, 3, 4)
+  var allocator = Allocator.new(16, 2)
+  expect allocator.task(0).allocate(16 * chunk_size) fails :out_of_chunks
+  _ = allocator.meet()
+
+  // That leaves four spare chunks on their own, and a run of seven.
+  blocks = List.filled_by(5, _ => allocator.task(0).allocate(2 * chunk_size))
+  for block in blocks { _ = allocator.task(0).shrink(block, 1) }
+  expect blocks.map(block => block / chunk_size) == [0, 2, 4, 6, 8]
+  for _ in 0..5 { _ = allocator.meet() }
+
+  var was_refused = false
+  for round in 0..100 {
+    expect try_job(edit allocator.task(0), List.filled(4, chunk_size))
+    if round % period == 0 {
+      is_refused = not try_job(edit allocator.task(1), [6 * chunk_size])
+      expect not (was_refused and is_refused)
+      was_refused = is_refused
+    }
+
+    _ = allocator.meet()
+  }
+}
