@@ -143,6 +143,20 @@ pub fn shrinking_program(
   author.program
 }
 
+// Has a few calls in each round, so that a task is often refused alone, and then asks for nothing.
+pub fn sparse_program(seed: Int, chunks: ChunkCount, tasks: TaskCount) -> Program {
+  var author = Author.new(seed, chunks, tasks, has_bugs: false)
+  author.has_shrinks = true
+  for _ in 0..30 {
+    calls = author.rng.below(4)
+    author.add_round(calls, percent_allocating: 60, (edit rng) => {
+      rng.below(chunk_size * (1 + rng.below(chunks / 2 + 1)))
+    })
+  }
+
+  author.program
+}
+
 // Fills slabs of the smallest blocks, frees about half, and fills the holes.
 pub fn dense_program(seed: Size, has_bugs: Bool) -> Program {
   var author = Author.new(seed, chunk_count: 6, task_count: 1 + seed % 2, has_bugs)

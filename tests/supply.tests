@@ -5,7 +5,7 @@ import sameplace { Allocator, Task, chunk_size }
 
 import ./programs {
   ChunkCount, Program, TaskCount, Turn, crowded_program, dense_program, make_call, meet,
-  shrinking_program,
+  shrinking_program, sparse_program,
 }
 
 // What one task was seen to do in a round.
@@ -48,19 +48,31 @@ fn Round.longest_refused(self, room: Int) -> Int {
 }
 
 fn expect_sure_shares(program: Program) {
-  var allocator = program.new_allocator(), history = List.filled(program.task_count, List<Int>())
-  for turns in program.rounds {
+  var allocator = program.new_allocator(), history = List.filled(program.task_count, List<Round>())
+  for meeting, turns in program.rounds {
     rounds = watch_round(edit allocator, turns)
-    for id, round in rounds { history[id].push(round.demand(program.chunk_count)) }
+    for id, round in rounds { history[id].push(round) }
 
-    demands = history.map(past => past.last_items(4).max() else 0)
+    recent = history.map(past => copy past.last_items(4))
+    demands = recent.map(past => past.map(round => round.demand(program.chunk_count)).max() else 0)
     spares = List.filled_by(program.task_count, id => allocator.task(id).spare_chunks())
-    room = longest_spare_run(allocator, program.chunk_count)
+    is_enough = demands.sum() <= spares.sum()
+    owners = spare_owners(allocator, program.chunk_count)
+    room = longest_run(owners, owner => owner is not none)
     blocks = rounds.sum(round => round.longest_refused(room))
     even_part = (spares.sum() - blocks) / program.task_count
     for id, demand in demands {
-      expect spares[id]
-        >= if demands.sum() <= spares.sum() { demand } else { min(demand, even_part) }
+      expect spares[id] >= if is_enough { demand } else { min(demand, even_part) }
+
+      run = longest_run(owners, owner => owner == id)
+      if id == meeting % program.task_count {
+        block = rounds[id].longest_refused(room)
+        expect run >= if is_enough and block > 1 and demand <= room { demand } else { block }
+      }
+
+      if is_enough and recent.count(past => past.any(round => not round.refused.is_empty())) == 1 {
+        for round in recent[id] { expect run >= round.longest_refused(room) }
+      }
     }
   }
 }
@@ -79,6 +91,15 @@ test "so it does when its blocks are tiny" {
 
 test "and when its blocks shrink" (seed: Int, chunks: ChunkCount, tasks: TaskCount) {
   expect_sure_shares(shrinking_program(seed, chunks, tasks, has_bugs: true))
+}
+
+test "a task that's refused alone has a run for its block in each of the next four rounds" (
+  seed: Int,
+  chunks: ChunkCount,
+  tasks: TaskCount,
+) {
+  set_time_limit(120s)
+  expect_sure_shares(sparse_program(seed, chunks, tasks))
 }
 
 type SmallSize = Int where 0 <= it <= chunk_size
@@ -151,7 +172,22 @@ test "each block that would fit is served on its task's turn, whatever else the 
 
 // The most neighboring chunks that hold no live block, whoever has them.
 fn longest_spare_run(allocator: Allocator, chunk_count: Int) -> Int {
-  var longest = 0, run = 0, used_up_to = 0
+  longest_run(spare_owners(allocator, chunk_count), owner => owner is not none)
+}
+
+fn longest_run(owners: [Int?], counts: fn(Int?) -> Bool) -> Int {
+  var longest = 0, run = 0
+  for owner in owners {
+    run = if counts(owner) { run + 1 } else { 0 }
+    longest = max(longest, run)
+  }
+
+  longest
+}
+
+// The owner of each chunk, or none if it holds a live block.
+fn spare_owners(allocator: Allocator, chunk_count: Int) -> List<Int?> {
+  var owners = List<Int?>(), used_up_to = 0
   for chunk in 0..chunk_count {
     start = chunk * chunk_size
     owner = allocator.owner_of(start) else panic("it's inside the arena")
@@ -161,11 +197,10 @@ fn longest_spare_run(allocator: Allocator, chunk_count: Int) -> Int {
       break
     }
 
-    run = if used_up_to > start { 0 } else { run + 1 }
-    longest = max(longest, run)
+    owners.push(if used_up_to > start { none } else { owner })
   }
 
-  longest
+  owners
 }
 
 // A job needs all of its blocks at once. It stops at the first refusal, and frees what it got.
