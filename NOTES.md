@@ -22,6 +22,9 @@ None.
    - If that block is larger than a chunk, and the spare chunks cover all the demands, that task gets
      its whole demand in one run, if there's one that long.
    - It gets all of that however often another task is refused.
+   - After a task is refused a block, it has a run for it in each of the next four rounds, as long as
+     some spare run would hold the block, the spare chunks cover all the demands, and no other task
+     was refused in the last four rounds.
 7. Two runs that did the same have the same fingerprints, and two that didn't differ at the first
    meeting after they parted.
 8. A byte of my block is zero or the last thing written there. In a round, my own writes come first,
@@ -50,6 +53,8 @@ None.
   run would hold every share. The rest of each is handed out after all the shares.
 - A task that was refused a block larger than a chunk gets its whole share in one run if it can. That
   may take the run that a later task's block needed, and that task then waits for its own turn.
+- The same goes for the longest such block of the last four rounds that some spare run would hold, if
+  the task's share is that large and no other task has a refused block from the round just ended.
 - Each owner gets its held frees by the id of the task that made them, and then in the order of that
   task's calls. `BadFrees` lists the bad ones by owner, and then in that order.
 - A stale free of an offset that has been handed out again frees the new block, as in C.

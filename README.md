@@ -89,8 +89,11 @@ demo/main.stet passes messages around a ring, and traces a double free to its ta
 
 To retry a job, stop at its first refusal, free all of its blocks, and start again after the meeting.
 A meeting first meets each task's demand, which is the most that it grew by and was refused in any
-one of the last four rounds. But it can't know what a job will ask for next, so:
+one of the last four rounds. Besides that:
 
+- **A task that's refused a block has a run for it in each of the next four rounds,** as long as some
+  spare run would hold the block, the spare chunks cover all the demands, and no other task was
+  refused in the last four rounds. If others were, it may have to wait for its turn.
 - **A task that's refused again and again gets an extra, which doubles each time.** A round in which
   it's refused, within four rounds of the last such, raises its extra to twice what it was, or to the
   refused block's length if that's more. Four rounds with no refusal end it. The extra comes only
@@ -108,8 +111,12 @@ one of the last four rounds. But it can't know what a job will ask for next, so:
   blocks as it goes may never finish, though it would fit beside the others.
 - Extras come before the even split of what's left. So while one task keeps being refused, an idle
   one may have no spare chunks, and be refused in its first busy round.
-- It may never work for a block larger than a chunk either, if live blocks split up the spare chunks,
-  or if the task lets a round go by before it asks again.
+- A block that's larger than a chunk may be refused forever if live blocks split up the spare chunks,
+  or if its task lets a round go by before it asks again while other tasks are refused too.
+- Only four rounds are remembered. A task that asks in every fifth round, or less often, has lost its
+  demand, its run and its extra by then, and gets just its part of the even split. So it may be
+  refused forever, with room for all. One that asks in every second, third or fourth round may still
+  be refused every other time, since a block that it got earns no run.
 - A held free frees whichever block is at its offset at the meeting. If the owner has freed the
   block too and reused the offset, the new block is freed, and nothing is reported.
 - Swapping two tasks isn't caught. It can give one offset twice, or a panic at a later meeting.
@@ -146,11 +153,12 @@ the claims, and those about several calls are in proved.stet.
   gets its demand. If not, room is set aside for refused blocks. Of the rest, each task gets at least
   its demand or an even part, whichever is less, and one that goes short is at most a chunk behind
   any other. The task whose turn it is gets room for its refused block, if that fits anywhere.
+  If there's enough for all, so does a task that's the only one refused lately, whoever's turn it is.
   All of that holds whatever the extras are. If there's enough for all, a task also gets its extra or
   an even part of what the demands leave, whichever is less, and while it's short of its extra, no
   other gets more than its own demand and extra.
   Just the calculation is proved. It's only tested that a meeting works from each task's real demand,
-  extra and refusals, and gives every task a turn.
+  extra and refusals, remembers them for four rounds, and gives every task a turn.
 - **Only a write to a block changes its bytes.** A new block holds zeros, and making one changes no
   other byte. Shrinking or freeing one changes none. An owner's write changes just the bytes that it
   gives. A refused write changes none, and a held one changes none before the meeting.

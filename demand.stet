@@ -14,6 +14,9 @@ pub type Demand {
   round: Round = Round { used_at_start: 0, peak: 0 },
   recent: [Size; remembered_rounds] = [0; remembered_rounds],  // The newest is first.
 
+  // The `refused_lengths` of the remembered rounds before this one, also with the newest first.
+  earlier_lengths: [Set<Size>; remembered_rounds - 1] = [Set(), Set(), Set()],
+
   // What the task has earned by being refused again and again, and how many more meetings it has to
   // be refused again before it loses that.
   extra: Size = 0,
@@ -32,7 +35,9 @@ type Round {
 pub fn Demand.new() -> Demand { Demand {} }
 
 pub fn Demand.begin_round(edit self, used_chunks: Int) {
-  @round = Round { used_at_start: used_chunks, peak: used_chunks }
+  ended = replace(edit @round, Round { used_at_start: used_chunks, peak: used_chunks })
+  @earlier_lengths.rotate_right(1)
+  @earlier_lengths[0] = take ended.refused_lengths
 }
 
 pub fn Demand.note_use(edit self, used_chunks: Int) { @round.peak = max(@round.peak, used_chunks) }
@@ -63,22 +68,41 @@ pub fn Demand.end_round(edit self) {
 // The task is expected to need as much as in its busiest recent round.
 pub fn Demand.expected(self) -> Size { @recent.max() else 0 }
 
-// What to ask of this pool. Call it once at each meeting, when the round has ended. A refused block
-// that can't fit is passed over, or it would use up every turn of a task that falls back to a
-// smaller one.
+// What to ask of this pool. Call it once at each meeting, when the round has ended.
 pub fn Demand.take_need(edit self, pool: Runs) -> Need {
-  claim result.longest_refused == 0
-    or (@round.refused_lengths.has(result.longest_refused)
-      and pool.has_run_of(result.longest_refused))
-  claim every length in @round.refused_lengths {
-    if pool.has_run_of(length) { length <= result.longest_refused }
+  claim is_longest_fitting(result.longest_refused, @round.refused_lengths, pool)
+  claim result.longest_refused <= result.refused_lately
+  claim every lengths in @earlier_lengths {
+    every length in lengths {
+      if pool.has_run_of(length) { length <= result.refused_lately }
+    }
   }
 
-  room = pool.longest()
-  fitting = @round.refused_lengths.keys().filter(length => length <= room)
-  longest_refused = fitting.max() else 0
+  longest_refused = longest_fitting(@round.refused_lengths, pool)
+  var refused_lately = longest_refused
+  for lengths in @earlier_lengths {
+    refused_lately = max(refused_lately, longest_fitting(lengths, pool))
+  }
+
   @update_extra(longest_refused)
-  Need { demand: @expected(), longest_refused, extra: @extra }
+  Need { demand: @expected(), longest_refused, refused_lately, extra: @extra }
+}
+
+// A refused block that can't fit is passed over, or it would use up every turn of a task that falls
+// back to a smaller one.
+fn longest_fitting(lengths: Set<Size>, pool: Runs) -> Size {
+  claim is_longest_fitting(result, lengths, pool)
+
+  if lengths.is_empty() { return 0 }
+  room = pool.longest()
+  lengths.keys().filter(length => length <= room).max() else 0
+}
+
+spec fn is_longest_fitting(longest: Int, lengths: Set<Size>, pool: Runs) -> Bool {
+  (longest == 0 or (lengths.has(longest) and pool.has_run_of(longest)))
+    and every length in lengths {
+      if pool.has_run_of(length) { length <= longest }
+    }
 }
 
 // Demand only shows how far a job got, and not what it will ask for next or what holes it leaves.

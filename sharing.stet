@@ -2,10 +2,14 @@
 
 import ./runs { Run, Runs, covers, total_length }
 
-// What a task's past calls say about its next round. All are numbers of chunks. `longest_refused`
-// leaves out the blocks that no run of the pool would hold. `extra` is wanted on top of the demand,
-// but only from chunks that no demand claims.
-pub data Need { demand: Size = 0, longest_refused: Size = 0, extra: Size = 0 }
+// What a task's past calls say about its next round. All are numbers of chunks, and the refused
+// blocks leave out those that no run of the pool would hold.
+pub data Need {
+  demand: Size = 0,
+  longest_refused: Size = 0,  // In the round that has just ended.
+  refused_lately: Size = 0,   // The longest in any remembered round, including that one.
+  extra: Size = 0,            // Wanted on top of the demand, from chunks that no demand claims.
+}
 
 // Deals out all of the pool, and returns each task's runs.
 pub fn deal(take pool: Runs, needs: [Need], first_in_turn: Int) -> List<List<Run>> {
@@ -50,11 +54,26 @@ pub fn deal(take pool: Runs, needs: [Need], first_in_turn: Int) -> List<List<Run
     }
   }
 
+  // A task that's alone in being refused gets a run for its large block, even of an earlier round.
+  claim if include_refusals(needs) and unclaimed >= 0 {
+    every id, need in needs {
+      if max(need.longest_refused, 2) <= need.refused_lately <= need.demand
+          and is_refused_alone(id, needs) {
+        gets_run_of(need.refused_lately, pool, result[id])
+      }
+    }
+  }
+
   spec whole = pool
-  blocks = choose_blocks(pool, needs, first_in_turn)
+  var blocks = choose_blocks(pool, needs, first_in_turn)
   var shares = shares_with(blocks, pool.chunk_count, needs)
   prove if include_refusals(needs) and unclaimed >= 0 {
     shares.sum() == needs.sum(need => need.demand)
+  }
+
+  recall_blocks(pool, needs, shares, edit blocks)
+  prove every id in 0..needs.size {
+    if is_refused_alone(id, needs) { has_only_block(id, blocks) }
   }
 
   other_extras = add_extras(pool, needs, edit shares)
@@ -130,6 +149,35 @@ fn shares_with(blocks: [Size], available: Size, needs: [Need]) -> List<Size> {
   List.filled_by(needs.size, id => blocks[id] + fair[id])
 }
 
+// A task may not ask in every round, so a large block that it was refused earlier still gets a run,
+// out of its share. That waits while another task has just been refused, whose run it could take.
+fn recall_blocks(pool: Runs, needs: [Need], shares: [Size], edit blocks: [Size]) {
+  proved require shares.size == needs.size and blocks.size == needs.size
+  claim every id, need in needs {
+    blocks[id] == (old blocks)[id]
+      or (blocks[id] == need.refused_lately
+        and (old blocks)[id] < blocks[id] <= shares[id]
+        and pool.has_run_of(blocks[id]))
+  }
+
+  claim every id, need in needs {
+    if is_refused_alone(id, needs)
+        and max((old blocks)[id], 2) <= need.refused_lately <= shares[id]
+        and pool.has_run_of(need.refused_lately) {
+      blocks[id] == need.refused_lately
+    }
+  }
+
+  room = pool.longest()
+  just_refused = needs.count(need => need.longest_refused > 0)
+  for id, need in needs {
+    has_to_wait = just_refused > Int(need.longest_refused > 0)
+    if not has_to_wait and 1 < need.refused_lately <= min(shares[id], room) {
+      blocks[id] = max(blocks[id], need.refused_lately)
+    }
+  }
+}
+
 // Counts out the extras, from the chunks that the shares leave. An extra is of most use in one run
 // with its task's share, so it's added to that. But it could then take a run that another task
 // needs, so that stops where the longest run would no longer hold every share. Returns the rest.
@@ -172,7 +220,7 @@ fn serve_refused(
   edit supplies: [List<Run>],
 ) {
   proved require 0 <= first_in_turn < blocks.size
-  proved require shares.size == blocks.size and shares[first_in_turn] >= blocks[first_in_turn]
+  proved require shares.size == blocks.size and every id, block in blocks { shares[id] >= block }
   proved require supplies.size == blocks.size and every supply in supplies { supply.is_empty() }
   claim is_partly_dealt(old pool, pool, supplies)
   claim every id, share in old shares { total_length(supplies[id]) + shares[id] == share }
@@ -182,7 +230,23 @@ fn serve_refused(
     gets_run_of((old shares)[first_in_turn], old pool, supplies[first_in_turn])
   }
 
+  // A task that's the only one with a block gets its run whoever's turn it is.
+  claim every id, block in blocks {
+    if has_only_block(id, blocks) { gets_run_of(block, old pool, supplies[id]) }
+  }
+
   for turn in 0..blocks.size {
+    invariant every id, block in blocks {
+      if has_only_block(id, blocks) {
+        own_turn = id - first_in_turn + if id < first_in_turn { blocks.size } else { 0 }
+        if turn <= own_turn {
+          identical(pool, old pool) and supplies[id].is_empty()
+        } else {
+          gets_run_of(block, old pool, supplies[id])
+        }
+      }
+    }
+
     invariant is_partly_dealt(old pool, pool, supplies)
     invariant every id, share in old shares { total_length(supplies[id]) + shares[id] == share }
     invariant pool.chunk_count - shares.sum() == old pool.chunk_count - (old shares).sum()
@@ -331,6 +395,16 @@ pub spec fn are_apart(supplies: [List<Run>]) -> Bool {
 // Each demand counts its task's longest refused block, as a measured one does.
 spec fn include_refusals(needs: [Need]) -> Bool {
   every need in needs { need.longest_refused <= need.demand }
+}
+
+spec fn is_refused_alone(id: Int, needs: [Need]) -> Bool {
+  every other, need in needs {
+    other == id or (need.longest_refused == 0 and need.refused_lately == 0)
+  }
+}
+
+spec fn has_only_block(id: Int, blocks: [Size]) -> Bool {
+  every other, block in blocks { other == id or block == 0 }
 }
 
 // If the pool has a run of this length, the supply starts with one that's at least as long.

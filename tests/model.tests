@@ -4,7 +4,7 @@ import sameplace { Allocator, BadAccess, BadFree, BadShrink, DroppedWrite, chunk
 
 import ./programs {
   Answer, Call, ChunkCount, Program, TaskCount, Turn, crowded_program, dense_program, wide_program,
-  make_call, meet, shrinking_program, with_accesses,
+  make_call, meet, shrinking_program, sparse_program, with_accesses,
 }
 
 const nobody = -1
@@ -35,6 +35,7 @@ type ModelTask {
   held_writes: List<ModelWrite> = [],
   use_this_round: List<Int> = [0],  // Its used chunks at the start, and after each allocation.
   refused: List<Int> = [],
+  refused_before: List<List<Int>> = [],  // In each earlier round.
   demands: List<Int> = [],
   // At each meeting, the longest that a spare run would hold, or 0.
   refused_blocks: List<Int> = [],
@@ -251,8 +252,7 @@ fn Model.meet(edit self) -> (List<BadFree>, List<DroppedWrite>) {
   // A rehearsal shows which refused blocks there's room for, and what each task's share comes to.
   var rehearsal = copy self, blocks = List.filled(count, 0)
   for id in turns {
-    lengths = @tasks[id].refused.map(size => size.ceil_div(chunk_size))
-    length = lengths.filter(wish => @best_fit(nobody, wish) is not none).max() else 0
+    length = @longest_fitting(@tasks[id].refused)
     @tasks[id].refused_blocks.push(length)
     if length > 0 and rehearsal.give_run(id, length) {
       blocks[id] = length
@@ -262,6 +262,15 @@ fn Model.meet(edit self) -> (List<BadFree>, List<DroppedWrite>) {
 
   rehearsal.give_in_turns(wanted)
   var shares = List.filled_by(count, id => rehearsal.spare_chunks(id))
+
+  // A large block of the three rounds before counts too, unless another task was just refused.
+  for id, task in @tasks {
+    length = @longest_fitting(task.refused_before.last_items(3).flatten())
+    if turns.all(other => other == id or @longest_fitting(@tasks[other].refused) == 0)
+        and 1 < length <= shares[id] {
+      blocks[id] = max(blocks[id], length)
+    }
+  }
 
   // Extras join the shares for as long as the longest run would hold them all.
   extras = count_out(rehearsal.spare_chunks(nobody), @tasks.map(task => task.extra()))
@@ -280,8 +289,10 @@ fn Model.meet(edit self) -> (List<BadFree>, List<DroppedWrite>) {
 
   for id in 0..count {
     ModelTask { with_room, demands, refused_blocks, .. } = @tasks[id]
+    refused_before = @tasks[id].refused_before + [@tasks[id].refused]
     @tasks[id] = ModelTask {
       with_room,
+      refused_before,
       demands,
       refused_blocks,
       use_this_round: [@used_chunks(id)],
@@ -291,6 +302,12 @@ fn Model.meet(edit self) -> (List<BadFree>, List<DroppedWrite>) {
   @meetings += 1
   @at_meeting = @contents
   (bad, dropped)
+}
+
+// The length of the longest of these blocks that a run of the pool would hold, or 0.
+fn Model.longest_fitting(self, sizes: [Int]) -> Int {
+  lengths = sizes.map(size => size.ceil_div(chunk_size))
+  lengths.filter(length => @best_fit(nobody, length) is not none).max() else 0
 }
 
 fn ModelTask.demand(self, arena_chunks: Int) -> Int {
@@ -395,6 +412,10 @@ test "they agree on reads and writes" (seed: Int, chunks: ChunkCount, tasks: Tas
 
 test "they agree on shrinks" (seed: Int, chunks: ChunkCount, tasks: TaskCount) {
   expect_agreement(shrinking_program(seed, chunks, tasks, has_bugs: true))
+}
+
+test "they agree when some rounds are quiet" (seed: Int, chunks: ChunkCount, tasks: TaskCount) {
+  expect_agreement(sparse_program(seed, chunks, tasks))
 }
 
 test "they agree on reads and writes of blocks that shrink" (
