@@ -94,6 +94,26 @@ test "a fingerprint prints as one line" {
     == "meeting 3: layout 00000000000000ff, calls 0000000000000001 0000000000000000"
 }
 
+// Has meetings 0 to 2, and these tasks each allocate a block before the last.
+fn log_with_busy(ids: [Int]) -> List<Fingerprint> {
+  var allocator = Allocator.new(16, 4), log = List<Fingerprint>()
+  for _ in 0..2 { log.push(allocator.meet()) }
+  for id in ids { _ = allocator.task(id).allocate(100) }
+  log + [allocator.meet()]
+}
+
+fn printed_difference(first: [Fingerprint], second: [Fingerprint]) -> Text {
+  difference = first_difference(first, second) else panic("they differ")
+  "{difference}"
+}
+
+test "a difference prints its meeting, and any tasks" {
+  idle = log_with_busy([])
+  expect printed_difference(idle, log_with_busy([3, 0])) == "runs differ at meeting 2: tasks 0 3"
+  expect printed_difference(idle, log_with_busy([3])) == "runs differ at meeting 2: tasks 3"
+  expect printed_difference(idle, idle[..2]) == "runs differ at meeting 2"
+}
+
 // All that a fingerprint stands for, written out.
 data Layout { owners: List<Int?>, blocks: List<(Int, Int)> }
 data Snapshot { fingerprint: Fingerprint, layout: Layout, calls: List<List<(Call, Answer)>> }
