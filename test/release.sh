@@ -13,6 +13,20 @@ stet new app tool empty
 cd app
 stet add "$package" local/sameplace
 
+# A user can print each type that the package makes public, except a task and the allocator. Inside
+# the package a record prints even if it isn't `Shown`, so no ordinary test would notice.
+public_files=$(cd "$package" && grep -lE '^(pub module|part of sameplace)' *.stet)
+types=$(cd "$package" && sed -nE 's/^pub (type|data) ([A-Za-z]+).*/\2/p' $public_files)
+{
+  echo 'import local/sameplace'
+  for type in $(echo "$types" | grep -vx Task); do
+    name=print_$(echo "$type" | tr A-Z a-z)
+    echo "pub fn $name(value: sameplace.$type) -> Text { \"{value}\" }"
+  done
+  echo 'fn main() {}'
+} > src/main.stet
+stet check
+
 # Releases the program on standard input, runs it, and leaves what it printed in a file.
 release() {
   sed 's|^import sameplace|import local/sameplace|' > src/main.stet
@@ -32,3 +46,4 @@ test "$(cat ../printed)" = 524288
 
 release < "$package/test/users/every_call.stet"
 test "$(head -n 1 ../printed)" = "65536 1 7 x"
+test "$(tail -n 1 ../printed)" = "runs differ at meeting 1: tasks 0 1"

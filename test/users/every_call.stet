@@ -12,13 +12,16 @@ fn main() {
     _ = task.shrink(block, 1)
   })
 
-  first = allocator.meet()
+  _ = allocator.meet()
   edit task = allocator.task(allocator.owner_of(blocks[1]) else panic("it's inside the arena"))
   size = task.size_at(blocks[1]) else panic("it's live")
   message = task.read(blocks[0], 0, 1).utf8_lossy()
   Console.print("{size} {task.used_chunks()} {task.spare_chunks()} {message}")
   task.free(blocks[0])
 
-  second = allocator.meet()
-  Console.print("{first_difference([first], [second]) is none}")
+  var other = Allocator.new(chunk_count: 16, task_count: 2)
+  _ = other.meet()
+  _ = other.task(0).allocate(1)
+  difference = first_difference([allocator.meet()], [other.meet()]) else panic("their calls differ")
+  Console.print("{difference}")
 }
