@@ -65,7 +65,7 @@ differ, and the task that caused it.
 | `task.free(offset)` | Frees any task's block. It fails with `BadFree` if the offset is outside the arena, or is in this task's chunks and isn't a live block's start. |
 | `task.shrink(offset, size)` | Shrinks one of this task's own blocks where it is, and returns its new usable size. It keeps the whole chunks that `size` needs, at least one, and the rest are spare at once. So a block of up to a chunk stays as it is. It fails with `BadShrink`, whose reason is `:no_block` or `:larger_than_block`. |
 | `task.read(offset, position, length)`, `task.write(offset, position, bytes)` | Read or write inside the block that starts at `offset`. They fail with `BadAccess`, whose reason is `:no_block`, `:outside_block`, or without the option `:no_bytes`. |
-| `first_difference(a, b)` | Compares two lists of fingerprints, and returns the first meeting at which they differ, and the tasks. |
+| `first_difference(a, b)` | Compares two lists of fingerprints, and returns the first meeting at which they differ, and the tasks, or none if they're the same. That prints as `runs differ at meeting 2: tasks 0 3`, or if it names no task, `runs differ at meeting 2`. |
 | `task.size_at(offset)`, `task.used_chunks()`, `task.spare_chunks()`, `allocator.owner_of(offset)` | Show the layout. |
 
 An offset is a multiple of 16, and of any power of two up to 64 KiB that divides a nonzero size. So
@@ -208,7 +208,7 @@ bytes take memory only as described below. test/threads.stet checks that whole r
 shrinks, reads, writes and failing tasks, come out the same on real threads with different counts and
 timings, and that `run` fails as the lowest task did. test/large.stet runs arenas of up to 1 TiB, with
 and without their bytes, and up to 16,384 tasks. test/release.sh adds the package to a new project,
-and releases the example above and two other programs there.
+releases the example above and two other programs there, and checks that its results can be printed.
 
 ## Speed
 

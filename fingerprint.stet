@@ -19,6 +19,14 @@ Fingerprint is Shown {
 // only one of the logs has that meeting, or if only the arenas' sizes differed.
 pub data Difference { meeting: Size, tasks: List<Int> }
 
+Difference is Shown {
+  fn text(self) -> Text {
+    meeting = "runs differ at meeting {@meeting}"
+    if @tasks.is_empty() { return meeting }
+    "{meeting}: tasks {@tasks.sorted().map(id => "{id}").join(" ")}"
+  }
+}
+
 // Compares two runs' fingerprints, each listed in order.
 pub fn first_difference(first: [Fingerprint], second: [Fingerprint]) -> Difference? {
   claim (result is none) == (first == second)
