@@ -41,9 +41,9 @@ release() {
 sed -n '/^```stet$/,/^```$/{/^```/!p;}' "$package/README.md" | release
 test "$(head -n 1 ../printed)" = "[0, 524288]"
 
-release < "$package/test/users/one_block.stet"
+release < "$package/tests/users/one_block.stet"
 test "$(cat ../printed)" = 524288
 
-release < "$package/test/users/every_call.stet"
+release < "$package/tests/users/every_call.stet"
 test "$(head -n 1 ../printed)" = "65536 1 7 x"
 test "$(tail -n 1 ../printed)" = "runs differ at meeting 1: tasks 0 1"
