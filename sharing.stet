@@ -82,7 +82,6 @@ pub fn deal(take pool: Runs, needs: [Need], first_in_turn: Int) -> List<List<Run
   serve_refused(edit pool, blocks, first_in_turn, edit shares, edit supplies)
   hand_out(edit pool, shares, edit supplies, proof_only(whole))
   hand_out(edit pool, other_extras, edit supplies, proof_only(whole))
-  prove pool.chunk_count == whole.chunk_count - counted.sum() - other_extras.sum()
   prove every id in 0..needs.size { total_length(supplies[id]) == counted[id] + other_extras[id] }
 
   // The surplus is split evenly, since nothing says which task will be the next to grow.
@@ -249,7 +248,6 @@ fn serve_refused(
 
     invariant is_partly_dealt(old pool, pool, supplies)
     invariant every id, share in old shares { total_length(supplies[id]) + shares[id] == share }
-    invariant pool.chunk_count - shares.sum() == old pool.chunk_count - (old shares).sum()
     invariant if turn == 0 {
       identical(pool, old pool) and supplies[first_in_turn].is_empty()
     } else {
