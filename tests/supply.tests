@@ -222,7 +222,7 @@ test "two jobs of 10 chunks both get done in an empty arena of 24" {
   for id in [0, 1] { expect try_job(edit allocator.task(id), job) }
 }
 
-// NOTES.md has this as an open question.
+// README.md has this among its limits.
 test "two jobs that each fit, but not side by side, get half each and neither is done" {
   job: List<Size> = [16, 5 * chunk_size]
   var allocator = Allocator.new(10, 2)
