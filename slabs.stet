@@ -225,7 +225,8 @@ pub fn Slabs.close_emptied(edit self) -> Int? {
     point_neighbors_at(edit @by_chunk, edit @with_room, Position(position))
   }
 
-  // Without this step, the search is too long to end in every program that imports the package.
+  // Without these steps, the search is too long to end in every program that imports the package.
+  prove has_filled_gap(@by_chunk, @with_room, old @by_chunk, old @with_room, position)
   proof filling_gap_keeps_links(@by_chunk, @with_room, old @by_chunk, old @with_room, position)
   chunk
 }

@@ -60,6 +60,29 @@ spec fn has_same_slots(slabs: ByChunk, others: ByChunk) -> Bool {
 }
 
 // An unlisted slab was dropped, the last one moved into its gap, and each link to that followed it.
+spec fn has_filled_gap(
+  slabs: ByChunk,
+  heads: Heads,
+  old_slabs: ByChunk,
+  old_heads: Heads,
+  gap: Int,
+) -> Bool {
+  last = slabs.size
+  0 <= gap <= last == old_slabs.size - 1
+    and not old_slabs.value_at(gap).is_listed()
+    and (every class in 0..class_count { heads[class] == moved(old_heads[class], last, gap) })
+    and every position in 0..slabs.size {
+      slab = slabs.value_at(position)
+      was = old_slabs.value_at(moved(position, gap, last))
+      slab.class == was.class
+        and slab.live.count == was.live.count
+        and if slab.is_listed() {
+          slab.previous == moved(was.previous, last, gap)
+            and slab.next == moved(was.next, last, gap)
+        }
+    }
+}
+
 proof fn filling_gap_keeps_links(
   slabs: ByChunk,
   heads: Heads,
@@ -67,21 +90,8 @@ proof fn filling_gap_keeps_links(
   old_heads: Heads,
   gap: Int,
 ) {
-  spec last = slabs.size
-
   require are_linked(old_slabs, old_heads, nowhere, false)
-  require 0 <= gap <= last == old_slabs.size - 1 and not old_slabs.value_at(gap).is_listed()
-  require every class in 0..class_count { heads[class] == moved(old_heads[class], last, gap) }
-  require every position in 0..slabs.size {
-    slab = slabs.value_at(position)
-    was = old_slabs.value_at(moved(position, gap, last))
-    slab.class == was.class
-      and slab.live.count == was.live.count
-      and if slab.is_listed() {
-        slab.previous == moved(was.previous, last, gap) and slab.next == moved(was.next, last, gap)
-      }
-  }
-
+  require has_filled_gap(slabs, heads, old_slabs, old_heads, gap)
   claim are_linked(slabs, heads, nowhere, false)
 }
 
