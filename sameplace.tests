@@ -1,3 +1,6 @@
+import sim
+import tasks as std_tasks { StopReport }
+
 test "each task starts with an even part of the arena" {
   var allocator = Allocator.new(8, 3)
   for id, (start, count) in [(0, 3), (3, 3), (6, 2)] {
@@ -92,6 +95,44 @@ test "a meeting reports bad frees of other tasks' blocks, and applies the good o
   expect allocator.meet() fails BadFrees { frees, .. }
   expect blocks.map(block => allocator.task(0).size_at(block)) == [none, some(32), none]
   expect allocator.meet() succeeds
+}
+
+test "bad frees are listed by owner, then by the task that made them, and then by call" {
+  var allocator = Allocator.new(9, 3)
+  for (id, offset) in [(0, 196_608), (2, 32), (2, 16), (1, 48)] { allocator.task(id).free(offset) }
+
+  frees =
+    [(1, 48), (2, 32), (2, 16), (0, 196_608)].map(((task, offset)) => BadFree { task, offset })
+  expect allocator.meet() fails BadFrees { frees, .. }
+}
+
+test "a held free frees the new block if the owner has freed the old one and reused its offset" {
+  var allocator = Allocator.new(16, 2)
+  expect allocator.task(0).allocate(100) == 0
+  _ = allocator.meet()
+
+  for id in [1, 0] { allocator.task(id).free(0) }
+  expect allocator.task(0).allocate(100) == 0
+  expect allocator.meet() succeeds
+  for id in 0..2 { expect allocator.task(id).used_chunks() == 0 }
+}
+
+test "asking for a task that doesn't exist panics" {
+  id = each(2, -1)
+  sim.allow_panics(1)
+  expect std_tasks.isolated(() => Allocator.new(4, 2).task(id).id) fails StopReport {
+    reason: :panic,
+    ..,
+  }
+}
+
+test "running with too few states or too many panics" {
+  count = each(1, 3)
+  sim.allow_panics(1)
+  expect std_tasks.isolated(() => {
+    var allocator = Allocator.new(4, 2), states = List.filled(count, 0)
+    allocator.run(edit states, (edit task, edit state) => { state = task.id })
+  }) fails StopReport { reason: :panic, .. }
 }
 
 test "no task owns an offset outside the arena" {

@@ -88,6 +88,10 @@ test "a fingerprint is the same in every process, and can be compared with an ol
     == "meeting 2: layout 340fd40d03d3439e, calls ff1dd51265347c0c 216d5e5676dd360b a0269336b6648d94"
 }
 
+test "a refusal's fingerprint is the same in every process" {
+  expect run_with(:refusal)[2].calls[1].hex(16) == "215a91bd32a1e8b3"
+}
+
 test "a fingerprint prints as one line" {
   fingerprint = Fingerprint { meeting: 3, layout: 255, calls: [1, 0] }
   expect "{fingerprint}"
@@ -112,6 +116,17 @@ test "a difference prints its meeting, and any tasks" {
   expect printed_difference(idle, log_with_busy([3, 0])) == "runs differ at meeting 2: tasks 0 3"
   expect printed_difference(idle, log_with_busy([3])) == "runs differ at meeting 2: tasks 3"
   expect printed_difference(idle, idle[..2]) == "runs differ at meeting 2"
+}
+
+fn idle_log(chunk_count: Int, task_count: Int) -> List<Fingerprint> {
+  var allocator = Allocator.new(chunk_count, task_count)
+  [allocator.meet()]
+}
+
+test "idle runs of different sizes differ at once, and name the tasks that only one has" {
+  expect printed_difference(idle_log(16, 2), idle_log(17, 2)) == "runs differ at meeting 0"
+  expect printed_difference(idle_log(16, 2), idle_log(16, 4))
+    == "runs differ at meeting 0: tasks 2 3"
 }
 
 // All that a fingerprint stands for, written out.

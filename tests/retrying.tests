@@ -202,3 +202,40 @@ test "beside a busy task, a job gets all the other chunks in one run" {
 
   expect is_done
 }
+
+test "a block that's tried in every fourth round is refused once, and in every fifth, always" {
+  (period, refusals) = each((4, 1), (5, 20))
+  var allocator = Allocator.new(16, 2)
+  for attempt in 0..20 {
+    expect try_job(edit allocator.task(1), blocks_of([10])) == (attempt >= refusals)
+    for _ in 0..period { _ = allocator.meet() }
+  }
+}
+
+fn spares_after_meeting(edit allocator: Allocator) -> List<Int> {
+  _ = allocator.meet()
+  List.filled_by(allocator.task_count(), id => allocator.task(id).spare_chunks())
+}
+
+test "a task that another has left with no chunks gets one after a refusal" {
+  var allocator = Allocator.new(16, 2)
+  for spares in [[13, 3], [16, 0], [16, 0], [16, 0]] {
+    expect not try_job(edit allocator.task(0), blocks_of([9, 9]))
+    expect spares_after_meeting(edit allocator) == spares
+  }
+
+  expect not try_job(edit allocator.task(1), blocks_of([1]))
+  expect spares_after_meeting(edit allocator) == [15, 1]
+  expect try_job(edit allocator.task(1), blocks_of([1]))
+}
+
+test "a demand and an extra both end after four rounds with no call" {
+  var allocator = Allocator.new(100, 10)
+  for round, spare in [20, 42, 42, 42, 42, 10, 10] {
+    if round < 2 {
+      expect not try_job(edit allocator.task(9), blocks_of([12, 12]))
+    }
+
+    expect spares_after_meeting(edit allocator)[9] == spare
+  }
+}

@@ -172,6 +172,17 @@ test "a meeting shares out the chunks that a block gave up" {
   expect allocator.task(1).allocate(786_432) == 65_536
 }
 
+test "a block that has shrunk to one chunk is freed as a large one, so its chunk isn't used first" {
+  (length, next) = each((2, 0), (1, 131_072))
+  var allocator = Allocator.new(8, 1)
+  edit task = allocator.task(0)
+  expect task.allocate(2 * chunk_size) == 0 and task.allocate(length * chunk_size) == 131_072
+  if length > 1 { expect task.shrink(131_072, 1) == chunk_size }
+
+  for block in [0, 131_072] { task.free(block) }
+  expect task.allocate(16) == next
+}
+
 fn run_shrinking(size: Size) -> List<Fingerprint> {
   var allocator = with_block()
   List.filled_by(4, meeting => {
