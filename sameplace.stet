@@ -423,8 +423,8 @@ fn Allocator.end_rounds(edit self) -> (Runs, List<Need>) {
     task.end_round(edit pool)
   }
 
-  var needs = List<Need>()
-  for edit task in @tasks { needs.push(task.take_need(pool)) }
+  for edit task in @tasks { task.record_demand(pool) }
+  needs = @tasks.map(task => task.need(pool))
   (pool, needs)
 }
 

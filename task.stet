@@ -352,7 +352,6 @@ internal fn Task.end_round(edit self, edit pool: Runs) {
   // With no task holding the table, the meeting can change it without making a copy.
   @owners = no_owners()
 
-  @demand.end_round()
   prove every chunk: Int {
     if @is_valid() { @holds(chunk) == @has_live_block_in(chunk) }
   } by {
@@ -360,7 +359,10 @@ internal fn Task.end_round(edit self, edit pool: Runs) {
   }
 }
 
-internal fn Task.take_need(edit self, pool: Runs) -> Need { @demand.take_need(pool) }
+// Which of its refused requests would fit is only known once every task has ended its round.
+internal fn Task.record_demand(edit self, pool: Runs) { @demand.record_round(pool) }
+
+internal fn Task.need(self, pool: Runs) -> Need { @demand.need(pool) }
 
 internal fn Task.begin_round(edit self, supply: [Run], take owners: Owners) {
   claim @has_begun(old self, supply, owners)
