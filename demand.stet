@@ -101,7 +101,10 @@ fn Demand.was_refused_lately(self) -> Bool { @recent.any(round => round.refused_
 
 // How far the task's use rose, plus the chunks that its refused requests would have filled.
 fn Round.demand(self) -> Size {
-  var chunks = @peak - @used_at_start + @refused_large_chunks
+  growth = @peak - @used_at_start
+  if @refused_lengths.is_empty() { return growth }
+
+  var chunks = growth + @refused_large_chunks
   for class, count in @small_refusals {
     if count > 0 { chunks += count.ceil_div(sizes.slot_count(class)) }
   }
@@ -116,7 +119,12 @@ fn longest_fitting(lengths: Set<Size>, pool: Runs) -> Size {
 
   if lengths.is_empty() { return 0 }
   room = pool.longest()
-  lengths.keys().filter(length => length <= room).max() else 0
+  var longest = 0
+  for length in lengths {
+    if length <= room { longest = max(longest, length) }
+  }
+
+  longest
 }
 
 spec fn is_longest_fitting(longest: Int, lengths: Set<Size>, pool: Runs) -> Bool {
