@@ -103,8 +103,10 @@ internal fn Task.post_held_writes(edit self, edit inboxes: [List<HeldWrite>]) {
   }
 
   edit view = @view else panic("every task has a view if one does")
-  for write in take view.take_held_writes() {
-    inboxes[@owners.value[write.offset >> chunk_bits]].push(write)
+  writes = view.take_held_writes()
+  for write in take writes {
+    owner = @owner_of(write.offset) else panic("a held write is inside the arena")
+    inboxes[owner].push(write)
   }
 }
 
@@ -150,15 +152,12 @@ fn Task.apply_held_write(edit self, write: HeldWrite) -> DroppedWrite? {
   }
 
   proof block_touches_only_held_chunks(self, write.offset)
+  size_now = @size_at(write.offset)
   edit view = @view else panic("every task has a view if one does")
   report = DroppedWrite { task: write.task, offset: write.offset }
-  var size = view.size_at(write.offset) else return report
+  if view.has_freed(write.offset) { return report }
 
-  // Only a large block can have shrunk since the last meeting.
-  if size > chunk_size {
-    size = @large.size_at(write.offset) else panic("an unfreed block is live")
-  }
-
+  size = size_now else panic("an unfreed block is live")
   room = size - write.position
   if room > 0 {
     view.write(write.offset + write.position, write.bytes.first_items(room))
@@ -206,10 +205,6 @@ fn Task.blocks_in(self, chunk: Int) -> Blocks? {
 
   if @slabs.blocks_in(chunk) is some(slab) { return :slab(Frozen.of(slab)) }
   :large(try @large.size_at(chunk * chunk_size))
-}
-
-fn Task.owns(self, offset: Int) -> Bool {
-  @owners.value.get(offset >> chunk_bits) is some(owner) and owner == @id
 }
 
 fn Task.check_access(self, offset: Int, position: Int, length: Int) fails BadAccess {

@@ -197,10 +197,10 @@ pub fn Task.free(edit self, offset: Int) fails BadFree uses nothing {
   }
 
   @recorder.note_free_call(offset)
-  if not 0 <= offset < @arena_size() { fail BadFree { task: @id, offset } }
+  owner = @owner_of(offset) else fail BadFree { task: @id, offset }
   if edit @view is some(view) { view.note_free_call(offset) }
 
-  if @owners.value[offset >> chunk_bits] != @id {
+  if owner != @id {
     @held.push(offset)
   } else if not @release(offset) {
     fail BadFree { task: @id, offset }
@@ -265,7 +265,7 @@ pub fn Task.shrink(edit self, offset: Int, size: Size) -> Int fails BadShrink us
 
   @spare.add(@large.shrink(offset, length))
   @recorder.note_shrunk(offset, usable, kept)
-  if edit @view is some(view) { view.note_shrunk(offset) }
+  if edit @view is some(view) { view.note_changed(offset) }
   kept
 }
 
@@ -303,7 +303,8 @@ internal fn Task.post_held_frees(edit self, edit inboxes: [List<HeldFree>]) {
       }
     }
 
-    inboxes[@owners.value[offset >> chunk_bits]].push(HeldFree { task: @id, offset })
+    owner = @owner_of(offset) else panic("a held free is inside the arena")
+    inboxes[owner].push(HeldFree { task: @id, offset })
   }
 
   @held.shrink_to_fit()  // It keeps room for another round like this one, and no more.
@@ -396,6 +397,13 @@ fn no_owners() -> Owners { Frozen.of([]) }
 
 fn Task.arena_size(self) -> Int { @owners.value.size << chunk_bits }
 
+// The id of the task whose chunk has this offset, or none if it's outside the arena.
+inline fn Task.owner_of(self, offset: Int) -> Int? {
+  Int(try @owners.value.get(offset >> chunk_bits))
+}
+
+fn Task.owns(self, offset: Int) -> Bool { @owner_of(offset) == @id }
+
 fn Task.allocate_in_new_slab(edit self, class: Class, size: Size) -> Int fails Refusal {
   claim @held == old @held
   claim if succeeds and (old self).is_valid() {
@@ -479,7 +487,7 @@ inline fn Task.release(edit self, offset: Size) -> Bool {
 
   size = @slabs.free(offset) else @release_large(offset) else return false
   @recorder.note_released(offset, size)
-  if edit @view is some(view) { view.note_released(offset) }
+  if edit @view is some(view) { view.note_changed(offset) }
   true
 }
 

@@ -92,8 +92,11 @@ pub fn View.new(take snapshot: Frozen<Snapshot>) -> View { View { snapshot } }
 pub fn View.size_at(self, offset: Int) -> Int? {
   claim result == @block_at(offset)
 
-  if @freed.has(offset) { none } else { @snapshot.size_at(offset) }
+  if @has_freed(offset) { none } else { @snapshot.size_at(offset) }
 }
+
+// Whether the last meeting left a block at `offset` that this task has since freed.
+pub fn View.has_freed(self, offset: Int) -> Bool { @freed.has(offset) }
 
 pub fn View.read(self, start: Size, length: Size) -> List<u8> {
   @draft.read(@snapshot.pages, start, length)
@@ -114,15 +117,14 @@ pub fn View.take_held_writes(edit self) -> List<HeldWrite> { replace(edit @held_
 // A block is cleared when it's made and not when it's freed, so a free never copies a page.
 pub fn View.note_allocated(edit self, offset: Size, size: Size) {
   @draft.clear(@snapshot.pages, offset, size)
-  _ = @changed_chunks.add(offset / chunk_size)
+  @note_changed(offset)
 }
 
 pub fn View.note_free_call(edit self, offset: Int) {
   if @snapshot.size_at(offset) is not none { _ = @freed.add(offset) }
 }
 
-pub fn View.note_released(edit self, offset: Size) { _ = @changed_chunks.add(offset / chunk_size) }
-
-pub fn View.note_shrunk(edit self, offset: Size) { _ = @changed_chunks.add(offset / chunk_size) }
+// Notes that the task has made, shrunk or freed the block at this offset.
+pub fn View.note_changed(edit self, offset: Size) { _ = @changed_chunks.add(offset / chunk_size) }
 
 pub fn View.into_draft(take self) -> Draft { take @draft }
