@@ -1,7 +1,20 @@
 // The hashes behind a fingerprint. They're fixed, so they can be compared between processes and
-// machines, and they're made to catch accidents, not forgeries.
+// machines, and they're made to catch accidents, not forgeries. Users compare new runs with old
+// logs, so no mark, constant or step of a hash here may ever change.
 
 import ./runs { Run }
+
+// A call is hashed with the mark of its kind, so that two kinds with the same numbers differ. An
+// allocation has its block's offset in that place, which is why the marks are negative. A new kind
+// of call takes the next one.
+const refusal_mark = -1
+const read_mark = -2
+const write_mark = -3
+const shrink_mark = -4
+
+// Frees are too common to spend a hash on, so a free's mark is that its offset's bits are flipped.
+// The other kinds' words are scrambled, and only match it by chance.
+inline fn marked_as_free(offset: Int) -> u64 { ~u64.wrap(offset) }
 
 // One task's hashes. They're updated by each call, so that a meeting needn't visit every block.
 pub type Recorder {
@@ -18,18 +31,18 @@ pub inline fn Recorder.note_allocated(edit self, offset: Int, block_size: Int, r
 }
 
 pub inline fn Recorder.note_refused(edit self, requested: Int) {
-  @note_call(hash_pair(-1, requested))
+  @note_call(hash_pair(refusal_mark, requested))
 }
 
-pub inline fn Recorder.note_free_call(edit self, offset: Int) { @note_call(~u64.wrap(offset)) }
+pub inline fn Recorder.note_free_call(edit self, offset: Int) { @note_call(marked_as_free(offset)) }
 
 pub fn Recorder.note_read(edit self, offset: Int, position: Int, length: Int) {
-  @note_call(hash_pair(-2, offset))
+  @note_call(hash_pair(read_mark, offset))
   @note_call(hash_pair(position, length))
 }
 
 pub fn Recorder.note_write(edit self, offset: Int, position: Int, bytes: [u8]) {
-  @note_call(hash_pair(-3, offset))
+  @note_call(hash_pair(write_mark, offset))
   @note_call(hash_pair(position, bytes.size))
 
   // Unscrambled, a changed bit in one word could cancel one in the next.
@@ -37,7 +50,7 @@ pub fn Recorder.note_write(edit self, offset: Int, position: Int, bytes: [u8]) {
 }
 
 pub fn Recorder.note_shrink_call(edit self, offset: Int, requested: Int) {
-  @note_call(hash_pair(-4, offset))
+  @note_call(hash_pair(shrink_mark, offset))
   @note_call(scramble(u64.wrap(requested)))
 }
 
