@@ -2,43 +2,6 @@
 
 part of task
 
-// Why a read or a write was refused.
-pub type AccessRefusal =
-  | no_block       // No block that this task can see starts at the offset.
-  | outside_block  // It starts before the block, or ends past its usable size.
-  | no_bytes       // The allocator wasn't made with `holds_bytes`.
-
-// A read or a write was refused, and no byte of it was written.
-pub data BadAccess { task: Int, offset: Int, reason: AccessRefusal }
-
-BadAccess is Shown {
-  fn text(self) -> Text {
-    why = match @reason {
-      :no_block => "where no block that it can see starts"
-      :outside_block => "but went outside the block"
-      :no_bytes => "but the allocator holds no bytes"
-    }
-
-    "task {@task} accessed offset {@offset}, {why}"
-  }
-}
-
-// A task wrote to another's block, which its owner freed in the same round. Or the owner shrank it
-// to `shrunk_to` bytes, and only the part of the write from there on was dropped.
-pub data DroppedWrite { task: Int, offset: Int, shrunk_to: Int? = none }
-
-DroppedWrite is Shown {
-  fn text(self) -> Text {
-    why = if @shrunk_to is some(size) {
-      "past the {size} bytes that its owner shrank it to"
-    } else {
-      "which its owner freed"
-    }
-
-    "task {@task} wrote to the block at offset {@offset}, {why}"
-  }
-}
-
 // Returns `length` bytes from `position` in the block that starts at `offset`. Another task's
 // block is as the last meeting left it.
 pub fn Task.read(edit self, offset: Int, position: Int, length: Int) -> List<u8> fails BadAccess

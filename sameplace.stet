@@ -7,6 +7,7 @@ part fingerprint, proofs/sameplace
 
 import parallel
 
+import ./failures
 import ./runs { Run, Runs, covers }
 import ./sharing { Need }
 import ./sizes
@@ -17,13 +18,13 @@ import ./view { Changes, HeldWrite, Snapshot }
 pub const chunk_size = sizes.chunk_size
 
 pub type Task = tasks.Task
-pub type Refusal = tasks.Refusal
-pub type BadFree = tasks.BadFree
-pub type BadShrink = tasks.BadShrink
-pub type ShrinkRefusal = tasks.ShrinkRefusal
-pub type BadAccess = tasks.BadAccess
-pub type AccessRefusal = tasks.AccessRefusal
-pub type DroppedWrite = tasks.DroppedWrite
+pub type Refusal = failures.Refusal
+pub type BadFree = failures.BadFree
+pub type BadShrink = failures.BadShrink
+pub type ShrinkRefusal = failures.ShrinkRefusal
+pub type BadAccess = failures.BadAccess
+pub type AccessRefusal = failures.AccessRefusal
+pub type DroppedWrite = failures.DroppedWrite
 
 // Chunks and tasks are numbered in 32 bits.
 pub type Count = Int where 1 <= it <= 0xffff_ffff

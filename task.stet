@@ -4,6 +4,7 @@
 part access, proofs/task, proofs/access
 
 import ./demand { Demand }
+import ./failures { BadAccess, BadFree, BadShrink, DroppedWrite, Refusal }
 import ./large { LargeBlocks }
 import ./recorder { Recorder }
 import ./runs { Run, Runs, covers, total_length }
@@ -71,48 +72,6 @@ internal spec fn Task.has_one_more_than(self, fewer: Task, offset: Int) -> Bool 
   fewer.block_at(offset) is none
     and @block_at(offset) is not none
     and every other: Int { other == offset or @block_at(other) == fewer.block_at(other) }
-}
-
-// Why a request was refused.
-pub type Refusal =
-  | out_of_chunks  // This task's supply has no room for it. After a meeting, it may.
-  | too_large      // It's larger than the whole arena.
-
-Refusal is Shown {
-  fn text(self) -> Text {
-    match self {
-      :out_of_chunks => "the task has no room for the block until it gets more chunks at a meeting"
-      :too_large => "the block is larger than the whole arena"
-    }
-  }
-}
-
-// A task freed an offset at which no live block starts, as in a double free.
-pub data BadFree { task: Int, offset: Int }
-
-BadFree is Shown {
-  fn text(self) -> Text {
-    "task {@task} freed offset {@offset}, where no live block starts"
-  }
-}
-
-// Why a block wasn't shrunk.
-pub type ShrinkRefusal =
-  | no_block           // None of this task's own live blocks starts at the offset.
-  | larger_than_block  // The size is more than the block's usable size.
-
-// A shrink was refused, and no block was changed.
-pub data BadShrink { task: Int, offset: Int, reason: ShrinkRefusal }
-
-BadShrink is Shown {
-  fn text(self) -> Text {
-    why = match @reason {
-      :no_block => "where none of its own live blocks starts"
-      :larger_than_block => "but asked for more than the block's size"
-    }
-
-    "task {@task} tried to shrink offset {@offset}, {why}"
-  }
 }
 
 // A free that waits for a meeting, and the task that made it.
