@@ -1,7 +1,7 @@
 // One task's part of the arena. Its calls touch nothing but its own fields, which is why they need
 // no lock, and why nothing that another task does can change their answers.
 
-part access, proofs/task, proofs/access
+part access, stages, proofs/task, proofs/access
 
 import ./demand { Demand }
 import ./failures { BadAccess, BadFree, BadShrink, DroppedWrite, Refusal }
@@ -73,9 +73,6 @@ internal spec fn Task.has_one_more_than(self, fewer: Task, offset: Int) -> Bool 
     and @block_at(offset) is not none
     and every other: Int { other == offset or @block_at(other) == fewer.block_at(other) }
 }
-
-// A free that waits for a meeting, and the task that made it.
-pub data HeldFree { task: Int, offset: Size }
 
 internal fn Task.new(id: Int) -> Task {
   claim result.id == id and result.is_valid() and result.held.is_empty()
@@ -240,117 +237,6 @@ pub fn Task.used_chunks(self) -> Int { @slabs.used_chunks() + @large.chunk_count
 
 // The number of this task's chunks that hold none.
 pub fn Task.spare_chunks(self) -> Int { @spare.chunk_count + @slabs.emptied_chunks() }
-
-// Moves each held free to the inbox of the task that owns its chunk.
-internal fn Task.post_held_frees(edit self, edit inboxes: [List<HeldFree>]) {
-  claim @has_posted(old self) and inboxes.size == old inboxes.size
-  claim every id in 0..inboxes.size {
-    every offset: Int {
-      is_in(inboxes[id], offset)
-        == (is_in((old inboxes)[id], offset)
-          or ((old self).has_held(offset) and @sees_owner(offset / chunk_size, id)))
-    }
-  }
-
-  for at, offset in @held {
-    invariant every id in 0..inboxes.size {
-      every other: Int {
-        is_in(inboxes[id], other)
-          == (is_in((old inboxes)[id], other)
-            or (@held[..at].any(earlier => earlier == other)
-              and @sees_owner(other / chunk_size, id)))
-      }
-    }
-
-    owner = @owner_of(offset) else panic("a held free is inside the arena")
-    inboxes[owner].push(HeldFree { task: @id, offset })
-  }
-
-  @held.shrink_to_fit()  // It keeps room for another round like this one, and no more.
-  @held.clear()
-}
-
-// Frees the blocks that other tasks have freed, and returns the frees that matched no live block.
-internal fn Task.apply_held_frees(edit self, inbox: [HeldFree]) -> List<BadFree> {
-  claim @has_applied(old self, inbox)
-
-  var bad = List<BadFree>()
-  for at, free in inbox {
-    invariant @has_noted_frees(old self)
-    invariant if (old self).is_valid() {
-      @is_valid() and @has_same_chunks_as(old self) and every offset: Int {
-        @block_at(offset)
-          == if is_in(inbox[..at], offset) { none } else { (old self).block_at(offset) }
-      }
-    }
-
-    if not @release(free.offset) { bad.push(BadFree { task: free.task, offset: free.offset }) }
-  }
-
-  bad
-}
-
-// Moves every chunk that holds no live block to the pool.
-internal fn Task.end_round(edit self, edit pool: Runs) {
-  claim @has_ended(old self)
-  claim if (old self).is_valid() {
-    every chunk: Int {
-      pool.has(chunk) == ((old pool).has(chunk) or ((old self).holds(chunk) and not @holds(chunk)))
-    }
-  }
-
-  @close_emptied_slabs()
-  spare = replace(edit @spare, Runs.new()).list()
-  for at, run in spare {
-    invariant every chunk: Int {
-      pool.has(chunk) == ((old pool).has(chunk) or covers(spare[..at], chunk))
-    }
-
-    pool.add(run)
-  }
-
-  // With no task holding the table, the meeting can change it without making a copy.
-  @owners = no_owners()
-
-  prove every chunk: Int {
-    if @is_valid() { @holds(chunk) == @has_live_block_in(chunk) }
-  } by {
-    used_chunks_have_blocks(self, chunk)
-  }
-}
-
-// Which of its refused requests would fit is only known once every task has ended its round.
-internal fn Task.record_demand(edit self, pool: Runs) { @demand.record_round(pool) }
-
-internal fn Task.need(self, pool: Runs) -> Need { @demand.need(pool) }
-
-internal fn Task.begin_round(edit self, supply: [Run], take owners: Owners) {
-  claim @has_begun(old self, supply, owners)
-
-  for at, run in supply {
-    invariant every chunk: Int {
-      @spare.has(chunk) == ((old @spare).has(chunk) or covers(supply[..at], chunk))
-    }
-
-    invariant @spare.chunk_count == old @spare.chunk_count + total_length(supply[..at])
-
-    @spare.add(run)
-  }
-
-  @owners = owners
-  @demand.begin_round(@used_chunks())
-
-  // However much it wants, it can only grow into the chunks that it has.
-  growth = min(@demand.expected(), @spare.chunk_count)
-  @slabs.trim(growth)
-  @large.trim(growth)
-}
-
-internal fn Task.take_calls_hash(edit self) -> u64 { @recorder.take_calls() }
-
-internal fn Task.hash_layout(self, earlier_tasks: u64) -> u64 {
-  @recorder.hash_layout(earlier_tasks, @spare.list())
-}
 
 fn no_owners() -> Owners { Frozen.of([]) }
 
