@@ -1,7 +1,11 @@
 // One task's part of the arena. Its calls touch nothing but its own fields, which is why they need
 // no lock, and why nothing that another task does can change their answers.
+//
+// This file has the calls that make, shrink and free blocks, access.stet has those that read and
+// write them, and stages.stet has what a meeting does. The spec functions and lemmas that their
+// claims use are all in proofs/, by the same three subjects.
 
-part access, stages, proofs/task, proofs/access
+part access, stages, proofs/task, proofs/access, proofs/stages
 
 import ./demand { Demand }
 import ./failures { BadAccess, BadFree, BadShrink, DroppedWrite, Refusal }
@@ -38,41 +42,6 @@ pub unique type Task {
   claim every method except [end_round, begin_round] {
     if (old self).is_valid() { @is_valid() and @has_same_chunks_as(old self) }
   }
-
-// No chunk has two uses. This can't be a claim on the type, because a caller who swapped tasks
-// between two allocators would break it at their next meetings.
-internal spec fn Task.is_valid(self) -> Bool {
-  @large.are_apart() and every chunk: Int {
-    Int(@slabs.has_slab(chunk)) + Int(@large.has(chunk)) + Int(@spare.has(chunk)) <= 1
-  }
-}
-
-// The size of this task's live block that starts at `offset`, if there is one.
-internal spec fn Task.block_at(self, offset: Int) -> Int? {
-  @slabs.block_at(offset) else @large.block_at(offset)
-}
-
-// Whether this is one of the task's chunks, in use or spare.
-internal spec fn Task.holds(self, chunk: Int) -> Bool {
-  @slabs.has_slab(chunk) or @large.has(chunk) or @spare.has(chunk)
-}
-
-internal spec fn Task.has_same_chunks_as(self, other: Task) -> Bool {
-  @id == other.id
-    and identical(@owners, other.owners)
-    and every chunk: Int { @holds(chunk) == other.holds(chunk) }
-}
-
-internal spec fn Task.has_same_blocks_as(self, other: Task) -> Bool {
-  every offset: Int { @block_at(offset) == other.block_at(offset) }
-}
-
-// This has a block at `offset` that `fewer` lacks, and all of the same others.
-internal spec fn Task.has_one_more_than(self, fewer: Task, offset: Int) -> Bool {
-  fewer.block_at(offset) is none
-    and @block_at(offset) is not none
-    and every other: Int { other == offset or @block_at(other) == fewer.block_at(other) }
-}
 
 internal fn Task.new(id: Int) -> Task {
   claim result.id == id and result.is_valid() and result.held.is_empty()
@@ -350,40 +319,4 @@ fn Task.close_emptied_slabs(edit self) {
   }
 
   while @slabs.close_emptied() is some(chunk) { @spare.add(Run { start: chunk, end: chunk + 1 }) }
-}
-
-spec fn Task.lacks_run_for(self, size: Int) -> Bool {
-  @slabs.emptied_chunks() == 0 and not @spare.has_run_of(size.ceil_div(chunk_size))
-}
-
-spec fn Task.has_run_for(self, size: Int) -> Bool { @spare.has_run_of(size.ceil_div(chunk_size)) }
-
-spec fn Task.has_same_layout_as(self, other: Task) -> Bool {
-  identical(@slabs, other.slabs)
-    and identical(@large, other.large)
-    and identical(@spare, other.spare)
-}
-
-internal spec fn Task.has_live_block_in(self, chunk: Int) -> Bool {
-  any offset: Int {
-    @block_at(offset) is some(size)
-      and offset < (chunk + 1) * chunk_size
-      and chunk * chunk_size < offset + size
-  }
-}
-
-internal spec fn Task.is_spare(self, chunk: Int) -> Bool { @spare.has(chunk) }
-
-internal spec fn Task.has_held(self, offset: Int) -> Bool { @held.any(held => held == offset) }
-
-internal spec fn Task.has_table(self, owners: Owners) -> Bool { identical(@owners, owners) }
-
-spec fn Task.sees_owner(self, chunk: Int, id: Int) -> Bool { is_owner(@owners.value, chunk, id) }
-
-internal spec fn is_owner(owners: [u32], chunk: Int, id: Int) -> Bool {
-  0 <= chunk < owners.size and owners[chunk] == id
-}
-
-internal spec fn is_in(inbox: [HeldFree], offset: Int) -> Bool {
-  any free in inbox { free.offset == offset }
 }
