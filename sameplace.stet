@@ -11,7 +11,7 @@ import ./failures
 import ./runs { Run, Runs, covers }
 import ./sharing { Need }
 import ./sizes
-import ./task as tasks { HeldFree, Owners, is_in, is_owner }
+import ./task as tasks { HeldFree, Owners, has_free_of, is_owner }
 import ./view { Changes, HeldWrite, Snapshot }
 
 // The arena is divided into chunks of this many bytes, and each chunk belongs to one task.
@@ -84,7 +84,7 @@ pub spec fn Allocator.chunk_count(self) -> Int { @owners.value.size }
 
 // Whether a task has freed this offset of another's since the last meeting.
 pub spec fn Allocator.is_held(self, offset: Int) -> Bool {
-  any task in @tasks { task.has_held(offset) }
+  any task in @tasks { task.has_held_free(offset) }
 }
 
 // The size of the task's live block that starts at `offset`, if it has one.
@@ -300,12 +300,12 @@ fn Allocator.post_held_frees(edit self) -> List<List<HeldFree>> {
   claim @has_same_blocks_as(old self)
     and identical(@owners, old @owners)
     and result.size == @tasks.size
-  claim every id, task in @tasks { task.has_posted((old @tasks)[id]) }
+  claim every id, task in @tasks { task.has_posted_frees((old @tasks)[id]) }
   claim every offset: Int { not @is_held(offset) }
   claim if (old self).is_valid() {
     @is_valid() and every id, inbox in result {
       every offset: Int {
-        is_in(inbox, offset)
+        has_free_of(inbox, offset)
           == ((old self).is_held(offset) and is_owner(@owners.value, offset / chunk_size, id))
       }
     }
@@ -316,8 +316,8 @@ fn Allocator.post_held_frees(edit self) -> List<List<HeldFree>> {
     invariant if (old self).is_valid() {
       every id, inbox in inboxes {
         every offset: Int {
-          is_in(inbox, offset)
-            == ((any done in 0..at { (old @tasks)[done].has_held(offset) })
+          has_free_of(inbox, offset)
+            == ((any done in 0..at { (old @tasks)[done].has_held_free(offset) })
               and is_owner(@owners.value, offset / chunk_size, id))
         }
       }
@@ -332,7 +332,7 @@ fn Allocator.post_held_frees(edit self) -> List<List<HeldFree>> {
 // Shares out the spare chunks, and shows every task the blocks and bytes as they are now.
 fn Allocator.begin_next_round(edit self) {
   claim @has_same_blocks_as(old self)
-    and @has_same_held_as(old self)
+    and @has_same_held_frees_as(old self)
     and @chunk_count() == (old self).chunk_count()
   claim if (old self).is_valid() { @is_valid() and @has_no_idle_chunk() }
   claim if (old self).has_noted_changes() { @has_true_views() and @shows_all_of(old self) }
@@ -406,7 +406,7 @@ fn Allocator.begin_views(edit self, take snapshot: Snapshot) {
 // Takes every chunk that holds no live block, and returns those and what each task needs.
 fn Allocator.end_rounds(edit self) -> (Runs, List<Need>) {
   claim @has_same_blocks_as(old self)
-    and @has_same_held_as(old self)
+    and @has_same_held_frees_as(old self)
     and identical(@owners, old @owners)
     and result.1.size == @tasks.size
   claim if (old self).is_valid() { @is_ready_for(result.0) and @has_no_idle_chunk() }
@@ -432,7 +432,7 @@ fn Allocator.end_rounds(edit self) -> (Runs, List<Need>) {
 fn Allocator.distribute(edit self, take pool: Runs, needs: [Need]) {
   proved require needs.size == @tasks.size
   claim @has_same_blocks_as(old self)
-    and @has_same_held_as(old self)
+    and @has_same_held_frees_as(old self)
     and @chunk_count() == (old self).chunk_count()
   claim if (old self).is_ready_for(pool) { @is_valid() }
   claim if (old self).has_no_idle_chunk() { @has_no_idle_chunk() }
@@ -475,7 +475,7 @@ fn note_owners(edit owners: [u32], supplies: [List<Run>]) {
 
 fn Allocator.take_fingerprint(edit self) -> Fingerprint {
   claim @has_same_blocks_as(old self)
-    and @has_same_held_as(old self)
+    and @has_same_held_frees_as(old self)
     and identical(@owners, old @owners)
   claim if (old self).is_valid() { @is_valid() }
   claim if (old self).has_no_idle_chunk() { @has_no_idle_chunk() }

@@ -63,7 +63,7 @@ fn Task.apply_held_write(edit self, write: HeldWrite) -> DroppedWrite? {
     }
   }
 
-  proof block_touches_only_held_chunks(self, write.offset)
+  proof block_touches_only_task_chunks(self, write.offset)
   size_now = @size_at(write.offset)
   edit view = @view else panic("every task has a view if one does")
   report = DroppedWrite { task: write.task, offset: write.offset }
@@ -80,21 +80,21 @@ fn Task.apply_held_write(edit self, write: HeldWrite) -> DroppedWrite? {
 
 // Moves each held free to the inbox of the task that owns its chunk.
 internal fn Task.post_held_frees(edit self, edit inboxes: [List<HeldFree>]) {
-  claim @has_posted(old self) and inboxes.size == old inboxes.size
+  claim @has_posted_frees(old self) and inboxes.size == old inboxes.size
   claim every id in 0..inboxes.size {
     every offset: Int {
-      is_in(inboxes[id], offset)
-        == (is_in((old inboxes)[id], offset)
-          or ((old self).has_held(offset) and @sees_owner(offset / chunk_size, id)))
+      has_free_of(inboxes[id], offset)
+        == (has_free_of((old inboxes)[id], offset)
+          or ((old self).has_held_free(offset) and @sees_owner(offset / chunk_size, id)))
     }
   }
 
-  for at, offset in @held {
+  for at, offset in @held_frees {
     invariant every id in 0..inboxes.size {
       every other: Int {
-        is_in(inboxes[id], other)
-          == (is_in((old inboxes)[id], other)
-            or (@held[..at].any(earlier => earlier == other)
+        has_free_of(inboxes[id], other)
+          == (has_free_of((old inboxes)[id], other)
+            or (@held_frees[..at].any(earlier => earlier == other)
               and @sees_owner(other / chunk_size, id)))
       }
     }
@@ -103,13 +103,13 @@ internal fn Task.post_held_frees(edit self, edit inboxes: [List<HeldFree>]) {
     inboxes[owner].push(HeldFree { task: @id, offset })
   }
 
-  @held.shrink_to_fit()  // It keeps room for another round like this one, and no more.
-  @held.clear()
+  @held_frees.shrink_to_fit()  // It keeps room for another round like this one, and no more.
+  @held_frees.clear()
 }
 
 // Frees the blocks that other tasks have freed, and returns the frees that matched no live block.
 internal fn Task.apply_held_frees(edit self, inbox: [HeldFree]) -> List<BadFree> {
-  claim @has_applied(old self, inbox)
+  claim @has_applied_frees(old self, inbox)
 
   var bad = List<BadFree>()
   for at, free in inbox {
@@ -117,7 +117,7 @@ internal fn Task.apply_held_frees(edit self, inbox: [HeldFree]) -> List<BadFree>
     invariant if (old self).is_valid() {
       @is_valid() and @has_same_chunks_as(old self) and every offset: Int {
         @block_at(offset)
-          == if is_in(inbox[..at], offset) { none } else { (old self).block_at(offset) }
+          == if has_free_of(inbox[..at], offset) { none } else { (old self).block_at(offset) }
       }
     }
 

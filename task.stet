@@ -31,7 +31,7 @@ pub unique type Task {
   recorder: Recorder = Recorder.new(),
 
   // The offsets in other tasks' chunks that this one has freed since the last meeting, in order.
-  held: List<Size> = [],
+  held_frees: List<Size> = [],
 
   view: Box<View>? = none,  // It has one if the allocator holds the arena's bytes.
 
@@ -44,7 +44,7 @@ pub unique type Task {
   }
 
 internal fn Task.new(id: Int) -> Task {
-  claim result.id == id and result.is_valid() and result.held.is_empty()
+  claim result.id == id and result.is_valid() and result.held_frees.is_empty()
   claim every chunk: Int { not result.holds(chunk) }
   claim every offset: Int { result.block_at(offset) is none }
 
@@ -53,7 +53,7 @@ internal fn Task.new(id: Int) -> Task {
 
 // Returns the offset of a new block of at least `size` bytes.
 pub fn Task.allocate(edit self, size: Size) -> Int fails Refusal uses nothing {
-  claim @held == old @held
+  claim @held_frees == old @held_frees
   claim if succeeds and (old self).is_valid() {
     @has_one_more_than(old self, result) and @block_at(result) is some(usable) and usable >= size
   }
@@ -72,7 +72,7 @@ pub fn Task.allocate(edit self, size: Size) -> Int fails Refusal uses nothing {
   claim if fails :too_large { size > @arena_size() }
   claim if fails and size <= chunk_size { (old self).spare_chunks() == 0 }
   claim if fails :out_of_chunks and size > chunk_size {
-    size <= @arena_size() and @lacks_run_for(size)
+    size <= @arena_size() and @slabs.emptied_chunks() == 0 and not @has_run_for(size)
   }
 
   claim if fails :out_of_chunks and size > 0 { not (old self).has_run_for(size) }
@@ -90,14 +90,14 @@ pub fn Task.allocate(edit self, size: Size) -> Int fails Refusal uses nothing {
 pub fn Task.free(edit self, offset: Int) fails BadFree uses nothing {
   // Freeing another task's block always works, and only makes a note for the meeting.
   claim if 0 <= offset < @arena_size() and @owners.value[offset / chunk_size] != @id {
-    succeeds and @held == old @held + [offset] and @has_same_layout_as(old self)
+    succeeds and @held_frees == old @held_frees + [offset] and @has_same_layout_as(old self)
   }
 
   // Freeing its own block removes that one, and works just if there is one.
   claim if (old self).is_valid()
       and 0 <= offset < @arena_size()
       and @owners.value[offset / chunk_size] == @id {
-    @held == old @held
+    @held_frees == old @held_frees
       and if succeeds {
         (old self).has_one_more_than(self, offset)
       } else {
@@ -106,7 +106,10 @@ pub fn Task.free(edit self, offset: Int) fails BadFree uses nothing {
   }
 
   claim if not 0 <= offset < @arena_size() { fails }
-  claim if fails { @held == old @held and @has_same_blocks_as(old self) }
+  claim if fails {
+    @held_frees == old @held_frees and @has_same_blocks_as(old self)
+  }
+
   claim @has_same_bytes_as(old self)
   claim if (old self).has_true_view() { @has_true_view() and @has_same_snapshot_as(old self) }
 
@@ -126,7 +129,7 @@ pub fn Task.free(edit self, offset: Int) fails BadFree uses nothing {
   if edit @view is some(view) { view.note_free_call(offset) }
 
   if owner != @id {
-    @held.push(offset)
+    @held_frees.push(offset)
   } else if not @release(offset) {
     fail BadFree { task: @id, offset }
   }
@@ -175,7 +178,9 @@ pub fn Task.shrink(edit self, offset: Int, size: Size) -> Int fails BadShrink us
   claim if succeeds and result < earlier { @has_run_for(earlier - result) }
 
   // No byte changes, and it's still the block that held writes and frees are for.
-  claim @held == old @held and @has_same_bytes_as(old self) and @has_kept_same_as(old self)
+  claim @held_frees == old @held_frees
+    and @has_same_bytes_as(old self)
+    and @has_kept_same_as(old self)
   claim if (old self).has_true_view() { @has_true_view() and @has_same_snapshot_as(old self) }
 
   @recorder.note_shrink_call(offset, size)
@@ -219,7 +224,7 @@ inline fn Task.owner_of(self, offset: Int) -> Int? {
 fn Task.owns(self, offset: Int) -> Bool { @owner_of(offset) == @id }
 
 fn Task.allocate_in_new_slab(edit self, class: Class, size: Size) -> Int fails Refusal {
-  claim @held == old @held
+  claim @held_frees == old @held_frees
   claim if succeeds and (old self).is_valid() {
     @has_one_more_than(old self, result) and @block_at(result) == sizes.block_size(class)
   }
@@ -243,7 +248,7 @@ fn Task.allocate_in_new_slab(edit self, class: Class, size: Size) -> Int fails R
 }
 
 fn Task.allocate_large(edit self, size: Size) -> Int fails Refusal {
-  claim @held == old @held
+  claim @held_frees == old @held_frees
   claim if succeeds and (old self).is_valid() {
     @has_one_more_than(old self, result) and @block_at(result) is some(usable) and usable >= size
   }
@@ -255,7 +260,10 @@ fn Task.allocate_large(edit self, size: Size) -> Int fails Refusal {
   }
 
   claim if fails :too_large { size > @arena_size() }
-  claim if fails :out_of_chunks { size <= @arena_size() and @lacks_run_for(size) }
+  claim if fails :out_of_chunks {
+    size <= @arena_size() and @slabs.emptied_chunks() == 0 and not @has_run_for(size)
+  }
+
   claim if fails :out_of_chunks { not (old self).has_run_for(size) }
 
   if size > @arena_size() {
@@ -287,14 +295,14 @@ inline fn Task.note_allocated(edit self, offset: Int, size: Int, requested: Size
   }
 
   proof slabs.block_is_in_its_slab(@slabs, offset)
-  proof block_touches_only_held_chunks(self, offset)
+  proof block_touches_only_task_chunks(self, offset)
   @recorder.note_allocated(offset, size, requested)
   if edit @view is some(view) { view.note_allocated(offset, size) }
 }
 
 // Frees one of this task's own blocks, and returns false if none starts at `offset`.
 inline fn Task.release(edit self, offset: Size) -> Bool {
-  claim @held == old @held
+  claim @held_frees == old @held_frees
   claim @has_noted_frees(old self)
   claim if not result { @has_same_blocks_as(old self) and @block_at(offset) is none }
   claim if result and (old self).is_valid() { (old self).has_one_more_than(self, offset) }
@@ -312,7 +320,7 @@ fn Task.release_large(edit self, offset: Size) -> Int? {
 }
 
 fn Task.close_emptied_slabs(edit self) {
-  claim @has_same_blocks_as(old self) and @held == old @held
+  claim @has_same_blocks_as(old self) and @held_frees == old @held_frees
   claim @slabs.emptied_chunks() == 0
   claim every length: Int {
     if (old @spare).has_run_of(length) { @spare.has_run_of(length) }

@@ -17,9 +17,9 @@ spec fn Allocator.has_same_blocks_as(self, other: Allocator) -> Bool {
     and every id, task in @tasks { task.has_same_blocks_as(other.tasks[id]) }
 }
 
-spec fn Allocator.has_same_held_as(self, other: Allocator) -> Bool {
+spec fn Allocator.has_same_held_frees_as(self, other: Allocator) -> Bool {
   @tasks.size == other.tasks.size
-    and every id, task in @tasks { task.has_same_held_as(other.tasks[id]) }
+    and every id, task in @tasks { task.has_same_held_frees_as(other.tasks[id]) }
 }
 
 spec fn Allocator.allocates_like(self, other: Allocator) -> Bool {
@@ -57,7 +57,7 @@ pub proof fn block_is_in_own_chunks(allocator: Allocator, id: Int, offset: Int, 
   }
 
   if allocator.is_valid() and allocator.is_in_block(id, offset, byte) {
-    tasks.block_is_in_held_chunks(allocator.tasks[id], offset, byte)
+    tasks.block_is_in_task_chunks(allocator.tasks[id], offset, byte)
   }
 }
 
@@ -92,8 +92,8 @@ pub proof fn blocks_never_overlap(
     return
   }
 
-  tasks.block_is_in_held_chunks(allocator.tasks[a], offset_a, byte)
-  tasks.block_is_in_held_chunks(allocator.tasks[b], offset_b, byte)
+  tasks.block_is_in_task_chunks(allocator.tasks[a], offset_a, byte)
+  tasks.block_is_in_task_chunks(allocator.tasks[b], offset_b, byte)
   if offset_a != offset_b {
     tasks.blocks_are_apart(allocator.tasks[a], min(offset_a, offset_b), max(offset_a, offset_b))
   }

@@ -54,23 +54,23 @@ proof fn write_is_in_no_other_block(task: Task, write: HeldWrite) {
 
 // Held frees
 
-internal spec fn is_in(inbox: [HeldFree], offset: Int) -> Bool {
+internal spec fn has_free_of(inbox: [HeldFree], offset: Int) -> Bool {
   any free in inbox { free.offset == offset }
 }
 
-internal spec fn Task.has_posted(self, before: Task) -> Bool {
-  @held.is_empty()
+internal spec fn Task.has_posted_frees(self, before: Task) -> Bool {
+  @held_frees.is_empty()
     and identical(@view, before.view)
     and @has_same_blocks_as(before)
     and if before.is_valid() { @is_valid() and @has_same_chunks_as(before) }
 }
 
-internal spec fn Task.has_applied(self, before: Task, inbox: [HeldFree]) -> Bool {
-  @held == before.held
+internal spec fn Task.has_applied_frees(self, before: Task, inbox: [HeldFree]) -> Bool {
+  @held_frees == before.held_frees
     and @has_noted_frees(before)
     and if before.is_valid() {
       @is_valid() and @has_same_chunks_as(before) and every offset: Int {
-        @block_at(offset) == if is_in(inbox, offset) { none } else { before.block_at(offset) }
+        @block_at(offset) == if has_free_of(inbox, offset) { none } else { before.block_at(offset) }
       }
     }
 }
@@ -115,7 +115,7 @@ internal spec fn Task.sees_no_change(self, before: Snapshot, after: Snapshot) ->
 
 internal spec fn Task.has_ended(self, before: Task) -> Bool {
   @id == before.id
-    and @held == before.held
+    and @held_frees == before.held_frees
     and @has_same_blocks_as(before)
     and @spare_chunks() == 0
     and if before.is_valid() {
@@ -162,7 +162,7 @@ proof fn used_chunks_have_blocks(task: Task, chunk: Int) {
 
 internal spec fn Task.has_begun(self, before: Task, supply: [Run], owners: Owners) -> Bool {
   @id == before.id
-    and @held == before.held
+    and @held_frees == before.held_frees
     and @has_same_blocks_as(before)
     and identical(@owners, owners)
     and (every chunk: Int {

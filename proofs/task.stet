@@ -38,11 +38,9 @@ internal spec fn Task.has_live_block_in(self, chunk: Int) -> Bool {
 
 spec fn Task.has_run_for(self, size: Int) -> Bool { @spare.has_run_of(size.ceil_div(chunk_size)) }
 
-spec fn Task.lacks_run_for(self, size: Int) -> Bool {
-  @slabs.emptied_chunks() == 0 and not @spare.has_run_of(size.ceil_div(chunk_size))
+internal spec fn Task.has_held_free(self, offset: Int) -> Bool {
+  @held_frees.any(held => held == offset)
 }
-
-internal spec fn Task.has_held(self, offset: Int) -> Bool { @held.any(held => held == offset) }
 
 internal spec fn Task.has_table(self, owners: Owners) -> Bool { identical(@owners, owners) }
 
@@ -77,7 +75,9 @@ spec fn Task.has_same_layout_as(self, other: Task) -> Bool {
     and identical(@spare, other.spare)
 }
 
-internal spec fn Task.has_same_held_as(self, other: Task) -> Bool { @held == other.held }
+internal spec fn Task.has_same_held_frees_as(self, other: Task) -> Bool {
+  @held_frees == other.held_frees
+}
 
 // This has the blocks, chunks, demand and held frees that `other` has, which are all that an
 // offset, a refusal or a bad free depends on.
@@ -86,7 +86,7 @@ internal spec fn Task.allocates_like(self, other: Task) -> Bool {
     and identical(@owners, other.owners)
     and @has_same_layout_as(other)
     and identical(@demand, other.demand)
-    and @held == other.held
+    and @held_frees == other.held_frees
 }
 
 // A copy, so that a claim can ask what a call would do. It mustn't reach users.
@@ -101,7 +101,7 @@ internal fn Task.twin(self) -> Task {
     spare: @spare,
     demand: @demand,
     recorder: @recorder,
-    held: @held,
+    held_frees: @held_frees,
     view: @view,
     padding: @padding,
   }
@@ -110,13 +110,13 @@ internal fn Task.twin(self) -> Task {
 // These show where its blocks lie.
 
 // Every byte of a live block is in one of its task's chunks.
-pub proof fn block_is_in_held_chunks(task: Task, offset: Int, byte: Int) {
+pub proof fn block_is_in_task_chunks(task: Task, offset: Int, byte: Int) {
   require task.is_valid()
   require task.block_at(offset) is some(size) and offset <= byte < offset + size
   claim offset >= 0 and task.holds(byte / chunk_size) and not task.spare.has(byte / chunk_size)
 }
 
-proof fn block_touches_only_held_chunks(task: Task, offset: Int) {
+proof fn block_touches_only_task_chunks(task: Task, offset: Int) {
   claim every chunk: Int {
     if task.is_valid()
         and task.block_at(offset) is some(size)
