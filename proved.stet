@@ -46,27 +46,6 @@ fn make_call(edit task: Task, call: Call) -> Answer {
   }
 }
 
-// Two tasks' calls give the same answers, and leave the same state, whichever comes first. Any
-// schedule of a round can be turned into any other by such swaps.
-pub fn order_is_ignored(
-  edit one: Allocator,
-  edit other: Allocator,
-  a: Int,
-  call_a: Call,
-  b: Int,
-  call_b: Call,
-) -> Bool {
-  proved require identical(one, other)
-  require a != b
-  claim result and identical(one, other)
-
-  early_a = make_call(edit one.task(a), call_a)
-  late_b = make_call(edit one.task(b), call_b)
-  early_b = make_call(edit other.task(b), call_b)
-  late_a = make_call(edit other.task(a), call_a)
-  early_a == late_a and early_b == late_b
-}
-
 // Whatever the tasks call, bad frees included, and whenever they meet, the allocator stays valid.
 // The claims on `meet`, and the lemmas on where blocks lie, need only that.
 pub fn every_program_keeps_it_valid(
@@ -151,13 +130,15 @@ pub fn given_up_chunks_can_be_allocated(
   true
 }
 
-// Two schedules of a round in which each task makes the same calls give each task the same answers,
-// and then the same meeting. They leave the same state, so that goes for every later round too.
+// Two schedules in which each task makes the same calls give each task the same answers, and if the
+// round ends there, the same meeting. They leave the same state either way, so that goes for every
+// later call and round too.
 pub fn schedule_is_ignored(
   edit one: Allocator,
   edit other: Allocator,
   first: [Turn],
   second: [Turn],
+  ends_round: Bool,
 ) -> Bool {
   proved require identical(one, other)
   proved require every id in 0..one.task_count() { calls_of(id, first) == calls_of(id, second) }
@@ -165,7 +146,7 @@ pub fn schedule_is_ignored(
 
   answers = take_turns(edit one, first)
   other_answers = take_turns(edit other, second)
-  answers == other_answers and meet(edit one) == meet(edit other)
+  answers == other_answers and (not ends_round or meet(edit one) == meet(edit other))
 }
 
 pub data Script { calls: List<Call>, ends_in_failure: Bool, answers: List<Answer> }
