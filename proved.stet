@@ -93,7 +93,20 @@ pub fn block_is_not_reused(
   for turn in turns {
     invariant allocator.is_valid() and allocator.is_in_block(owner, offset, byte)
 
-    :block(start) = take_turn(edit allocator, turn) else continue
+    spec earlier = allocator.block_at(owner, offset)
+    answer = take_turn(edit allocator, turn)
+
+    // Only its owner's shrink changes the block, and that leaves whole chunks.
+    prove if turn.shrinks(owner, offset) is some(size) {
+      allocator.block_at(owner, offset) == earlier
+        or (allocator.block_at(owner, offset) is some(kept)
+          and kept % chunk_size == 0
+          and kept >= max(size, 1))
+    } else {
+      allocator.block_at(owner, offset) == earlier
+    }
+
+    :block(start) = answer else continue
     proof sameplace.blocks_never_overlap(allocator, owner, offset, turn.id, start, byte)
     size = allocator.task(turn.id).size_at(start) else return false
     if start <= byte < start + size { return false }
