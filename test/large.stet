@@ -2,6 +2,8 @@
 
 import sameplace { Allocator, DroppedWrites, Task, chunk_size }
 
+import ../tests/jobs { Step, blocks_of, doubling_job, is_done_within }
+
 data Failed { why: Text }
 
 fn insist(holds: Bool, why: Str) {
@@ -110,25 +112,11 @@ fn shrink_and_refill(chunk_count: Int, task_count: Int, size: Size) {
   }
 }
 
-// The last task retries a job of blocks with these lengths, while the others are idle. The job
-// either keeps them all, or frees each once it has the next.
-fn retry(chunk_count: Int, task_count: Int, lengths: [Size], frees_as_it_goes: Bool) {
+// The last task retries the job, while the others are idle.
+fn retry(chunk_count: Int, task_count: Int, job: [Step]) {
   var allocator = Allocator.new(chunk_count, task_count)
-  for _ in 0..=40 {
-    edit task = allocator.task(task_count - 1)
-    var blocks = List<Int>(), granted = 0
-    for length in lengths {
-      blocks.push(task.allocate(length * chunk_size) catch _ { break })
-      granted += 1
-      if frees_as_it_goes and blocks.size > 1 { task.free(blocks.remove(0)) }
-    }
-
-    if granted == lengths.size { return }
-    for block in blocks { task.free(block) }
-    _ = allocator.meet()
-  }
-
-  fail Failed { why: "a job that a lone task could do is done within 40 meetings" }
+  is_done = is_done_within(40, edit allocator, task_count - 1, job)
+  insist(is_done, "a job that a lone task could do is done within 40 meetings")
 }
 
 fn main() {
@@ -145,11 +133,6 @@ fn main() {
   shrink_and_refill(chunk_count: 1 << 24, task_count: 4, size: 1 << 38)  // 1 TiB in four blocks
 
   // Each job needs every chunk.
-  retry(1 << 20, task_count: 1 << 14, List.filled(1 << 20, 1), frees_as_it_goes: false)
-  retry(
-    (1 << 24) - 1,
-    task_count: 1 << 14,
-    List.filled_by(24, at => 1 << at),
-    frees_as_it_goes: true,
-  )
+  retry(1 << 20, task_count: 1 << 14, blocks_of(List.filled(1 << 20, 1)))
+  retry((1 << 24) - 1, task_count: 1 << 14, doubling_job(up_to: 1 << 23))
 }

@@ -2,50 +2,9 @@
 // refusal, free all of its blocks, and start again after the meeting.
 
 import random
-import sameplace { Allocator, Task, chunk_size }
+import sameplace { Allocator, chunk_size }
 
-// A step frees a block by its place among those that the job still has, the oldest first.
-type Step = allocate(Size) | free(Size)
-
-fn blocks_of(lengths: [Size]) -> List<Step> {
-  lengths.map(length => Step.allocate(length * chunk_size))
-}
-
-// Allocates 1, 2, 4 and more chunks, and frees each block once it has the next.
-fn doubling_job(up_to: Size) -> List<Step> {
-  var job = blocks_of([1]), length = 2
-  while length <= up_to {
-    job += blocks_of([length]) + [Step.free(0)]
-    length *= 2
-  }
-
-  job
-}
-
-fn try_job(edit task: Task, job: [Step]) -> Bool {
-  var blocks = List<Int>(), is_done = true
-  for step in job {
-    match step {
-      :allocate(size) => blocks.push(task.allocate(size) catch _ {
-        is_done = false
-        break
-      })
-      :free(at) => task.free(blocks.remove(at))
-    }
-  }
-
-  for block in blocks { task.free(block) }
-  is_done
-}
-
-fn is_done_within(meetings: Int, edit allocator: Allocator, id: Int, job: [Step]) -> Bool {
-  for _ in 0..meetings {
-    if try_job(edit allocator.task(id), job) { return true }
-    _ = allocator.meet()
-  }
-
-  try_job(edit allocator.task(id), job)
-}
+import ./jobs { Step, blocks_of, doubling_job, is_done_within, random_job, try_job }
 
 test "a job that frees blocks as it goes gets done in an empty arena" {
   (chunks, tasks, up_to) = each((32, 2, 16), (16_384, 64, 1024))
@@ -87,27 +46,6 @@ test "a task keeps its block while another is refused in every round" {
 type Pieces = Int where 1 <= it <= 12
 type Scale = Int where 1 <= it <= 2000
 type ManyTasks = Int where 1 <= it <= 300
-
-// Each piece is a small block, a large one, or many of one size, and may then free some.
-fn random_job(edit rng: random.Rng, pieces: Pieces, scale: Scale) -> List<Step> {
-  var job = List<Step>(), live = 0
-  for _ in 0..pieces {
-    (count, size) = match rng.below(6) {
-      0 => (1, rng.below(chunk_size))
-      1 => (1 + rng.below(min(scale, 100)), chunk_size / 2 + rng.below(2 * chunk_size))
-      else => (1, rng.below(8 * scale * chunk_size))
-    }
-
-    job.grow_by(count, :allocate(size))
-    live += count
-    while live > 0 and rng.below(3) == 0 {
-      job.push(:free(rng.below(live)))
-      live -= 1
-    }
-  }
-
-  job
-}
 
 fn can_do_alone(chunk_count: Int, job: [Step]) -> Bool {
   var allocator = Allocator.new(chunk_count, 1)

@@ -1,8 +1,9 @@
 // Rule 6 in NOTES.md: what a task is sure to get at a meeting. These tests only watch from outside.
 
 import random
-import sameplace { Allocator, Task, chunk_size }
+import sameplace { Allocator, chunk_size }
 
+import ./jobs { Step, blocks_of, random_job, try_job }
 import ./programs {
   ChunkCount, Program, TaskCount, Turn, crowded_program, dense_program, make_call, meet,
   shrinking_program, sparse_program,
@@ -161,7 +162,7 @@ test "each block that would fit is served on its task's turn, whatever else the 
   var served = Set<(Int, Size)>()
   for _ in 0..=tasks {
     for (id, size) in tries {
-      if try_job(edit allocator.task(id), [size]) { _ = served.add((id, size)) }
+      if try_job(edit allocator.task(id), [:allocate(size)]) { _ = served.add((id, size)) }
     }
 
     _ = allocator.meet()
@@ -203,19 +204,8 @@ fn spare_owners(allocator: Allocator, chunk_count: Int) -> List<Int?> {
   owners
 }
 
-// A job needs all of its blocks at once. It stops at the first refusal, and frees what it got.
-fn try_job(edit task: Task, sizes: [Size]) -> Bool {
-  var blocks = List<Int>()
-  for size in sizes {
-    blocks.push(task.allocate(size) catch _ { break })
-  }
-
-  for block in blocks { task.free(block) }
-  blocks.size == sizes.size
-}
-
 test "two jobs of 10 chunks both get done in an empty arena of 24" {
-  job: List<Size> = [3 * chunk_size, 3 * chunk_size, 4 * chunk_size]
+  job = blocks_of([3, 3, 4])
   var allocator = Allocator.new(24, 3)
   for id in [0, 1] { expect not try_job(edit allocator.task(id), job) }
   _ = allocator.meet()
@@ -224,7 +214,7 @@ test "two jobs of 10 chunks both get done in an empty arena of 24" {
 
 // README.md has this among its limits.
 test "two jobs that each fit, but not side by side, get half each and neither is done" {
-  job: List<Size> = [16, 5 * chunk_size]
+  job: List<Step> = [:allocate(16), :allocate(5 * chunk_size)]
   var allocator = Allocator.new(10, 2)
   for _ in 0..8 {
     for id in [0, 1] {
@@ -235,15 +225,11 @@ test "two jobs that each fit, but not side by side, get half each and neither is
   }
 }
 
-// Up to five blocks, some small and some of up to eight chunks.
-fn random_job(edit rng: random.Rng) -> List<Size> {
-  count = rng.below(6)
-  List.filled_by(count, _ => rng.below(if rng.below(4) == 0 { chunk_size } else { 8 * chunk_size }))
-}
-
-fn chunks_for(job: [Size]) -> Int {
+// The chunks that the job fills, if it frees none of its blocks.
+fn chunks_for(job: [Step]) -> Int {
   var roomy = Allocator.new(8 * job.size + 1, 1)
-  for size in job {
+  for step in job {
+    :allocate(size) = step else continue
     _ = roomy.task(0).allocate(size) catch _ { panic("it has room for each") }
   }
 
@@ -254,11 +240,16 @@ test "if the arena holds every task's job at once, each is done after a meeting 
   seed: Int,
   tasks: TaskCount,
 ) {
+  // Each job has up to five blocks of up to eight chunks, and keeps them all until its end.
   var rng = random.new(seed)
-  jobs = List.filled_by(tasks, _ => random_job(edit rng))
-  var allocator = Allocator.new(max(jobs.sum(job => chunks_for(job)), 1) + each(0, 1, 5), tasks)
+  all_jobs = List.filled_by(tasks, _ => {
+    pieces = rng.below(6)
+    random_job(edit rng, pieces, scale: 1).filter(step => step is :allocate(_))
+  })
+
+  var allocator = Allocator.new(max(all_jobs.sum(job => chunks_for(job)), 1) + each(0, 1, 5), tasks)
   for meetings in 0..12 {
-    for id, job in jobs {
+    for id, job in all_jobs {
       expect try_job(edit allocator.task(id), job) or meetings < job.size
     }
 
@@ -270,11 +261,11 @@ test "a task that falls back to a smaller block gets it, though its first choice
   var allocator = Allocator.new(1000, 3), is_served = false
   _ = allocator.task(0).allocate(1)
   for _ in 0..=3 {
-    for id in [0, 1] { _ = try_job(edit allocator.task(id), [900 * chunk_size]) }
+    for id in [0, 1] { _ = try_job(edit allocator.task(id), blocks_of([900])) }
 
     edit task = allocator.task(2)
-    expect not try_job(edit task, [1000 * chunk_size])
-    if try_job(edit task, [500 * chunk_size]) { is_served = true }
+    expect not try_job(edit task, blocks_of([1000]))
+    if try_job(edit task, blocks_of([500])) { is_served = true }
     _ = allocator.meet()
   }
 
@@ -285,9 +276,9 @@ test "a task gets the last spare chunk on its turn, though it also asks for what
   var allocator = Allocator.new(2, 2), is_served = false
   _ = allocator.task(1).allocate(chunk_size)
   for _ in 0..=2 {
-    _ = try_job(edit allocator.task(0), [16])
-    expect not try_job(edit allocator.task(1), [2 * chunk_size])
-    if try_job(edit allocator.task(1), [16]) { is_served = true }
+    _ = try_job(edit allocator.task(0), [:allocate(16)])
+    expect not try_job(edit allocator.task(1), blocks_of([2]))
+    if try_job(edit allocator.task(1), [:allocate(16)]) { is_served = true }
     _ = allocator.meet()
   }
 
@@ -308,9 +299,9 @@ test "a task that asks in every second, third or fourth round isn't refused twic
 
   var was_refused = false
   for round in 0..100 {
-    expect try_job(edit allocator.task(0), List.filled(4, chunk_size))
+    expect try_job(edit allocator.task(0), blocks_of([1, 1, 1, 1]))
     if round % period == 0 {
-      is_refused = not try_job(edit allocator.task(1), [6 * chunk_size])
+      is_refused = not try_job(edit allocator.task(1), blocks_of([6]))
       expect not (was_refused and is_refused)
       was_refused = is_refused
     }
