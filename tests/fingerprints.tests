@@ -2,8 +2,8 @@ import random
 import sameplace { Allocator, Difference, Fingerprint, chunk_size, first_difference }
 
 import ./programs {
-  Answer, Call, ChunkCount, Program, TaskCount, Turn, crowded_program, dense_program, make_call,
-  meet, shrinking_program, with_accesses,
+  Answer, Call, ChunkCount, Program, TaskCount, Turn, crowded_program, dense_program,
+  each_short_program, make_call, meet, with_accesses,
 }
 
 type Slip = nothing | extra_block | other_size | brief_block | other_order | refusal | held_free
@@ -217,29 +217,19 @@ test "a change to a generated program shows at the next meeting, and names its t
   change: Change,
   place: Int,
 ) {
-  program = crowded_program(seed, chunks, tasks, has_bugs: true)
+  program = each_short_program(seed, chunks, tasks, has_bugs: true, per_kind: 20)
   expect_true_fingerprints(program, changed(program, change, place))
 }
 
-test "so does a change to one that reads and writes" (
+test "a change among reads and writes shows at the next meeting, and names its tasks" (
   seed: Int,
   chunks: ChunkCount,
   tasks: TaskCount,
   change: Change,
   place: Int,
 ) {
-  program = with_accesses(crowded_program(seed, chunks, tasks, has_bugs: true), seed)
-  expect_true_fingerprints(program, changed(program, change, place))
-}
-
-test "and a change to one that shrinks" (
-  seed: Int,
-  chunks: ChunkCount,
-  tasks: TaskCount,
-  change: Change,
-  place: Int,
-) {
-  program = shrinking_program(seed, chunks, tasks, has_bugs: true)
+  without_bytes = each_short_program(seed, chunks, tasks, has_bugs: true, per_kind: 5)
+  program = with_accesses(without_bytes, seed)
   expect_true_fingerprints(program, changed(program, change, place))
 }
 

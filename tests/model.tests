@@ -3,8 +3,8 @@
 import sameplace { Allocator, BadAccess, BadFree, BadShrink, DroppedWrite, chunk_size }
 
 import ./programs {
-  Answer, Call, ChunkCount, Program, TaskCount, Turn, crowded_program, dense_program, wide_program,
-  make_call, meet, shrinking_program, sparse_program, with_accesses,
+  Answer, Call, ChunkCount, Program, TaskCount, Turn, dense_program, each_long_program,
+  each_short_program, make_call, meet, with_accesses,
 }
 
 const nobody = -1
@@ -401,44 +401,32 @@ fn expect_same_bytes(edit allocator: Allocator, model: Model) {
   }
 }
 
-test "the allocator agrees with the plain one" (seed: Int, chunks: ChunkCount, tasks: TaskCount) {
-  expect_agreement(crowded_program(seed, chunks, tasks, has_bugs: true))
+test "the allocator agrees with the plain one on short programs" (
+  seed: Int,
+  chunks: ChunkCount,
+  tasks: TaskCount,
+) {
+  program = each_short_program(seed, chunks, tasks, has_bugs: true, per_kind: 20)
+  expect_agreement(program)
 }
 
-test "they agree on reads and writes" (seed: Int, chunks: ChunkCount, tasks: TaskCount) {
+test "the allocator agrees with the plain one on long programs" {
   set_time_limit(120s)
-  expect_agreement(with_accesses(crowded_program(seed, chunks, tasks, has_bugs: true), seed))
+  expect_agreement(each_long_program(has_bugs: true, per_kind: 12))
 }
 
-test "they agree on shrinks" (seed: Int, chunks: ChunkCount, tasks: TaskCount) {
-  expect_agreement(shrinking_program(seed, chunks, tasks, has_bugs: true))
-}
-
-test "they agree when some rounds are quiet" (seed: Int, chunks: ChunkCount, tasks: TaskCount) {
-  expect_agreement(sparse_program(seed, chunks, tasks))
-}
-
-test "they agree on reads and writes of blocks that shrink" (
+test "the allocator agrees with the plain one on reads and writes in short programs" (
   seed: Int,
   chunks: ChunkCount,
   tasks: TaskCount,
 ) {
   set_time_limit(120s)
-  expect_agreement(with_accesses(shrinking_program(seed, chunks, tasks, has_bugs: true), seed))
+  program = each_short_program(seed, chunks, tasks, has_bugs: true, per_kind: 2)
+  expect_agreement(with_accesses(program, seed))
 }
 
-test "they agree on reads and writes in full slabs of tiny blocks" {
+test "the allocator agrees with the plain one on reads and writes in full slabs of tiny blocks" {
   set_time_limit(120s)
   seed = each(1, 3)
   expect_agreement(with_accesses(dense_program(seed, has_bugs: true), seed))
-}
-
-test "they agree on full slabs of tiny blocks" {
-  set_time_limit(120s)
-  expect_agreement(dense_program(each(0..12), has_bugs: true))
-}
-
-test "they agree on more slabs than there are guesses" {
-  set_time_limit(120s)
-  expect_agreement(wide_program(each(0..12), has_bugs: true))
 }

@@ -31,8 +31,10 @@ pub data Meeting {
   dropped_writes: List<DroppedWrite> = [],
 }
 
+const most_tasks = 5
+
 pub type ChunkCount = Int where 1 <= it <= 40
-pub type TaskCount = Int where 1 <= it <= 5
+pub type TaskCount = Int where 1 <= it <= most_tasks
 
 pub data Turn { id: Int, call: Call }
 
@@ -113,6 +115,40 @@ fn Author.choose_shrink(edit self) -> Turn? {
   Turn { id, call: :shrink(offset, max(edge + @rng.below(3) - 1, 0)) }
 }
 
+// A test that calls one of these two is run with every kind, and so with any that's added later.
+
+type ShortKind = crowded | shrinking | sparse
+type LongKind = dense | wide
+
+// Stet gives a slow test as few as 200 inputs, however many kinds it tries. So each input makes
+// `per_kind` programs of each, which differ in their seeds and in their numbers of tasks.
+pub fn each_short_program(
+  seed: Int,
+  chunks: ChunkCount,
+  tasks: TaskCount,
+  has_bugs: Bool,
+  per_kind: Int,
+) -> Program {
+  kind = each(ShortKind.all)
+  at = each(0..per_kind)
+  own_seed = seed ^ (at << 32)
+  own_tasks = 1 + (tasks - 1 + at) % most_tasks
+  match kind {
+    :crowded => crowded_program(own_seed, chunks, own_tasks, has_bugs)
+    :shrinking => shrinking_program(own_seed, chunks, own_tasks, has_bugs)
+    :sparse => sparse_program(own_seed, chunks, own_tasks)
+  }
+}
+
+pub fn each_long_program(has_bugs: Bool, per_kind: Int) -> Program {
+  kind = each(LongKind.all)
+  seed = each(0..per_kind)
+  match kind {
+    :dense => dense_program(seed, has_bugs)
+    :wide => wide_program(seed, has_bugs)
+  }
+}
+
 // A short program with blocks of every kind, in an arena that often runs out.
 pub fn crowded_program(seed: Int, chunks: ChunkCount, tasks: TaskCount, has_bugs: Bool) -> Program {
   var author = Author.new(seed, chunks, tasks, has_bugs)
@@ -144,7 +180,7 @@ pub fn shrinking_program(
 }
 
 // Has a few calls in each round, so that a task is often refused alone, and then asks for nothing.
-pub fn sparse_program(seed: Int, chunks: ChunkCount, tasks: TaskCount) -> Program {
+fn sparse_program(seed: Int, chunks: ChunkCount, tasks: TaskCount) -> Program {
   var author = Author.new(seed, chunks, tasks, has_bugs: false)
   author.has_shrinks = true
   for _ in 0..30 {
@@ -178,7 +214,7 @@ pub fn dense_program(seed: Size, has_bugs: Bool) -> Program {
 }
 
 // Gives each task over 1,024 slabs, so that some share an entry in its table of guesses.
-pub fn wide_program(seed: Size, has_bugs: Bool) -> Program {
+fn wide_program(seed: Size, has_bugs: Bool) -> Program {
   tasks = 1 + seed % 2
   var author = Author.new(seed, chunk_count: 1300 * tasks, task_count: tasks, has_bugs)
   for (calls, percent_allocating) in [(3000, 90), (1500, 40), (2000, 15), (2000, 70)] {

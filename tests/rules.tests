@@ -4,7 +4,7 @@ import random
 import sameplace { Allocator, chunk_size }
 
 import ./programs {
-  Answer, Call, ChunkCount, Program, TaskCount, Turn, crowded_program, dense_program, wide_program,
+  Answer, Call, ChunkCount, Program, TaskCount, Turn, each_long_program, each_short_program,
   make_call, meet, shrinking_program, with_accesses,
 }
 
@@ -17,23 +17,17 @@ fn Block.chunks(self) -> List<Int> {
   List.filled_by(@end().ceil_div(chunk_size) - first, at => first + at)
 }
 
-test "blocks never overlap, move or leak" (seed: Int, chunks: ChunkCount, tasks: TaskCount) {
-  expect_safe_blocks(crowded_program(seed, chunks, tasks, has_bugs: false))
+test "blocks never overlap, move or leak in a short program" (
+  seed: Int,
+  chunks: ChunkCount,
+  tasks: TaskCount,
+) {
+  program = each_short_program(seed, chunks, tasks, has_bugs: false, per_kind: 20)
+  expect_safe_blocks(program)
 }
 
-test "nor do they when they shrink" (seed: Int, chunks: ChunkCount, tasks: TaskCount) {
-  expect_safe_blocks(shrinking_program(seed, chunks, tasks, has_bugs: false))
-}
-
-test "nor do they in full slabs, or in many" {
-  seed = each(0..4)
-  expect_safe_blocks(
-    if each(true, false) {
-      dense_program(seed, has_bugs: false)
-    } else {
-      wide_program(seed, has_bugs: false)
-    }
-  )
+test "blocks never overlap, move or leak in full slabs, or in many" {
+  expect_safe_blocks(each_long_program(has_bugs: false, per_kind: 4))
 }
 
 fn expect_safe_blocks(program: Program) {
@@ -139,17 +133,17 @@ test "any interleaving gives the same answers, even to a program with bad frees"
   chunks: ChunkCount,
   tasks: TaskCount,
 ) {
-  expect_any_interleaving_agrees(crowded_program(seed, chunks, tasks, has_bugs: true), seed)
-}
-
-test "and to one that reads and writes" (seed: Int, chunks: ChunkCount, tasks: TaskCount) {
-  program = with_accesses(crowded_program(seed, chunks, tasks, has_bugs: true), seed)
+  program = each_short_program(seed, chunks, tasks, has_bugs: true, per_kind: 20)
   expect_any_interleaving_agrees(program, seed)
 }
 
-test "and to one that shrinks" (seed: Int, chunks: ChunkCount, tasks: TaskCount) {
-  program = with_accesses(shrinking_program(seed, chunks, tasks, has_bugs: true), seed)
-  expect_any_interleaving_agrees(program, seed)
+test "any interleaving gives the same answers to reads and writes" (
+  seed: Int,
+  chunks: ChunkCount,
+  tasks: TaskCount,
+) {
+  program = each_short_program(seed, chunks, tasks, has_bugs: true, per_kind: 6)
+  expect_any_interleaving_agrees(with_accesses(program, seed), seed)
 }
 
 fn expect_any_interleaving_agrees(program: Program, seed: Int) {
@@ -171,23 +165,13 @@ fn expect_any_interleaving_agrees(program: Program, seed: Int) {
   }
 }
 
-test "neither the option nor an access changes a block or a bad free" (
+test "neither holding bytes nor an access changes a block, a shrink or a bad free" (
   seed: Int,
   chunks: ChunkCount,
   tasks: TaskCount,
 ) {
-  expect_bytes_change_no_block(
-    with_accesses(crowded_program(seed, chunks, tasks, has_bugs: true), seed)
-  )
-}
-
-test "nor do they change a shrink" (seed: Int, chunks: ChunkCount, tasks: TaskCount) {
-  expect_bytes_change_no_block(
-    with_accesses(shrinking_program(seed, chunks, tasks, has_bugs: true), seed)
-  )
-}
-
-fn expect_bytes_change_no_block(program: Program) {
+  without_bytes = each_short_program(seed, chunks, tasks, has_bugs: true, per_kind: 8)
+  program = with_accesses(without_bytes, seed)
   var plain = Allocator.new(program.chunk_count, program.task_count)
   var unused = program.new_allocator(), used = program.new_allocator()
   for round in program.rounds {

@@ -5,8 +5,8 @@ import sameplace { Allocator, chunk_size }
 
 import ./jobs { Step, blocks_of, random_job, try_job }
 import ./programs {
-  ChunkCount, Program, TaskCount, Turn, crowded_program, dense_program, make_call, meet,
-  shrinking_program, sparse_program,
+  ChunkCount, Program, TaskCount, Turn, crowded_program, dense_program, each_short_program,
+  make_call, meet,
 }
 
 // What one task was seen to do in a round.
@@ -78,29 +78,18 @@ fn expect_sure_shares(program: Program) {
   }
 }
 
-test "a task gets its demand if there's enough, and otherwise an even part" (
-  seed: Int,
-  chunks: ChunkCount,
-  tasks: TaskCount,
-) {
-  expect_sure_shares(crowded_program(seed, chunks, tasks, has_bugs: true))
-}
-
-test "so it does when its blocks are tiny" {
-  expect_sure_shares(dense_program(each(0..4), has_bugs: true))
-}
-
-test "and when its blocks shrink" (seed: Int, chunks: ChunkCount, tasks: TaskCount) {
-  expect_sure_shares(shrinking_program(seed, chunks, tasks, has_bugs: true))
-}
-
-test "a task that's refused alone has a run for its block in each of the next four rounds" (
+test "a task gets the chunks and the runs that it's sure of in a short program" (
   seed: Int,
   chunks: ChunkCount,
   tasks: TaskCount,
 ) {
   set_time_limit(120s)
-  expect_sure_shares(sparse_program(seed, chunks, tasks))
+  program = each_short_program(seed, chunks, tasks, has_bugs: true, per_kind: 2)
+  expect_sure_shares(program)
+}
+
+test "a task gets the chunks and the runs that it's sure of when its blocks are tiny" {
+  expect_sure_shares(dense_program(each(0..4), has_bugs: true))
 }
 
 type SmallSize = Int where 0 <= it <= chunk_size
