@@ -21,7 +21,7 @@ type Chunk = Int where 0 <= it < 12
 type Length = Int where 1 <= it <= 4
 type Step = add(Chunk) | take_up_to(Length)
 
-test "it holds the same chunks as a plain set" (steps: List<Step>) {
+test "a set of runs holds the same chunks as a plain set" (steps: List<Step>) {
   var runs = Runs.new(), model = Set<Int>()
   for step in steps {
     match step {

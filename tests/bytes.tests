@@ -7,7 +7,7 @@ import sameplace {
 import tasks { Limits }
 
 // The block is at offset 0, and has 112 usable bytes.
-fn with_block(task_count: Int = 2) -> Allocator {
+fn with_small_block(task_count: Int = 2) -> Allocator {
   var allocator = Allocator.new(16, task_count, holds_bytes: true)
   expect allocator.task(0).allocate(100) == 0
   allocator
@@ -16,7 +16,7 @@ fn with_block(task_count: Int = 2) -> Allocator {
 fn zeros(count: Size) -> List<u8> { List.filled(count, 0) }
 
 test "a task reads what it wrote, and can't go outside the block" {
-  var allocator = with_block()
+  var allocator = with_small_block()
   edit task = allocator.task(0)
   task.write(0, 3, "hello")
   expect task.read(0, 0, 9) == "\0\0\0hello\0".bytes
@@ -35,7 +35,7 @@ test "a task reads what it wrote, and can't go outside the block" {
 }
 
 test "wild numbers are refused, and a missing block is the first reason" {
-  var allocator = with_block()
+  var allocator = with_small_block()
   edit task = allocator.task(0)
   wild = each(-1, 113, 1 << 56, Int.max_value(), Int.min_value())
   expect task.read(0, each(0, 112, wild), wild) fails BadAccess { reason: :outside_block, .. }
@@ -46,7 +46,7 @@ test "wild numbers are refused, and a missing block is the first reason" {
 }
 
 test "a new block holds zeros, and its neighbor keeps its bytes" {
-  var allocator = with_block()
+  var allocator = with_small_block()
   expect allocator.task(0).allocate(100) == 112
   full = List.filled(112, u8(255))
   for offset in [0, 112] { allocator.task(0).write(offset, 0, full) }
@@ -77,7 +77,7 @@ test "a block of any size holds zeros where one of any other was" {
 }
 
 test "a task sees another's block as the last meeting left it" {
-  var allocator = with_block()
+  var allocator = with_small_block()
   allocator.task(0).write(0, 0, "old")
   expect allocator.task(1).read(0, 0, 3) fails BadAccess { task: 1, offset: 0, reason: :no_block }
 
@@ -94,7 +94,7 @@ test "a task sees another's block as the last meeting left it" {
 }
 
 test "another's block keeps its size and bytes, though its chunk has been cut up anew" {
-  var allocator = with_block()
+  var allocator = with_small_block()
   allocator.task(0).write(0, 109, "old")
   _ = allocator.meet()
 
@@ -105,7 +105,7 @@ test "another's block keeps its size and bytes, though its chunk has been cut up
 }
 
 test "a block is gone at once for the task that frees it, and only for that one" {
-  var allocator = with_block(task_count: 3)
+  var allocator = with_small_block(task_count: 3)
   allocator.task(0).write(0, 0, "msg")
   _ = allocator.meet()
 
@@ -115,7 +115,7 @@ test "a block is gone at once for the task that frees it, and only for that one"
 }
 
 test "held writes are unseen, and then go over the owner's by their writers' ids" {
-  var allocator = with_block(task_count: 3)
+  var allocator = with_small_block(task_count: 3)
   _ = allocator.meet()
 
   writes = [(0, "AAAAAA"), (1, "BBB"), (3, "CC")]
@@ -130,7 +130,7 @@ test "held writes are unseen, and then go over the owner's by their writers' ids
 }
 
 test "one task's held writes are made in the order of its calls, and only once" {
-  var allocator = with_block()
+  var allocator = with_small_block()
   _ = allocator.meet()
   allocator.task(1).write(0, 1, "bb")
   allocator.task(1).write(0, 0, "aa")
@@ -143,7 +143,7 @@ test "one task's held writes are made in the order of its calls, and only once" 
 }
 
 test "a write to a block that its owner freed is dropped, though a new block has its offset" {
-  var allocator = with_block()
+  var allocator = with_small_block()
   _ = allocator.meet()
   allocator.task(1).write(0, 0, each("x", ""))
   allocator.task(0).free(0)
@@ -157,7 +157,7 @@ test "a write to a block that its owner freed is dropped, though a new block has
 }
 
 test "a task can read a message, answer in it and free it" {
-  var allocator = with_block()
+  var allocator = with_small_block()
   allocator.task(0).write(0, 0, "msg")
   _ = allocator.meet()
 
@@ -176,7 +176,7 @@ test "a task can read a message, answer in it and free it" {
 }
 
 test "dropped writes are listed by owner, writer and call, beside the bad frees" {
-  var allocator = with_block(task_count: 3)
+  var allocator = with_small_block(task_count: 3)
   expect allocator.task(0).allocate(100) == 112
   other = allocator.task(1).allocate(100)
   _ = allocator.meet()
@@ -195,7 +195,7 @@ test "dropped writes are listed by owner, writer and call, beside the bad frees"
 }
 
 test "a held free frees a new block at its offset, which its task never saw" {
-  var allocator = with_block()
+  var allocator = with_small_block()
   allocator.task(1).free(0)
   allocator.task(1).free(16)
   frees: List<BadFree> = [BadFree { task: 1, offset: 16 }]
@@ -236,7 +236,7 @@ test "without the option, nothing can be read or written" {
 }
 
 fn run_writing(message: Str) -> List<Fingerprint> {
-  var allocator = with_block()
+  var allocator = with_small_block()
   block = allocator.task(1).allocate(100)
   List.filled_by(4, meeting => {
     if meeting == 2 { allocator.task(1).write(block, 0, message) }
@@ -250,7 +250,7 @@ test "one different byte shows at the next meeting, and names its writer" {
 }
 
 test "an access's fingerprint is the same in every process" {
-  var allocator = with_block()
+  var allocator = with_small_block()
   allocator.task(0).write(0, 3, "longer than a word")
   _ = allocator.task(0).read(0, 1, 2)
   expect allocator.meet().calls[0].hex(16) == "4e922c9f3a6f5dee"
@@ -264,17 +264,17 @@ test "every access has its own fingerprint, refused or not" {
     messages.push(message)
   }
 
-  var hashes = Set.of([with_block().meet().calls[0]])
+  var hashes = Set.of([with_small_block().meet().calls[0]])
   for offset in [0, 1, -1] {
     for position in [0, 1, 200] {
       for message in messages {
-        var allocator = with_block()
+        var allocator = with_small_block()
         allocator.task(0).write(offset, position, message) catch _ {}
         expect hashes.add(allocator.meet().calls[0])
       }
 
       for length in [-1, 0, 1, 200] {
-        var allocator = with_block()
+        var allocator = with_small_block()
         _ = allocator.task(0).read(offset, position, length) catch _ {}
         expect hashes.add(allocator.meet().calls[0])
       }
@@ -283,7 +283,7 @@ test "every access has its own fingerprint, refused or not" {
 }
 
 test "a meeting's report says what went wrong" {
-  var allocator = with_block(), message = ""
+  var allocator = with_small_block(), message = ""
   _ = allocator.meet()
   allocator.task(1).write(0, 0, "x")
   for id in 0..2 { allocator.task(id).free(0) }

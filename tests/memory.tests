@@ -107,7 +107,7 @@ test "the meeting at which chunks hold no live block gives back their memory" {
   })
 }
 
-test "so does the meeting after a block gives up its chunks" {
+test "the meeting after a shrink gives back the memory of the chunks that were given up" {
   meets_first = each(false, true)
   tasks.isolated(limits: room_for_one, () => {
     var allocator = Allocator.new(1024, 2, holds_bytes: true)

@@ -6,7 +6,7 @@ import sameplace {
 }
 
 // The block is at offset 0, and has 327,680 usable bytes.
-fn with_block(holds_bytes: Bool = true) -> Allocator {
+fn with_large_block(holds_bytes: Bool = true) -> Allocator {
   var allocator = Allocator.new(16, 2, holds_bytes)
   expect allocator.task(0).allocate(300_000) == 0
   allocator
@@ -15,7 +15,7 @@ fn with_block(holds_bytes: Bool = true) -> Allocator {
 const too_much = BadShrink { task: 0, offset: 0, reason: :larger_than_block }
 
 test "a block keeps its first chunks and their bytes" {
-  var allocator = with_block()
+  var allocator = with_large_block()
   edit task = allocator.task(0)
   task.write(0, 131_070, "ab")
   expect task.shrink(0, 70_000) == 131_072
@@ -38,7 +38,7 @@ test "a task with no room can shrink, and at once gets the chunks back as zeros"
 }
 
 test "a block shrinks by whole chunks, keeps at least one, and never grows" {
-  var allocator = with_block(holds_bytes: each(true, false))
+  var allocator = with_large_block(holds_bytes: each(true, false))
   edit task = allocator.task(0)
   expect task.shrink(0, 327_681) fails too_much
   expect task.shrink(0, 327_680) == 327_680
@@ -70,7 +70,7 @@ test "a small block stays as it is, and only its owner can shrink it, while it's
 }
 
 test "wild shrinks are refused, and a missing block is the first reason" {
-  var allocator = with_block()
+  var allocator = with_large_block()
   edit task = allocator.task(0)
   offset = each(1, chunk_size, -chunk_size, Int.max_value(), Int.min_value())
   expect task.shrink(offset, each(0, 1 << 56)) fails BadShrink {
@@ -84,7 +84,7 @@ test "wild shrinks are refused, and a missing block is the first reason" {
 }
 
 test "other tasks see the new size after the meeting, and their writes and frees reach the block" {
-  var allocator = with_block()
+  var allocator = with_large_block()
   allocator.task(0).write(0, 200_000, "end")
   _ = allocator.meet()
 
@@ -107,7 +107,7 @@ test "other tasks see the new size after the meeting, and their writes and frees
 }
 
 test "a held free frees what's left of the block, and not a new one in the chunks that it gave up" {
-  var allocator = with_block(holds_bytes: each(true, false))
+  var allocator = with_large_block(holds_bytes: each(true, false))
   _ = allocator.meet()
   allocator.task(1).free(0)
   expect allocator.task(0).shrink(0, 1) == 65_536
@@ -120,7 +120,7 @@ test "a held free frees what's left of the block, and not a new one in the chunk
 const cut_short: List<DroppedWrite> = [DroppedWrite { task: 1, offset: 0, shrunk_to: 65_536 }]
 
 test "a held write stops at the block's new end, and never reaches a block that's there now" {
-  var allocator = with_block()
+  var allocator = with_large_block()
   _ = allocator.meet()
   (position, end) = each((65_534, "ab"), (65_535, "\0a"), (65_536, "\0\0"), (65_540, "\0\0"))
   allocator.task(1).write(0, position, "abcd")
@@ -136,7 +136,7 @@ test "a held write stops at the block's new end, and never reaches a block that'
 }
 
 test "a held write is reported just if it ends past the new size, even an empty one" {
-  var allocator = with_block()
+  var allocator = with_large_block()
   _ = allocator.meet()
   bytes = each("", "ab")
   end = each(65_535, 65_536, 65_537, 327_680)
@@ -152,7 +152,7 @@ test "a held write is reported just if it ends past the new size, even an empty 
 }
 
 test "a held write doesn't reach a new block that was shrunk at its block's offset" {
-  var allocator = with_block()
+  var allocator = with_large_block()
   _ = allocator.meet()
   allocator.task(1).write(0, 0, "x")
   allocator.task(0).free(0)
@@ -184,7 +184,7 @@ test "a block that has shrunk to one chunk is freed as a large one, so its chunk
 }
 
 fn run_shrinking(size: Size) -> List<Fingerprint> {
-  var allocator = with_block()
+  var allocator = with_large_block()
   List.filled_by(4, meeting => {
     if meeting == 2 { _ = allocator.task(0).shrink(0, size) }
     allocator.meet()
@@ -207,10 +207,10 @@ test "a shrunk block has the layout of one that was made at that size" {
 }
 
 test "every shrink has its own fingerprint, refused or not" {
-  var hashes = Set.of([with_block().meet().calls[0]])
+  var hashes = Set.of([with_large_block().meet().calls[0]])
   for offset in [0, 1, -1, chunk_size] {
     for size in [0, 1, chunk_size, 327_680, 327_681, 1 << 56] {
-      var allocator = with_block()
+      var allocator = with_large_block()
       _ = allocator.task(0).shrink(offset, size) catch _ {}
       expect hashes.add(allocator.meet().calls[0])
     }
@@ -228,7 +228,7 @@ test "a refused shrink says what went wrong" {
   expect "{too_much}" == "task 0 tried to shrink offset 0, but asked for more than the block's size"
 }
 
-test "so does a write that was cut short" {
+test "a write that was cut short says what went wrong" {
   expect "{cut_short[0]}"
     == "task 1 wrote to the block at offset 0, past the 65536 bytes that its owner shrank it to"
 }
