@@ -62,8 +62,9 @@ None.
 A meeting takes every chunk that holds no live block, and shares those out in these steps.
 
 - **Demands.** A round's demand is how far the task's used chunks rose at their highest, plus the
-  chunks that its refused requests would have filled. Each retry counts again, and a `:too_large`
-  request doesn't count. A meeting goes by the highest demand of the last four rounds.
+  chunks that its refused requests would have filled. Each retry counts again, though the requests
+  that are larger than a chunk add at most the whole arena. A `:too_large` one doesn't count. A
+  meeting goes by the highest demand of the last four rounds.
 - **Refused blocks.** A task's refused block is the longest that it was refused in the round just
   ended, of those that some spare run would hold.
 - **Turns.** The first meeting is task 0's turn, and that moves on by one at each meeting. The other

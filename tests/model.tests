@@ -30,15 +30,18 @@ type ModelWrite { offset: Int, serial: Int, position: Int, bytes: List<u8> }
 
 type ModelTask {
   with_room: List<Int> = [],  // Partly full chunks, in the order that they gained room.
+  round: Round = Round {},
+  past: List<Round> = [],  // Every round that has ended, the oldest first.
+}
+
+// What one task has done in a round.
+type Round {
   emptied: List<Int> = [],
-  held: List<Int> = [],
+  held_frees: List<Int> = [],
   held_writes: List<ModelWrite> = [],
-  use_this_round: List<Int> = [0],  // Its used chunks at the start, and after each allocation.
-  refused: List<Int> = [],
-  refused_before: List<List<Int>> = [],  // In each earlier round.
-  demands: List<Int> = [],
-  // At each meeting, the longest that a spare run would hold, or 0.
-  refused_blocks: List<Int> = [],
+  uses: List<Int> = [0],  // Its used chunks at the start, and after each allocation.
+  refused_sizes: List<Int> = [],
+  refused_block: Int = 0,  // Its meeting fills this in.
 }
 
 fn Model.new(chunks: Int, tasks: Int) -> Model {
@@ -63,6 +66,8 @@ fn chunks_of(offset: Int, size: Int) -> List<Int> {
   first = offset / chunk_size
   List.filled_by((offset + size).ceil_div(chunk_size) - first, at => first + at)
 }
+
+fn Model.owns(self, id: Int, offset: Int) -> Bool { @owners[offset / chunk_size] == id }
 
 fn Model.used_chunks(self, id: Int) -> Int {
   var count = 0
@@ -99,7 +104,7 @@ fn Model.allocate(edit self, id: Int, requested: Int) -> Answer {
   if requested > @owners.size * chunk_size { return :refused(:too_large) }
   size = rounded(requested)
   chunk = @choose_chunk(id, size) else {
-    @tasks[id].refused.push(size)
+    @tasks[id].round.refused_sizes.push(size)
     return :refused(:out_of_chunks)
   }
 
@@ -117,24 +122,24 @@ fn Model.allocate(edit self, id: Int, requested: Int) -> Answer {
   if count == 1 { @tasks[id].with_room.push(chunk) }
   if (count + 1) * size > chunk_size { @tasks[id].with_room.retain(other => other != chunk) }
   used = @used_chunks(id)
-  @tasks[id].use_this_round.push(used)
+  @tasks[id].round.uses.push(used)
   :block(offset)
 }
 
 fn Model.choose_chunk(edit self, id: Int, size: Int) -> Int? {
-  if size > chunk_size { @tasks[id].emptied.clear() }
+  if size > chunk_size { @tasks[id].round.emptied.clear() }
   if @tasks[id].with_room.last_where(chunk => @sizes_in[chunk][0] == size) is some(chunk) {
     return chunk
   }
 
-  @tasks[id].emptied.pop() else @best_fit(id, size.ceil_div(chunk_size))
+  @tasks[id].round.emptied.pop() else @best_fit(id, size.ceil_div(chunk_size))
 }
 
 fn Model.free(edit self, id: Int, offset: Int) -> Answer {
   if not 0 <= offset < @owners.size * chunk_size { return :bad_free }
   chunk = offset / chunk_size
   if @owners[chunk] != id {
-    @tasks[id].held.push(offset)
+    @tasks[id].round.held_frees.push(offset)
     return :freed
   }
 
@@ -147,7 +152,7 @@ fn Model.free(edit self, id: Int, offset: Int) -> Answer {
   edit task = @tasks[id]
   if is_empty {
     task.with_room.retain(other => other != chunk)
-    if not was_large { task.emptied.push(chunk) }
+    if not was_large { task.round.emptied.push(chunk) }
   } else if not task.with_room.has(chunk) {
     task.with_room.push(chunk)
   }
@@ -156,7 +161,7 @@ fn Model.free(edit self, id: Int, offset: Int) -> Answer {
 }
 
 fn Model.shrink(edit self, id: Int, offset: Int, requested: Int) -> Answer {
-  if not @live.has(offset) or @owners[offset / chunk_size] != id {
+  if not @live.has(offset) or not @owns(id, offset) {
     return :bad_shrink(BadShrink { task: id, offset, reason: :no_block })
   }
 
@@ -180,8 +185,11 @@ fn Model.shrink(edit self, id: Int, offset: Int, requested: Int) -> Answer {
 // The block that a task sees at an offset, if the access is inside it.
 fn Model.reach(self, id: Int, offset: Int, position: Int, length: Int) -> Contents {
   missing = BadAccess { task: id, offset, reason: :no_block }
-  if not 0 <= offset < @owners.size * chunk_size or @tasks[id].held.has(offset) { fail missing }
-  is_own = @owners[offset / chunk_size] == id
+  if not 0 <= offset < @owners.size * chunk_size or @tasks[id].round.held_frees.has(offset) {
+    fail missing
+  }
+
+  is_own = @owns(id, offset)
   block = (if is_own { @contents.get(offset) } else { @at_meeting.get(offset) }) else fail missing
   if position < 0 or position + length > block.bytes.size {
     fail BadAccess { task: id, offset, reason: :outside_block }
@@ -198,11 +206,7 @@ fn Model.read(self, id: Int, offset: Int, position: Int, length: Int) -> Answer 
 fn Model.write(edit self, id: Int, offset: Int, position: Int, bytes: [u8]) -> Answer {
   block = @reach(id, offset, position, bytes.size) catch bad { return :bad_access(bad) }
   write = ModelWrite { offset, serial: block.serial, position, bytes }
-  if @owners[offset / chunk_size] == id {
-    _ = @apply(id, write)
-  } else {
-    @tasks[id].held_writes.push(write)
-  }
+  if @owns(id, offset) { _ = @apply(id, write) } else { @tasks[id].round.held_writes.push(write) }
 
   :written
 }
@@ -221,88 +225,66 @@ fn Model.apply(edit self, task: Int, write: ModelWrite) -> DroppedWrite? {
   if end > size { DroppedWrite { ..gone, shrunk_to: size } } else { none }
 }
 
+// The functions from here to `count_out` follow NOTES.md, and each names its rule there.
+
 fn Model.meet(edit self) -> (List<BadFree>, List<DroppedWrite>) {
-  count = @tasks.size
+  dropped = @make_held_writes()
+  bad = @make_held_frees()
+
+  @pool_spare_chunks()
+  @end_rounds()
+  @share_out()
+
+  for id in 0..@tasks.size { @tasks[id].round = Round { uses: [@used_chunks(id)] } }
+  @meetings += 1
+  @at_meeting = @contents
+  (bad, dropped)
+}
+
+// "Held writes and frees" go by owner, then by the task that made them, and then by call.
+fn Model.make_held_writes(edit self) -> List<DroppedWrite> {
   var dropped = List<DroppedWrite>()
-  for task in 0..count {
-    for write in copy @tasks[task].held_writes {
-      if @apply(task, write) is some(report) { dropped.push(report) }
+  for owner in 0..@tasks.size {
+    for task in 0..@tasks.size {
+      for write in @tasks[task].round.held_writes.filter(write => @owns(owner, write.offset)) {
+        if @apply(task, write) is some(report) { dropped.push(report) }
+      }
     }
   }
 
-  dropped.sort_by(write => @owners[write.offset / chunk_size])
+  dropped
+}
 
+fn Model.make_held_frees(edit self) -> List<BadFree> {
   var bad = List<BadFree>()
-  for owner in 0..count {
-    for task in 0..count {
-      for offset in @tasks[task].held.filter(offset => @owners[offset / chunk_size] == owner) {
+  for owner in 0..@tasks.size {
+    for task in 0..@tasks.size {
+      for offset in @tasks[task].round.held_frees.filter(offset => @owns(owner, offset)) {
         if @free(owner, offset) == :bad_free { bad.push(BadFree { task, offset }) }
       }
     }
   }
 
+  bad
+}
+
+// "Sharing out chunks" starts from every chunk that holds no live block.
+fn Model.pool_spare_chunks(edit self) {
   for chunk in 0..@owners.size {
     if @sizes_in[chunk].is_empty() { @owners[chunk] = nobody }
   }
-
-  for edit task in @tasks { task.demands.push(task.demand(@owners.size)) }
-  var wanted = @tasks.map(task => task.demands.last_items(4).max() else 0)
-  turns = List.filled_by(count, turn => (@meetings + turn) % count)
-
-  // A rehearsal shows which refused blocks there's room for, and what each task's share comes to.
-  var rehearsal = copy self, blocks = List.filled(count, 0)
-  for id in turns {
-    length = @longest_fitting(@tasks[id].refused)
-    @tasks[id].refused_blocks.push(length)
-    if length > 0 and rehearsal.give_run(id, length) {
-      blocks[id] = length
-      wanted[id] -= length
-    }
-  }
-
-  rehearsal.give_in_turns(wanted)
-  var shares = List.filled_by(count, id => rehearsal.spare_chunks(id))
-
-  // A large block of the three rounds before counts too, unless another task was just refused.
-  for id, task in @tasks {
-    length = @longest_fitting(task.refused_before.last_items(3).flatten())
-    if turns.all(other => other == id or @longest_fitting(@tasks[other].refused) == 0)
-        and 1 < length <= shares[id] {
-      blocks[id] = max(blocks[id], length)
-    }
-  }
-
-  // Extras join the shares for as long as the longest run would hold them all.
-  extras = count_out(rehearsal.spare_chunks(nobody), @tasks.map(task => task.extra()))
-  longest = @spare_runs(nobody).map(run => run.1).max() else 0
-  joined = count_out(longest - shares.sum(), extras)
-  for id, extra in joined { shares[id] += extra }
-
-  for id in turns {
-    if blocks[id] > 1 and @give_run(id, shares[id]) { continue }
-    if blocks[id] > 0 { _ = @give_run(id, blocks[id]) }
-  }
-
-  @give_in_turns(List.filled_by(count, id => shares[id] - @spare_chunks(id)))
-  @give_in_turns(List.filled_by(count, id => extras[id] - joined[id]))
-  @give_in_turns(List.filled(count, @owners.size))
-
-  for id in 0..count {
-    ModelTask { with_room, demands, refused_blocks, .. } = @tasks[id]
-    refused_before = @tasks[id].refused_before + [@tasks[id].refused]
-    @tasks[id] = ModelTask {
-      with_room,
-      refused_before,
-      demands,
-      refused_blocks,
-      use_this_round: [@used_chunks(id)],
-    }
-  }
-
-  @meetings += 1
-  @at_meeting = @contents
-  (bad, dropped)
 }
+
+// "Refused blocks": the longest of the round just ended that some spare run would hold.
+fn Model.end_rounds(edit self) {
+  for id in 0..@tasks.size {
+    round = @tasks[id].round
+    ended = Round { ..round, refused_block: @longest_fitting(round.refused_sizes) }
+    @tasks[id].past.push(ended)
+  }
+}
+
+fn ModelTask.refused_block(self) -> Int { @past.last()?.refused_block else 0 }
 
 // The length of the longest of these blocks that a run of the pool would hold, or 0.
 fn Model.longest_fitting(self, sizes: [Int]) -> Int {
@@ -310,22 +292,80 @@ fn Model.longest_fitting(self, sizes: [Int]) -> Int {
   lengths.filter(length => @best_fit(nobody, length) is not none).max() else 0
 }
 
+fn Model.share_out(edit self) {
+  count = @tasks.size
+  (set_aside, shares) = @count_shares()
+  blocks = List.filled_by(count, id => max(set_aside[id], @earlier_block(id, shares[id])))
+
+  // "Extras" are met from what the shares leave, and join them while the longest run holds them
+  // all.
+  extras = count_out(@spare_chunks(nobody) - shares.sum(), @tasks.map(task => task.extra()))
+  longest_run = @spare_runs(nobody).map(run => run.1).max() else 0
+  joined = count_out(longest_run - shares.sum(), extras)
+
+  // "Runs": for a large block, the whole share if it can be.
+  for id in @turns() {
+    if blocks[id] > 1 and @give_run(id, shares[id] + joined[id]) { continue }
+    if blocks[id] > 0 { _ = @give_run(id, blocks[id]) }
+  }
+
+  // "The rest": of the shares, then of the extras, and then an even split.
+  @give_in_turns(List.filled_by(count, id => shares[id] + joined[id] - @spare_chunks(id)))
+  @give_in_turns(List.filled_by(count, id => extras[id] - joined[id]))
+  @give_in_turns(List.filled(count, @owners.size))
+}
+
+// "Demands": the highest of the last four rounds.
 fn ModelTask.demand(self, arena_chunks: Int) -> Int {
-  var chunks = (@use_this_round.max() else 0) - @use_this_round[0]
-  chunks += min(@refused.filter(size => size > chunk_size).sum() / chunk_size, arena_chunks)
-  for size in Set.of(@refused.filter(size => size <= chunk_size)) {
-    chunks += @refused.count(other => other == size).ceil_div(chunk_size / size)
+  @past.last_items(4).map(round => round.demand(arena_chunks)).max() else 0
+}
+
+fn Round.demand(self, arena_chunks: Int) -> Int {
+  var chunks = (@uses.max() else 0) - @uses[0]
+  chunks += min(@refused_sizes.filter(size => size > chunk_size).sum() / chunk_size, arena_chunks)
+  for size in Set.of(@refused_sizes.filter(size => size <= chunk_size)) {
+    chunks += @refused_sizes.count(other => other == size).ceil_div(chunk_size / size)
   }
 
   chunks
 }
 
-// A refusal within four rounds of another earns more, and four rounds with none lose it all.
+// "Turns": the first moves on by one at each meeting.
+fn Model.turns(self) -> List<Int> {
+  List.filled_by(@tasks.size, turn => (@meetings + turn) % @tasks.size)
+}
+
+// "Shares": returns the block that's set aside for each task, and its share. It finds them by
+// dealing out a copy.
+fn Model.count_shares(self) -> (List<Int>, List<Int>) {
+  count = @tasks.size
+  var rehearsal = copy self, set_aside = List.filled(count, 0)
+  for id in @turns() {
+    block = @tasks[id].refused_block()
+    if block > 0 and rehearsal.give_run(id, block) { set_aside[id] = block }
+  }
+
+  rehearsal.give_in_turns(
+    List.filled_by(count, id => @tasks[id].demand(@owners.size) - set_aside[id])
+  )
+  (set_aside, List.filled_by(count, id => rehearsal.spare_chunks(id)))
+}
+
+// "Earlier blocks": a large one of the last four rounds, unless another task has a refused block.
+fn Model.earlier_block(self, id: Int, share: Int) -> Int {
+  length = @longest_fitting(@tasks[id].past.last_items(4).flat_map(round => round.refused_sizes))
+  is_alone = @turns().all(other => other == id or @tasks[other].refused_block() == 0)
+  if is_alone and 1 < length <= share { length } else { 0 }
+}
+
+// "Extras": a refused block within four rounds of another earns more, and four with none lose it
+// all.
 fn ModelTask.extra(self) -> Int {
+  blocks = @past.map(round => round.refused_block)
   var extra = 0
-  for at, block in @refused_blocks {
-    if block > 0 and @refused_blocks[..at].last_items(4).sum() > 0 { extra = max(2 * extra, block) }
-    if @refused_blocks[..at + 1].last_items(4).sum() == 0 { extra = 0 }
+  for at, block in blocks {
+    if block > 0 and blocks[..at].last_items(4).sum() > 0 { extra = max(2 * extra, block) }
+    if blocks[..at + 1].last_items(4).sum() == 0 { extra = 0 }
   }
 
   extra
