@@ -100,6 +100,22 @@ fn time_meetings(gigabytes: Int, task_count: Int, blocks_each: Int) {
   )
 }
 
+// Every other chunk is spare, and the tasks are idle.
+fn time_scattered_meetings(gigabytes: Int) {
+  rounds = 20
+  var allocator = Allocator.new(gigabytes * gigabyte, 4)
+  for id in 0..4 {
+    edit task = allocator.task(id)
+    blocks = List.filled_by(task.spare_chunks() / 2, _ => task.allocate(2 * chunk_size))
+    for block in blocks { _ = task.shrink(block, 1) }
+  }
+
+  start = Clock.monotonic()
+  for _ in 0..rounds { _ = allocator.meet() }
+  each_meeting = (Clock.monotonic() - start) / rounds
+  Console.print("{gigabytes} GiB, every other chunk spare: {each_meeting} a meeting")
+}
+
 type Access = write_own | read_own | read_other | write_other
 
 // Each task goes through 1 MiB of its own blocks, or its neighbor's, again and again.
@@ -170,6 +186,25 @@ fn time_changes(written_each: Int, changed_each: Int) {
   )
 }
 
+// Allocates and frees 1 GiB again and again, over chunks that were written before the last meeting.
+fn time_reuse(meets_after_freeing: Bool) {
+  pairs = 1000
+  size = gigabyte * chunk_size
+  var allocator = Allocator.new(gigabyte, 1, holds_bytes: true)
+  block = allocator.task(0).allocate(size)
+  for position in 0..size by chunk_size { allocator.task(0).write(block, position, "x") }
+  _ = allocator.meet()
+  allocator.task(0).free(block)
+  if meets_after_freeing { _ = allocator.meet() }
+
+  edit task = allocator.task(0)
+  start = Clock.monotonic()
+  for _ in 0..pairs { task.free(task.allocate(size)) }
+  each_pair = nanoseconds(Clock.monotonic() - start, pairs)
+  when = if meets_after_freeing { "before" } else { "since" }
+  Console.print("1 GiB over chunks freed {when} the last meeting: {each_pair} to allocate and free")
+}
+
 fn main() {
   for load in Load.all {
     for task_count in [1, 4] { time_calls(load, task_count) }
@@ -180,6 +215,7 @@ fn main() {
   time_meetings(1, 4, 1_000_000)
   time_meetings(16, 10_000, 100)
   time_meetings(1024, 4, 0)
+  for gigabytes in [1, 64] { time_scattered_meetings(gigabytes) }
 
   Console.print("Holding bytes:")
   for load in Load.all { time_calls(load, 4, holds_bytes: true) }
@@ -188,4 +224,5 @@ fn main() {
   }
 
   for changed_each in [0, 1000] { time_changes(4000, changed_each) }
+  for meets_after_freeing in [false, true] { time_reuse(meets_after_freeing) }
 }
