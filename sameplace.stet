@@ -424,8 +424,12 @@ fn Allocator.end_rounds(edit self) -> (Runs, List<Need>) {
     task.end_round(edit pool)
   }
 
-  for edit task in @tasks { task.record_demand(pool) }
-  needs = @tasks.map(task => task.need(pool))
+  var needs = List<Need>()
+  for edit task in @tasks {
+    task.record_demand(pool)
+    needs.push(task.need(pool))
+  }
+
   (pool, needs)
 }
 
