@@ -38,8 +38,17 @@ release() {
   out/main > ../printed
 }
 
-sed -n '/^```stet$/,/^```$/{/^```/!p;}' "$package/README.md" | release
-test "$(head -n 1 ../printed)" = "[0, 524288]"
+# Prints README.md's nth block of one kind.
+readme_block() {
+  awk -v fence="\`\`\`$1" -v nth="$2" '
+    /^```/ { is_wanted = $0 == fence && ++seen == nth; next }
+    is_wanted' "$package/README.md"
+}
+
+for example in 1 2; do
+  readme_block stet $example | release
+  readme_block text $example | diff - ../printed
+done
 
 release < "$package/tests/users/one_block.stet"
 test "$(cat ../printed)" = 524288
